@@ -1,0 +1,115 @@
+// The space that a test job is chosen from: the settings, their values, and the pairs of values
+// that can't coexist. This file says what makes a row valid, and every other rule builds on that.
+
+// The limit is about ten weeks, which no job comes near, and it keeps sums far from overflowing.
+pub type Minutes = Int where 0 <= it <= 100_000, "Enter whole minutes, from 0 to 100,000."
+
+// Ids are unique across all the settings, so an id alone says which value is meant.
+pub type ValueId = Int
+
+pub data Value { key id: ValueId, name: Text, extra_minutes: Minutes = 0 }
+pub data Setting { key id: Int, name: Text, values: List<Value> = [] }
+
+// Two values. The lower id always comes first, so there is only one way to write a pair.
+pub data Pair { low: ValueId, high: ValueId } where low < high
+
+pub data Ban { pair: Pair, reason: Text = "" }
+
+pub data Space { settings: List<Setting> = [], bans: List<Ban> = [], base_minutes: Minutes = 5 }
+
+// Text that names none of a setting's values is kept as it was typed, so that it can be corrected.
+pub type Cell = blank | chosen(ValueId) | unknown(Text)
+
+// A row has a cell for each setting, in the same order.
+pub type Row = List<Cell>
+
+// Returns none for a value and itself.
+pub fn Pair.between(a: ValueId, b: ValueId) -> Pair? {
+  if a == b { return none }
+  Pair { low: min(a, b), high: max(a, b) }
+}
+
+pub fn Pair.has(self, id: ValueId) -> Bool { @low == id or @high == id }
+
+pub fn Pair.is_in(self, row: [Cell]) -> Bool {
+  row.has(Cell.chosen(@low)) and row.has(Cell.chosen(@high))
+}
+
+pub fn Cell.value_id(self) -> ValueId? {
+  if self is :chosen(id) { id } else { none }
+}
+
+pub fn Setting.offers(self, cell: Cell) -> Bool { @values.any(value => cell == :chosen(value.id)) }
+
+// The bans that a row breaks.
+pub fn Space.clashes(self, row: [Cell]) -> List<Ban> { @bans.filter(ban => ban.pair.is_in(row)) }
+
+// A valid row has one of each setting's own values, and no forbidden pair.
+pub fn Space.is_valid(self, row: [Cell]) -> Bool {
+  claim result
+    == (row.size == @settings.size
+      and (every i, setting in @settings {
+        any value in setting.values { row[i] == :chosen(value.id) }
+      })
+      and (every ban in @bans {
+        not (row.has(:chosen(ban.pair.low)) and row.has(:chosen(ban.pair.high)))
+      }))
+
+  if row.size != @settings.size { return false }
+  for i, setting in @settings {
+    if not setting.offers(row[i]) { return false }
+  }
+
+  not @bans.any(ban => ban.pair.is_in(row))
+}
+
+// What a person is told about a row. One that has a mistake is invalid, even if it's unfinished
+// too.
+pub type Status = valid | unfinished | invalid
+
+pub fn Space.status(self, row: [Cell]) -> Status {
+  claim (result == :valid) == @is_valid(row)
+
+  if @is_valid(row) { return :valid }
+  if row.any(cell => cell is :unknown(_)) or not @clashes(row).is_empty() { return :invalid }
+  :unfinished
+}
+
+pub fn Space.blank_row(self) -> Row { List.filled(@settings.size, Cell.blank) }
+
+// Every pair of values from two different settings, forbidden or not, in the settings' order.
+pub fn Space.all_pairs(self) -> List<Pair> {
+  var pairs = List<Pair>()
+  for i, setting in @settings {
+    for other in @settings[i + 1..] {
+      for value in setting.values {
+        pairs.append(other.values.filter_map(partner => Pair.between(value.id, partner.id)))
+      }
+    }
+  }
+
+  pairs
+}
+
+// The position of the setting that has this value.
+pub fn Space.column_of(self, id: ValueId) -> Int? {
+  @settings.find_where(setting => setting.offers(:chosen(id)))
+}
+
+pub fn Space.value(self, id: ValueId) -> read Value? {
+  @settings[try @column_of(id)].values.first_where(value => value.id == id)
+}
+
+pub fn Space.ban_on(self, pair: Pair) -> read Ban? { @bans.first_where(ban => ban.pair == pair) }
+
+// How long a row should take to run: the base time, plus what each of its values adds.
+pub fn Space.estimate(self, row: [Cell]) -> Int {
+  var minutes: Int = @base_minutes
+  for setting in @settings {
+    for value in setting.values {
+      if row.has(:chosen(value.id)) { minutes += value.extra_minutes }
+    }
+  }
+
+  minutes
+}
