@@ -1,5 +1,6 @@
 // Small spaces for the rules' tests. A value's id has two digits, its setting's and then its own,
 // so 23 is the third value of the second setting.
+import ./coverage { Job }
 import ./space { Ban, Cell, Pair, Row, Setting, Space, Value }
 
 pub fn pair(a: Int, b: Int) -> Pair { Pair.between(a, b) else panic("a pair has two values") }
@@ -24,4 +25,58 @@ pub fn row(ids: [Int]) -> Row {
     -1 => Cell.unknown("typo")
     else => Cell.chosen(id)
   })
+}
+
+// Jobs are numbered from 1.
+pub fn jobs_of(rows: [List<Int>]) -> List<Job> {
+  List.filled_by(rows.size, i => Job { id: i + 1, cells: row(rows[i]) })
+}
+
+type Digit = Int where 1 <= it <= 3
+type Column = Int where 1 <= it <= 4
+type Entry = Int where -1 <= it <= 9
+
+// A generated space of four settings, which is small enough to try every row of. Its jobs are
+// mostly complete, and now and then have a blank or a typo.
+pub data World {
+  sizes: [Digit; 4],
+  bans: List<(Column, Digit, Column, Digit)>,
+  rows: List<[Entry; 4]>,
+}
+
+fn World.id_at(self, column: Int, digit: Int) -> Int {
+  column * 10 + 1 + (digit - 1) % @sizes[column - 1]
+}
+
+fn World.banned(self) -> List<(Int, Int)> {
+  @bans.filter(ban => ban.0 != ban.2).map(ban => (@id_at(ban.0, ban.1), @id_at(ban.2, ban.3)))
+}
+
+pub fn World.space(self) -> Space { space_of(@sizes.map(size => Int(size)), @banned()) }
+
+pub fn World.typed_rows(self) -> List<List<Int>> {
+  @rows.map(entries => List.filled_by(4, i => match entries[i] {
+    9 => 0
+    -1 => -1
+    else => @id_at(i + 1, entries[i] + 1)
+  }))
+}
+
+pub fn World.jobs(self) -> List<Job> { jobs_of(@typed_rows()) }
+
+// What follows is a slow, plain model. It works on bare ids, and calls none of the rules.
+pub fn World.allows(self, ids: [Int]) -> Bool {
+  ids.all(id => id > 0) and not @banned().any(((a, b)) => ids.has(a) and ids.has(b))
+}
+
+pub fn World.pairs_tried_by(self, rows: [List<Int>]) -> Set<Pair> {
+  var pairs = Set<Pair>()
+  for ids in rows {
+    if not @allows(ids) { continue }
+    for i in 0..4 {
+      for j in i + 1..4 { pairs.add(Pair { low: ids[i], high: ids[j] }) }
+    }
+  }
+
+  pairs
 }
