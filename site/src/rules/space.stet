@@ -41,6 +41,17 @@ pub fn Cell.value_id(self) -> ValueId? {
 
 pub fn Setting.offers(self, cell: Cell) -> Bool { @values.any(value => cell == :chosen(value.id)) }
 
+// No two values share an id, whether they're in one setting or in two.
+pub fn Space.has_unique_ids(self) -> Bool {
+  every i, setting in @settings {
+    every j, other in @settings {
+      every a, value in setting.values {
+        every b, rival in other.values { value.id != rival.id or (i == j and a == b) }
+      }
+    }
+  }
+}
+
 // The bans that a row breaks.
 pub fn Space.clashes(self, row: [Cell]) -> List<Ban> { @bans.filter(ban => ban.pair.is_in(row)) }
 

@@ -80,3 +80,16 @@ pub fn World.pairs_tried_by(self, rows: [List<Int>]) -> Set<Pair> {
 
   pairs
 }
+
+pub fn World.valid_rows(self) -> List<List<Int>> {
+  var rows = List<List<Int>>()
+  for a in 11..11 + @sizes[0] {
+    for b in 21..21 + @sizes[1] {
+      for c in 31..31 + @sizes[2] {
+        for d in 41..41 + @sizes[3] { rows.push([a, b, c, d]) }
+      }
+    }
+  }
+
+  rows.filter(ids => @allows(ids))
+}

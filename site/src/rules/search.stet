@@ -1,0 +1,141 @@
+// Fills the blank cells of a row so that it's valid, or finds that nothing can.
+import ./space { Cell, Pair, Row, Space, Value, ValueId }
+import ./wanted { Wanted }
+
+// Forbidden pairs can pose a puzzle as hard as any, so a search gives up after trying this many
+// values, and doesn't freeze the page. An ordinary one tries about one for each setting.
+const max_tries = 500
+
+pub type Outcome = found(Row) | impossible | gave_up
+
+// `full` is valid, and has kept every cell of `row` that wasn't blank.
+pub spec fn finishes(space: Space, full: [Cell], row: [Cell]) -> Bool {
+  space.is_valid(full)
+    and full.size == row.size
+    and every i, cell in row { cell == :blank or cell == full[i] }
+}
+
+// Of the values that fit, it tries first those that make the most wanted pairs.
+pub fn finish(space: Space, row: [Cell], wanted: Wanted, tries: Int = max_tries) -> Outcome {
+  claim if result is :found(full) { finishes(space, full, row) }
+  claim if result == :impossible {
+    every full: Row { not finishes(space, full, row) }
+  }
+
+  if not is_sound(space, row) { return :impossible }
+  var tries_left = tries
+  search(space, row, wanted, edit tries_left)
+}
+
+// Looks for a valid row that has both of the pair's values.
+pub fn row_with(space: Space, pair: Pair, wanted: Wanted) -> Outcome {
+  claim if result is :found(full) { space.is_valid(full) and pair.is_in(full) }
+  claim if result == :impossible and space.has_unique_ids() {
+    every full: Row { not (space.is_valid(full) and pair.is_in(full)) }
+  }
+
+  low_column = space.column_of(pair.low) else return :impossible
+  high_column = space.column_of(pair.high) else return :impossible
+  if low_column == high_column { return :impossible }
+  var row = space.blank_row()
+  row[low_column] = :chosen(pair.low)
+  row[high_column] = :chosen(pair.high)
+  prove every full: Row {
+    if space.has_unique_ids() and space.is_valid(full) and pair.is_in(full) {
+      finishes(space, full, row)
+    }
+  }
+
+  finish(space, row, wanted)
+}
+
+// Nothing is wrong with the row so far, though it may have blanks.
+fn is_sound(space: Space, row: [Cell]) -> Bool {
+  row.size == space.settings.size
+    and (every i, cell in row { cell == :blank or space.settings[i].offers(cell) })
+    and not space.bans.any(ban => ban.pair.is_in(row))
+}
+
+fn search(space: Space, row: [Cell], wanted: Wanted, edit tries_left: Int) -> Outcome {
+  proved require is_sound(space, row)
+  claim if result is :found(full) { finishes(space, full, row) }
+  claim if result == :impossible {
+    every full: Row { not finishes(space, full, row) }
+  }
+
+  barred = barred_values(space, row)
+  column = tightest_blank(space, row, barred) else return :found(row.list())
+  var options = space.settings[column].values.filter(value => not barred.has(value.id))
+  options.sort_by(value => preference(value, row, wanted))
+
+  // Any way to finish the row has one of these options, so it's enough to rule out each of them.
+  prove every full: Row {
+    if finishes(space, full, row) {
+      any value in options { full[column] == :chosen(value.id) }
+    }
+  }
+
+  for at, value in options {
+    invariant every full: Row {
+      if finishes(space, full, row) {
+        every tried in options[..at] { full[column] != :chosen(tried.id) }
+      }
+    }
+
+    if tries_left <= 0 { return :gave_up }
+    tries_left -= 1
+    var next = row.list()
+    next[column] = :chosen(value.id)
+    outcome = search(space, next, wanted, edit tries_left)
+    if outcome != :impossible { return outcome }
+    prove every full: Row {
+      if finishes(space, full, row) and full[column] == :chosen(value.id) {
+        finishes(space, full, next)
+      }
+    }
+  }
+
+  :impossible
+}
+
+// The values that can't coexist with one that's in the row.
+fn barred_values(space: Space, row: [Cell]) -> Set<ValueId> {
+  claim every id: ValueId {
+    result.has(id) == any ban in space.bans {
+      (ban.pair.low == id and row.has(:chosen(ban.pair.high)))
+        or (ban.pair.high == id and row.has(:chosen(ban.pair.low)))
+    }
+  }
+
+  var barred = Set<ValueId>()
+  for ban in space.bans {
+    if row.has(:chosen(ban.pair.low)) { barred.add(ban.pair.high) }
+    if row.has(:chosen(ban.pair.high)) { barred.add(ban.pair.low) }
+  }
+
+  barred
+}
+
+// The blank cell with the fewest values left. Filling that one first meets a dead end soonest.
+fn tightest_blank(space: Space, row: [Cell], barred: Set<ValueId>) -> Int? {
+  claim if result is some(column) {
+    0 <= column < row.size and row[column] == :blank
+  } else {
+    not row.has(:blank)
+  }
+
+  var tightest: Int? = none, fewest = 0
+  for column, cell in row {
+    if cell != :blank { continue }
+    left = space.settings[column].values.count(value => not barred.has(value.id))
+    if tightest is none or left < fewest { (tightest, fewest) = (column, left) }
+  }
+
+  tightest
+}
+
+// A sort key that puts first the value that adds most now, then the one that's most needed later,
+// and then the quickest.
+pub fn preference(value: Value, row: [Cell], wanted: Wanted) -> (Int, Int, Int) {
+  (-wanted.gain(row, value.id), -wanted.demand_for(value.id), value.extra_minutes)
+}
