@@ -1,0 +1,81 @@
+// Sorts the pairs into those that are covered, those that are still untried, and those that no
+// valid job could have.
+import ./coverage { Job, tally }
+import ./search
+import ./space { Pair, Row, Space }
+import ./wanted { Wanted }
+
+// The pairs that some valid row could have. A pair that isn't forbidden may still be impossible,
+// as when its two values leave a third setting with nothing. One that the search gives up on is
+// kept, so that a hard puzzle can't make the coverage look better than it is.
+pub fn possible_pairs(space: Space) -> Set<Pair> {
+  claim if space.has_unique_ids() {
+    every row: Row {
+      every pair: Pair {
+        if space.is_valid(row) and pair.is_in(row) { result.has(pair) }
+      }
+    }
+  }
+
+  nothing = Wanted(Set())
+  pairs = space.all_pairs()
+  var possible = Set<Pair>()
+  for at, pair in pairs {
+    invariant every row: Row {
+      every done in pairs[..at] {
+        if space.has_unique_ids() and space.is_valid(row) and done.is_in(row) { possible.has(done) }
+      }
+    }
+
+    if search.row_with(space, pair, nothing) != :impossible { possible.add(pair) }
+  }
+
+  possible
+}
+
+pub type Survey {
+  // How many jobs cover each pair that's covered.
+  pub readonly counts: Map<Pair, Int>,
+  pub readonly untried: Set<Pair>,
+}
+  // No pair is counted both as covered and as untried.
+  claim every pair in @untried { not @counts.has(pair) }
+
+// `possible` is `possible_pairs(space)`, which takes longer and changes less often than the jobs.
+pub fn Survey.new(space: Space, possible: Set<Pair>, jobs: [Job]) -> Survey {
+  claim every pair: Pair {
+    result.counts.has(pair) == any job in jobs { job.covers(space, pair) }
+  }
+
+  claim every pair, count in result.counts { count == jobs.count(job => job.covers(space, pair)) }
+  claim every pair: Pair {
+    result.untried.has(pair) == (possible.has(pair) and not result.counts.has(pair))
+  }
+
+  counts = tally(space, jobs)
+  untried = possible.filter(pair => not counts.has(pair))
+  Survey { counts, untried }
+}
+
+pub fn Survey.covered_count(self) -> Int {
+  claim result == @counts.keys().size
+
+  @counts.size
+}
+
+pub fn Survey.possible_count(self) -> Int { @counts.size + @untried.size }
+
+// It's rounded down, so that it never says 100 while a pair is untried.
+pub fn Survey.percent(self) -> Int {
+  claim (result == 100) == (@untried.is_empty() and not @counts.is_empty())
+
+  if @counts.is_empty() { 0 } else { @covered_count() * 100 / @possible_count() }
+}
+
+pub type Standing = covered(jobs: Int) | untried | forbidden | impossible
+
+pub fn Survey.standing(self, space: Space, pair: Pair) -> Standing {
+  if @counts.get(pair) is some(jobs) { return :covered(jobs) }
+  if @untried.has(pair) { return :untried }
+  if space.ban_on(pair) is not none { :forbidden } else { :impossible }
+}
