@@ -1,0 +1,108 @@
+// Proposes the jobs that would try the untried pairs. The cheapest such set is too hard to find, so
+// this is greedy: it builds a few rows, takes the best one, and goes on with what is left.
+import ./coverage { Job, pairs_in }
+import ./search
+import ./space { Pair, Row, Space }
+import ./trimming { trimmed }
+import ./wanted { Wanted }
+
+// How many rows are built and compared for each one that's taken.
+const rows_compared = 12
+
+// `gain` is the number of untried pairs that this job would cover if it were the only one added.
+pub data Proposal { cells: Row, gain: Int, minutes: Int }
+
+// Those that cover the most for their time come first.
+pub fn propose(space: Space, jobs: [Job], untried: Set<Pair>) -> List<Proposal> {
+  claim every proposal in result { space.is_valid(proposal.cells) }
+
+  // No proposed job has a forbidden pair. This says so without leaning on `is_valid`.
+  claim every proposal in result {
+    every ban in space.bans {
+      not (proposal.cells.has(:chosen(ban.pair.low)) and proposal.cells.has(:chosen(ban.pair.high)))
+    }
+  }
+
+  rows = without_spares(space, jobs, covering_rows(space, untried))
+  proposals = rows.map(cells => Proposal {
+    cells,
+    gain: gain_of(cells, untried),
+    minutes: space.estimate(cells),
+  })
+
+  proposals.sorted_by(proposal => proposal.minutes * 1000 / max(proposal.gain, 1))
+}
+
+// Goes down the list, and takes each proposal that there is still time for.
+pub fn fitting(proposals: [Proposal], minutes_left: Int) -> List<Proposal> {
+  claim result.is_empty() or result.sum(proposal => proposal.minutes) <= minutes_left
+  claim every proposal in result { proposals.has(proposal) }
+
+  var taken = List<Proposal>(), spent = 0
+  for proposal in proposals {
+    invariant spent == taken.sum(it => it.minutes) and (taken.is_empty() or spent <= minutes_left)
+
+    if spent + proposal.minutes > minutes_left { continue }
+    spent += proposal.minutes
+    taken.push(proposal)
+  }
+
+  taken
+}
+
+fn gain_of(row: Row, untried: Set<Pair>) -> Int { pairs_in(row).count(pair => untried.has(pair)) }
+
+fn covering_rows(space: Space, untried: Set<Pair>) -> List<Row> {
+  claim every row in result { space.is_valid(row) }
+
+  var rows = List<Row>(), left = copy untried
+  while not left.is_empty() {
+    wanted = Wanted(copy left)
+    seeds = hardest_first(space, wanted).first_items(rows_compared).list()
+    if best_row(space, seeds, wanted) is some(row) {
+      left.remove_all(pairs_in(row))
+      rows.push(row)
+    } else {
+      // The search gave up on all of these, and they stay untried.
+      left.remove_all(Set.of(seeds))
+    }
+  }
+
+  rows
+}
+
+// A slow value needs its jobs whatever else happens, so its pairs go first. The quick values' pairs
+// are then mostly covered along the way.
+fn hardest_first(space: Space, wanted: Wanted) -> List<Pair> {
+  var weights = Map<Int, Int>()
+  for setting in space.settings {
+    for value in setting.values {
+      weights[value.id] =
+        wanted.demand_for(value.id) * (1 + space.base_minutes + value.extra_minutes)
+    }
+  }
+
+  wanted.pairs.keys().sorted_by(pair => -(weights[pair.low] + weights[pair.high]))
+}
+
+// Builds a row round each seed, and returns the one that covers most, or the quickest of those.
+fn best_row(space: Space, seeds: [Pair], wanted: Wanted) -> Row? {
+  claim if result is some(row) { space.is_valid(row) }
+
+  var rows = List<Row>()
+  for seed in seeds {
+    if search.row_with(space, seed, wanted) is :found(row) { rows.push(row) }
+  }
+
+  rows.min_by(row => (-gain_of(row, wanted.pairs), space.estimate(row)))
+}
+
+// Later rows can make an earlier one spare. It's dropped here, so that the page doesn't propose a
+// job and then offer to remove it.
+fn without_spares(space: Space, jobs: [Job], rows: [Row]) -> List<Row> {
+  claim every row in result { rows.has(row) }
+
+  settled = jobs.map(job => Job { ..job, is_pinned: true })
+  kept = trimmed(space, settled + List.filled_by(rows.size, id => Job { id, cells: rows[id] }))
+  rows.filter(row => kept.any(job => not job.is_pinned and job.cells == row))
+}

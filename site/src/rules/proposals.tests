@@ -1,0 +1,43 @@
+import ./survey { Survey, possible_pairs }
+import ./worlds { World, jobs_of, row, space_of }
+
+fn proposed_for(space: Space, jobs: [Job]) -> List<Proposal> {
+  propose(space, jobs, Survey(space, possible_pairs(space), jobs).untried)
+}
+
+test "the missing rows of a grid are proposed, the best value for time first" {
+  proposals = proposed_for(space_of([2, 2]), jobs_of([[11, 22], [12, 21]]))
+  expect proposals == [
+    Proposal { cells: row([11, 21]), gain: 1, minutes: 7 },
+    Proposal { cells: row([12, 22]), gain: 1, minutes: 9 },
+  ]
+}
+
+test "nothing is proposed when only a forbidden pair is left" {
+  expect proposed_for(space_of([2, 2], [(12, 22)]), jobs_of([[11, 21], [11, 22], [12, 21]]))
+    .is_empty()
+}
+
+test "it takes close to the fewest jobs that could do" {
+  // The least that could do are 4, 9 and 15, out of 8, 81 and 1,594,323 mixes.
+  expect proposed_for(space_of([2, 2, 2]), []).size == 4
+  expect proposed_for(space_of([3, 3, 3, 3]), []).size <= 10
+  expect proposed_for(space_of(List.filled(13, 3)), []).size <= 20
+}
+
+test "a proposal that doesn't fit is passed over for a later one that does" {
+  proposals = [10, 30, 5, 1].map(minutes => Proposal { cells: [], gain: 1, minutes })
+  expect fitting(proposals, 15).map(it => it.minutes) == [10, 5]
+  expect fitting(proposals, -3).is_empty()
+}
+
+test "by a plain model, proposals are allowed, fill every hole and are all needed" (world: World) {
+  proposed =
+    proposed_for(world.space(), world.jobs()).map(it => it.cells.filter_map(space.Cell.value_id))
+  possible = world.pairs_tried_by(world.valid_rows())
+  expect proposed.all(ids => world.valid_rows().has(ids))
+  expect world.pairs_tried_by(world.typed_rows() + proposed) == possible
+  for i in 0..proposed.size {
+    expect world.pairs_tried_by(world.typed_rows() + proposed[..i] + proposed[i + 1..]) != possible
+  }
+}
