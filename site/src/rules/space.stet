@@ -181,3 +181,17 @@ pub fn Space.estimate(self, row: [Cell]) -> Int {
 
   minutes
 }
+
+// What a cell shows.
+pub fn Space.text_of(self, cell: Cell) -> Text {
+  match cell {
+    :blank => ""
+    :chosen(id) => @name_of(id)
+    :unknown(typed) => typed
+  }
+}
+
+// Only a file that was edited by hand can name a value that isn't there.
+pub fn Space.name_of(self, id: ValueId) -> Text {
+  if @value(id) is some(value) { value.name } else { "?" }
+}

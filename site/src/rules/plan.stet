@@ -1,0 +1,104 @@
+// All that a person edits and saves: the settings, the forbidden pairs, the jobs and the budget.
+// A change that names something which has gone, as it may have in another tab, does nothing.
+import unicode
+import ./coverage { Job }
+import ./space { Ban, Cell, Minutes, Pair, Row, Setting, Space, Value, ValueId }
+import ./trimming { trimmed }
+
+part plan_settings
+
+pub type Plan {
+  pub readonly space: Space = Space {},
+  pub readonly jobs: List<Job> = [],
+  pub budget: Minutes? = none,
+  // Settings, values and jobs all take their ids from here.
+  next_id: Int = 1,
+}
+  claim @space.has_unique_ids()
+  claim every setting in @space.settings {
+    setting.id < @next_id and every value in setting.values { value.id < @next_id }
+  }
+  claim every i, setting in @space.settings {
+    every j in 0..i { @space.settings[j].id != setting.id }
+  }
+  claim every job in @jobs { job.id < @next_id and job.cells.size == @space.settings.size }
+  claim every i, job in @jobs {
+    every j in 0..i { @jobs[j].id != job.id }
+  }
+
+pub fn Plan.new() -> Plan { Plan {} }
+
+// Every job counts, valid or not, so that a typo can't make the plan seem to fit its budget.
+pub fn Plan.total_minutes(self) -> Int { @jobs.sum(job => job.minutes(@space)) }
+
+// Returns the new job's id. A row that was made for other settings is left blank.
+pub fn Plan.add_job(edit self, cells: [Cell]) -> ignorable Int {
+  row = if cells.size == @space.settings.size { cells.list() } else { @space.blank_row() }
+  @jobs.push(Job { id: @next_id, cells: row })
+  @next_id += 1
+  @next_id - 1
+}
+
+pub fn Plan.remove_job(edit self, id: Int) { _ = @jobs.remove(@position_of(id) else return) }
+
+// Reads what was typed in a cell.
+pub fn Plan.type_cell(edit self, job_id: Int, setting_id: Int, typed: Str) {
+  position = @position_of(job_id) else return
+  column = @column_for(setting_id) else return
+  @jobs[position].cells[column] = cell_for(@space.settings[column], typed)
+}
+
+pub fn Plan.set_timed_minutes(edit self, id: Int, minutes: Minutes?) {
+  @jobs[@position_of(id) else return].timed_minutes = minutes
+}
+
+pub fn Plan.set_pinned(edit self, id: Int, is_pinned: Bool) {
+  @jobs[@position_of(id) else return].is_pinned = is_pinned
+}
+
+// The jobs that `remove_spare_jobs` would remove.
+pub fn Plan.spare_jobs(self) -> List<Job> {
+  claim every job in result {
+    @jobs.has(job) and not job.is_pinned and @space.is_valid(job.cells)
+  }
+
+  // Whatever pair one of them covers, some job that isn't among them covers too.
+  claim every job in result {
+    every pair: Pair {
+      if job.covers(@space, pair) {
+        any other in @jobs { not result.has(other) and other.covers(@space, pair) }
+      }
+    }
+  }
+
+  kept = trimmed(@space, @jobs)
+  @jobs.filter(job => not kept.has(job))
+}
+
+pub fn Plan.remove_spare_jobs(edit self) {
+  claim @space == old @space
+  claim every pair: Pair {
+    (any job in @jobs { job.covers(@space, pair) })
+      == (any job in old @jobs { job.covers(@space, pair) })
+  }
+
+  spare = @spare_jobs()
+  @jobs.retain(job => not spare.has(job))
+}
+
+// Case and the space round a name don't matter.
+pub fn is_same_name(a: Str, b: Str) -> Bool { unicode.name_key(a) == unicode.name_key(b) }
+
+pub fn cell_for(setting: Setting, typed: Str) -> Cell {
+  name = unicode.trim(typed)
+  if name.is_empty() { return :blank }
+  value =
+    setting.values.first_where(value => is_same_name(value.name, name)) else return :unknown(name)
+  :chosen(value.id)
+}
+
+fn Plan.position_of(self, job_id: Int) -> Int? { @jobs.find_where(job => job.id == job_id) }
+
+fn Plan.column_for(self, setting_id: Int) -> Int? {
+  @space.settings.find_where(setting => setting.id == setting_id)
+}

@@ -1,0 +1,117 @@
+fn small_plan() -> Plan {
+  var plan = Plan()
+  for (name, values) in [("OS", ["Linux", "macOS"]), ("Format", ["FITS", "HDF5"])] {
+    id = plan.add_setting(name)
+    for value in values { plan.add_value(id, value) }
+  }
+
+  plan
+}
+
+fn Plan.type_job(edit self, texts: [Str]) -> ignorable Int {
+  id = @add_job([])
+  for i, text in texts { @type_cell(id, @space.settings[i].id, text) }
+  id
+}
+
+fn Plan.id_of(self, name: Str) -> Int {
+  values = @space.settings.flat_map(setting => setting.values)
+  values.first_where(value => value.name == name)?.id else panic("no such value")
+}
+
+fn Plan.pair_of(self, a: Str, b: Str) -> Pair {
+  Pair.between(@id_of(a), @id_of(b)) else panic("one value")
+}
+
+fn Plan.shown(self) -> List<Text> {
+  @jobs.map(
+    job => "{job.cells.map(cell => @space.text_of(cell)).join("/")} {@space.status(job.cells).name}"
+  )
+}
+
+test "a cell is read whatever its case, but only as a value of its own setting" {
+  var plan = small_plan()
+  plan.type_job([" linux ", "fits"])
+  plan.type_job(["FITS", "Linux"])
+  plan.type_job(["macOS", "  "])
+  expect plan.shown() == ["Linux/FITS valid", "FITS/Linux invalid", "macOS/ unfinished"]
+}
+
+test "a name that's blank or taken is refused" {
+  var plan = small_plan()
+  expect plan.add_setting(" ") fails :blank
+  expect plan.add_setting("os") fails :taken("OS")
+  expect plan.add_value(1, "LINUX ") fails :taken("Linux")
+  expect plan.rename_value(plan.id_of("FITS"), "hdf5") fails :taken("HDF5")
+  expect plan == small_plan()
+  plan.rename_setting(1, "os")
+  expect plan.space.settings[0].name == "os"
+}
+
+test "a new or renamed value mends the cells that had its name" {
+  var plan = small_plan()
+  plan.type_job(["windows", "FITS"])
+  plan.type_job(["Linux", "ASDF"])
+  plan.add_value(1, "Windows")
+  plan.rename_value(plan.id_of("HDF5"), "ASDF")
+  expect plan.shown() == ["Windows/FITS valid", "Linux/ASDF valid"]
+}
+
+test "removing a value leaves its name in the jobs, and drops its forbidden pairs" {
+  var plan = small_plan()
+  plan.type_job(["Linux", "HDF5"])
+  plan.forbid(plan.pair_of("macOS", "HDF5"))
+  plan.forbid(plan.pair_of("macOS", "FITS"))
+  plan.remove_value(plan.id_of("HDF5"))
+  expect plan.shown() == ["Linux/HDF5 invalid"]
+  expect plan.space.bans.map(ban => ban.pair) == [plan.pair_of("macOS", "FITS")]
+}
+
+test "jobs gain and lose a cell with each setting" {
+  var plan = small_plan()
+  plan.type_job(["Linux", "HDF5"])
+  plan.forbid(plan.pair_of("macOS", "HDF5"))
+  plan.add_setting("Python")
+  expect plan.shown() == ["Linux/HDF5/ unfinished"]
+  plan.remove_setting(1)
+  expect plan.shown() == ["HDF5/ unfinished"] and plan.space.bans.is_empty()
+}
+
+test "a pair is forbidden once, and never within one setting" {
+  var plan = small_plan()
+  plan.forbid(plan.pair_of("Linux", "macOS"))
+  plan.forbid(plan.pair_of("Linux", "FITS"))
+  plan.forbid(plan.pair_of("FITS", "Linux"), " No wheels ")
+  expect plan.space.bans == [Ban { pair: plan.pair_of("Linux", "FITS"), reason: "No wheels" }]
+  plan.allow(plan.pair_of("Linux", "FITS"))
+  expect plan.space.bans.is_empty()
+}
+
+test "the total has every job's time, valid or not" {
+  var plan = small_plan()
+  plan.set_base_minutes(10)
+  plan.set_extra_minutes(plan.id_of("macOS"), 7)
+  plan.type_job(["macOS", "FITS"])
+  plan.type_job(["macOS", "typo"])
+  plan.set_timed_minutes(plan.type_job(["macOS", "HDF5"]), 3)
+  expect plan.total_minutes() == 17 + 17 + 3
+}
+
+test "the jobs that are removed are those that were listed as spare" {
+  var plan = small_plan()
+  ids = [0, 1, 2].map(_ => plan.type_job(["Linux", "FITS"]))
+  plan.set_pinned(ids[1], true)
+  expect plan.spare_jobs().map(job => job.id) == [ids[0], ids[2]]
+  plan.remove_spare_jobs()
+  expect plan.jobs.map(job => job.id) == [ids[1]]
+}
+
+test "a change to something that has gone does nothing" {
+  var plan = small_plan()
+  plan.remove_job(99)
+  plan.type_cell(99, 1, "Linux")
+  plan.remove_setting(99)
+  plan.remove_value(99)
+  plan.forbid(Pair { low: 2, high: 99 })
+  expect plan == small_plan()
+}
