@@ -1,4 +1,5 @@
 // Which pairs the jobs try together, and what each job alone contributes.
+import json { Json }
 import ./space { Cell, Minutes, Pair, Row, Space }
 
 pub data Job {
@@ -9,6 +10,8 @@ pub data Job {
   // A pinned job has to run for some other reason, so it's never offered for removal.
   is_pinned: Bool = false,
 }
+
+Job is Json
 
 pub fn Job.minutes(self, space: Space) -> Int {
   if @timed_minutes is some(timed) { timed } else { space.estimate(@cells) }

@@ -1,5 +1,6 @@
 // All that a person edits and saves: the settings, the forbidden pairs, the jobs and the budget.
 // A change that names something which has gone, as it may have in another tab, does nothing.
+import json { Json }
 import unicode
 import ./coverage { Job }
 import ./space { Ban, Cell, Minutes, Pair, Row, Setting, Space, Value, ValueId }
@@ -25,6 +26,8 @@ pub type Plan {
   claim every i, job in @jobs {
     every j in 0..i { @jobs[j].id != job.id }
   }
+
+pub Plan is Json
 
 pub fn Plan.new() -> Plan { Plan {} }
 

@@ -1,5 +1,6 @@
 // The space that a test job is chosen from: the settings, their values, and the pairs of values
 // that can't coexist. This file says what makes a row valid, and every other rule builds on that.
+import json { Json }
 
 // The limit is about ten weeks, which no job comes near, and it keeps sums far from overflowing.
 pub type Minutes = Int where 0 <= it <= 100_000, "Enter whole minutes, from 0 to 100,000."
@@ -22,6 +23,13 @@ pub type Cell = blank | chosen(ValueId) | unknown(Text)
 
 // A row has a cell for each setting, in the same order.
 pub type Row = List<Cell>
+
+Value is Json
+Setting is Json
+Pair is Json
+Ban is Json
+Space is Json
+Cell is Json
 
 // Returns none for a value and itself.
 pub fn Pair.between(a: ValueId, b: ValueId) -> Pair? {
