@@ -1,0 +1,51 @@
+import ./survey { possible_pairs }
+import ./worlds { World, jobs_of, space_of }
+
+// The suggestions for a cell of the last job.
+fn suggested(space: Space, jobs: [Job], column: Int) -> List<(Int, Fit)> {
+  job = jobs[jobs.size - 1]
+  wanted = wanted_from(space, Survey(space, possible_pairs(space), jobs), job)
+  suggest(space, wanted, job, column).map(it => (it.value.id, it.fit))
+}
+
+test "the value that makes the most new pairs comes first" {
+  jobs = jobs_of([[11, 21, 31], [11, 22, 32], [11, 21, 0]])
+  expect suggested(space_of([2, 2, 3]), jobs, 2)
+    == [(33, :fits(2, 4)), (32, :fits(1, 2)), (31, :fits(0, 2))]
+}
+
+test "a job's present value gets the credit for the pairs that only this job covers" {
+  jobs = jobs_of([[11, 21], [11, 22]])
+  expect suggested(space_of([1, 2]), jobs, 1) == [(22, :fits(1, 1)), (21, :fits(0, 0))]
+}
+
+test "in an empty row, the value with the most untried pairs comes first" {
+  jobs = jobs_of([[11, 21], [0, 0]])
+  expect suggested(space_of([2, 2]), jobs, 0) == [(12, :fits(0, 2)), (11, :fits(0, 1))]
+}
+
+test "dead ends and forbidden values come last" {
+  space = space_of([2, 2, 3], [(11, 21), (22, 32), (11, 31)])
+  expect suggested(space, jobs_of([[11, 0, 0]]), 2)
+    == [(33, :fits(1, 4)), (32, :dead_end), (31, :clashes_with(11))]
+}
+
+test "a typo elsewhere in the row doesn't make every value a dead end" {
+  expect suggested(space_of([1, 1, 1]), jobs_of([[11, -1, 0]]), 2) == [(31, :fits(1, 2))]
+}
+
+test "by a plain model, the first suggestion for a valid job gives the most coverage" (
+  world: World,
+) {
+  rows = world.typed_rows()
+  last = rows.last() else return
+  if not world.allows(last) { return }
+  column = each(0..4)
+  totals = suggested(world.space(), world.jobs(), column).map(((id, _)) => {
+    var changed = copy rows
+    changed[rows.size - 1][column] = id
+    world.pairs_tried_by(changed).size
+  })
+
+  expect totals.reversed().is_sorted()
+}
