@@ -1,6 +1,6 @@
 @import "stet/look";
 
-@palette { color: #4b49c8; gray: cool }
+@palette { color: #4b49c8; gray: neutral }
 
 :root {
   --font-size: 15px;
@@ -9,7 +9,7 @@
   --hole: #ffb43a;
 }
 
-body { background: var(--sidebar) }
+html, body { background: var(--sidebar) }
 
 .app { max-width: 104rem; margin-inline: auto; padding: 0 clamp(0.75rem, 2vw, 1.5rem) 2rem }
 
@@ -18,3 +18,31 @@ body { background: var(--sidebar) }
 .top hgroup { display: flex; align-items: baseline; gap: 0.9rem; margin-inline-end: auto }
 .top h1 { margin: 0; font-size: 1.25rem; white-space: nowrap }
 .top p { margin: 0; color: var(--muted-foreground) }
+
+.panel {
+  min-width: 0;
+  padding: 0.9rem 1.1rem;
+  border: 1px solid var(--border);
+  border-radius: var(--panel-radius);
+  background: var(--card);
+}
+
+/* A field that looks like plain text until someone goes near it. */
+input.quiet { width: 100%; min-width: 0; padding-inline: 0.45rem; background: none }
+input.quiet:not(:hover, :focus, [aria-invalid="true"]) { border-color: transparent; box-shadow: none }
+input.quiet[aria-invalid="true"] { color: var(--destructive); background: var(--destructive-soft) }
+
+/* The tables of jobs. */
+.jobs { --row-background: var(--card); margin-inline: 0 }
+.jobs table { width: 100%; margin-inline: 0 }
+.jobs :is(td, th) { padding-inline: 0.6rem }
+.jobs td { height: 2.4rem; padding-block: 0 }
+.jobs td:has(input, button) { padding-inline: 0.1rem; text-overflow: clip }
+.jobs .job-number { color: var(--muted-foreground) }
+.jobs .minutes input { text-align: end }
+.jobs .setting input:placeholder-shown:not(:focus) { border: 1px dashed var(--input) }
+.jobs .pin[aria-pressed="true"] svg { color: var(--primary-text); fill: currentColor }
+.under-table { margin-top: 0.75rem; align-items: center }
+
+.suggestions { min-width: 15rem }
+.suggestions [role="option"] { display: flex; justify-content: space-between; gap: 1.5rem }

@@ -1,4 +1,6 @@
 import icons { Icon }
+import widgets/tooltips
+import ./views/job_table { JobTable }
 import ./views/summary { Summary }
 
 view Page() {
@@ -10,8 +12,10 @@ view Page() {
         <p class="wide-only">"Test every pair of settings, without testing every mix."</p>
       </hgroup>
     </header>
-    <main>
+    <main class="stack">
       <Summary/>
+      <section class="panel"><JobTable/></section>
     </main>
+    <tooltips.Tooltips/>
   </div>
 }

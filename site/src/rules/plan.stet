@@ -19,10 +19,12 @@ pub type Plan {
   claim every setting in @space.settings {
     setting.id < @next_id and every value in setting.values { value.id < @next_id }
   }
+  // allow(slow-guard): A plan has a handful of settings.
   claim every i, setting in @space.settings {
     every j in 0..i { @space.settings[j].id != setting.id }
   }
   claim every job in @jobs { job.id < @next_id and job.cells.size == @space.settings.size }
+  // allow(slow-guard): A plan has some hundreds of jobs at most, and is the person's own.
   claim every i, job in @jobs {
     every j in 0..i { @jobs[j].id != job.id }
   }

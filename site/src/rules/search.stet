@@ -99,7 +99,7 @@ fn search(space: Space, row: [Cell], wanted: Wanted, edit tries_left: Int) -> Ou
 }
 
 // The values that can't coexist with one that's in the row.
-fn barred_values(space: Space, row: [Cell]) -> Set<ValueId> {
+pub fn barred_values(space: Space, row: [Cell]) -> Set<ValueId> {
   claim every id: ValueId {
     result.has(id) == any ban in space.bans {
       (ban.pair.low == id and row.has(:chosen(ban.pair.high)))
@@ -136,6 +136,6 @@ fn tightest_blank(space: Space, row: [Cell], barred: Set<ValueId>) -> Int? {
 
 // A sort key that puts first the value that adds most now, then the one that's most needed later,
 // and then the quickest.
-pub fn preference(value: Value, row: [Cell], wanted: Wanted) -> (Int, Int, Int) {
+fn preference(value: Value, row: [Cell], wanted: Wanted) -> (Int, Int, Int) {
   (-wanted.gain(row, value.id), -wanted.demand_for(value.id), value.extra_minutes)
 }

@@ -1,14 +1,15 @@
 // Ranks the values that could go in one cell, so that those which add coverage come first.
 import ./coverage { Job, sole_pairs }
 import ./search
-import ./space { Space, Value, ValueId }
+import ./space { Cell, Space, Value, ValueId }
 import ./survey { Survey }
 import ./wanted { Wanted }
 
 pub type Fit =
   // `gain` counts the pairs that the value makes with the rest of the row and that no other job
-  // covers. `untried` counts all such pairs that it's in, which is the only guide in an empty row.
-  | fits(gain: Int, untried: Int)
+  // covers, less those that the job would give up with its present value. `reach` counts those that
+  // it could still make with the blank cells.
+  | fits(gain: Int, reach: Int)
   // It's allowed with each of the row's values, but leaves some blank cell with none.
   | dead_end
   | clashes_with(ValueId)
@@ -26,27 +27,45 @@ pub fn suggest(space: Space, wanted: Wanted, job: Job, column: Int) -> List<Sugg
 
   // If the rest of the row has a mistake, that isn't the fault of any value here.
   can_finish = search.finish(space, row, wanted) != :impossible
+  given_up = if space.is_valid(job.cells) and job.cells[column] is :chosen(id) {
+    wanted.gain(row, id)
+  } else {
+    0
+  }
+
   var suggestions = List<Suggestion>()
-  for value in space.settings[column].values.sorted_by(it => search.preference(it, row, wanted)) {
+  for value in space.settings[column].values {
     row[column] = :chosen(value.id)
     fit: Fit = if space.clashes(row).first_where(ban => ban.pair.has(value.id)) is some(ban) {
       :clashes_with(if ban.pair.low == value.id { ban.pair.high } else { ban.pair.low })
     } else if can_finish and search.finish(space, row, wanted) == :impossible {
       :dead_end
     } else {
-      :fits(wanted.gain(row, value.id), wanted.demand_for(value.id))
+      :fits(wanted.gain(row, value.id) - given_up, reach_of(space, wanted, row, value.id))
     }
 
     suggestions.push(Suggestion { value, fit })
   }
 
-  suggestions.sorted_by(suggestion => suggestion.fit.rank())
+  suggestions.sorted_by(it => (it.fit.rank(), it.value.extra_minutes))
 }
 
-fn Fit.rank(self) -> Int {
+fn reach_of(space: Space, wanted: Wanted, row: [Cell], id: ValueId) -> Int {
+  barred = search.barred_values(space, row)
+  var count = 0
+  for column, setting in space.settings {
+    if row[column] != :blank { continue }
+    partners = setting.values.filter(value => not barred.has(value.id))
+    count += wanted.gain(partners.map(value => Cell.chosen(value.id)), id)
+  }
+
+  count
+}
+
+fn Fit.rank(self) -> (Int, Int, Int) {
   match self {
-    :fits(_, _) => 0
-    :dead_end => 1
-    :clashes_with(_) => 2
+    :fits(gain, reach) => (0, -gain, -reach)
+    :dead_end => (1, 0, 0)
+    :clashes_with(_) => (2, 0, 0)
   }
 }

@@ -11,12 +11,12 @@ fn suggested(space: Space, jobs: [Job], column: Int) -> List<(Int, Fit)> {
 test "the value that makes the most new pairs comes first" {
   jobs = jobs_of([[11, 21, 31], [11, 22, 32], [11, 21, 0]])
   expect suggested(space_of([2, 2, 3]), jobs, 2)
-    == [(33, :fits(2, 4)), (32, :fits(1, 2)), (31, :fits(0, 2))]
+    == [(33, :fits(2, 0)), (32, :fits(1, 0)), (31, :fits(0, 0))]
 }
 
-test "a job's present value gets the credit for the pairs that only this job covers" {
+test "the pairs that a job would give up count against another value" {
   jobs = jobs_of([[11, 21], [11, 22]])
-  expect suggested(space_of([1, 2]), jobs, 1) == [(22, :fits(1, 1)), (21, :fits(0, 0))]
+  expect suggested(space_of([1, 2]), jobs, 1) == [(22, :fits(0, 0)), (21, :fits(-1, 0))]
 }
 
 test "in an empty row, the value with the most untried pairs comes first" {
@@ -27,25 +27,29 @@ test "in an empty row, the value with the most untried pairs comes first" {
 test "dead ends and forbidden values come last" {
   space = space_of([2, 2, 3], [(11, 21), (22, 32), (11, 31)])
   expect suggested(space, jobs_of([[11, 0, 0]]), 2)
-    == [(33, :fits(1, 4)), (32, :dead_end), (31, :clashes_with(11))]
+    == [(33, :fits(1, 1)), (32, :dead_end), (31, :clashes_with(11))]
 }
 
 test "a typo elsewhere in the row doesn't make every value a dead end" {
-  expect suggested(space_of([1, 1, 1]), jobs_of([[11, -1, 0]]), 2) == [(31, :fits(1, 2))]
+  expect suggested(space_of([1, 1, 1]), jobs_of([[11, -1, 0]]), 2) == [(31, :fits(1, 0))]
 }
 
-test "by a plain model, the first suggestion for a valid job gives the most coverage" (
+test "by a plain model, a valid job's suggestions say how the coverage would change, best first" (
   world: World,
 ) {
   rows = world.typed_rows()
   last = rows.last() else return
   if not world.allows(last) { return }
   column = each(0..4)
-  totals = suggested(world.space(), world.jobs(), column).map(((id, _)) => {
+  var gains = List<Int>()
+  for (id, fit) in suggested(world.space(), world.jobs(), column) {
     var changed = copy rows
     changed[rows.size - 1][column] = id
-    world.pairs_tried_by(changed).size
-  })
+    expect (fit is :fits(_, _)) == world.allows(changed[rows.size - 1])
+    :fits(gain, _) = fit else continue
+    expect gain == world.pairs_tried_by(changed).size - world.pairs_tried_by(rows).size
+    gains.push(gain)
+  }
 
-  expect totals.reversed().is_sorted()
+  expect gains.reversed().is_sorted()
 }

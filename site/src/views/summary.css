@@ -19,7 +19,7 @@ h2 { font-size: 0.85rem; font-weight: 500; color: var(--muted-foreground) }
 .headline { grid-column: 1; color: var(--muted-foreground); font-variant-numeric: tabular-nums }
 .headline strong { font-size: 1.7rem; letter-spacing: -0.02em; color: var(--foreground) }
 .aside { grid-area: 1 / 2 / 3; align-self: center; gap: 0.15rem; font-size: 0.8rem; color: var(--muted-foreground) }
-.aside .input { width: 6.5rem }
+.aside .input { width: 6.5rem; padding-inline-end: 0.6rem }
 .aside input { min-width: 0; text-align: end }
 .percent { font-size: 1.7rem; font-weight: 600; color: var(--primary-text) }
 .verdict { grid-column: 1 / -1; font-size: 0.875rem }

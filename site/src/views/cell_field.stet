@@ -1,0 +1,126 @@
+// One cell of a job: a field to type a value in, with a list of suggestions under it.
+import browser
+import text_search
+import unicode
+import widgets/combobox
+import ../rules/coverage { Job }
+import ../rules/plan { is_same_name }
+import ../rules/space { Setting }
+import ../rules/suggestions { Fit, Suggestion, suggest, wanted_from }
+import ../state
+
+pub fn focus_cell(job_id: Int, column: Int) { Window.focus("cell-{job_id}-{column}") }
+
+pub view CellField(job: Job, number: Int, column: Int, setting: Setting) {
+  // What has been typed and not yet kept. The plan doesn't change at each key.
+  var typed: Text? = none
+  var is_focused = false
+  var field: HTMLInputElement? = none
+
+  live cell = job.cells.get(column) else :blank
+  live is_wrong = @cell is :unknown(_)
+    or (@cell is :chosen(id) and state.space.clashes(job.cells).any(ban => ban.pair.has(id)))
+  live options = if @is_focused and column < job.cells.size {
+    wanted = wanted_from(state.space, state.surveyed, job)
+    matching(suggest(state.space, wanted, job, column), @typed else "")
+  } else {
+    []
+  }
+
+  // Once something is typed, Enter or Tab takes the best match.
+  live is_searching = @typed is some(text) and not text.is_blank()
+  live list = combobox.choices(
+    @options,
+    mode: if @is_searching { :in_text } else { :suggest },
+    on.pick: keep(value.value.name),
+  )
+
+  fn keep(text: Str) {
+    (job_id, setting_id) = (job.id, setting.id)
+    state.change(plan => plan.type_cell(job_id, setting_id, text))
+    @typed = none
+  }
+
+  fn keep_typed() {
+    if copy @typed is some(text) { keep(text) }
+  }
+
+  fn press(event: KeyEvent) {
+    _ = @list.press(event)
+    if event.key == "Escape" { @typed = none }
+    if event.key == "Enter" {
+      keep_typed()
+      @list.close()
+      focus_cell(job.id, column + 1)
+    }
+  }
+
+  <input
+    id="cell-{job.id}-{column}"
+    class="quiet"
+    role="combobox"
+    aria-label="{setting.name} of job {number}"
+    aria-autocomplete="list"
+    aria-expanded={@list.is_showing}
+    aria-controls={@list.id}
+    aria-activedescendant={@list.active_id}
+    aria-invalid={@is_wrong}
+    autocomplete="off"
+    spellcheck="false"
+    placeholder="Choose"
+    value={@typed else state.space.text_of(@cell)}
+    on.mount={@field = element}
+    on.focus={
+      @is_focused = true
+      @list.open()
+      if @field is some(element) { element.select() }
+    }
+    on.click={@list.open()}
+    on.input={
+      @typed = value
+      @list.start_over()
+    }
+    on.keydown={press(event)}
+    on.blur={
+      keep_typed()
+      @list.close()
+      @is_focused = false
+    }
+  />
+  <combobox.Listbox
+    list={@list}
+    popup_class="suggestions"
+    no_options="That isn't one of this setting's values."
+  >
+    view row(option) {
+      <span class="name">{option.value.name}</span>
+      if @cell == :chosen(option.value.id) and option.fit is :fits(_, _) {
+        <small class="muted">"current"</small>
+      } else {
+        <FitNote fit={option.fit}/>
+      }
+    }
+  </combobox.Listbox>
+}
+
+// A whole name comes before those that merely contain it, so that "3.1" isn't taken for "3.12".
+fn matching(suggestions: [Suggestion], typed: Str) -> List<Suggestion> {
+  suggestions
+    .filter(it => text_search.contains(it.value.name, unicode.trim(typed)))
+    .sorted_by(it => not is_same_name(it.value.name, typed))
+}
+
+view FitNote(fit: Fit) {
+  match fit {
+    :fits(0, 0) => <small class="muted">"no gain"</small>
+    :fits(0, reach) => <small class="muted">
+      "leads to {reach.with_noun("untried pair", "untried pairs")}"
+    </small>
+    :fits(gain, _) if gain < 0 => <small class="muted">
+      "−{(-gain).with_noun("pair", "pairs")}"
+    </small>
+    :fits(gain, _) => <small class="badge success">"+{gain.with_noun("pair", "pairs")}"</small>
+    :dead_end => <small class="warning">"can't be finished"</small>
+    :clashes_with(other) => <small class="danger">"not with {state.space.name_of(other)}"</small>
+  }
+}

@@ -1,0 +1,139 @@
+// The jobs, a row each, with what each one alone contributes.
+import fields
+import icons { Icon }
+import extra/data_table
+import ../rules/coverage { Job, sole_pairs }
+import ../rules/space { Minutes, Setting, Status }
+import ../state
+import ./cell_field { CellField, focus_cell }
+
+// A job as the table has it. The settings' columns differ from plan to plan, so they aren't fields.
+data Line { id: Int, number: Int, status: Status, alone: Int, minutes: Int }
+Line is fields.Fields
+
+// A column for each setting, for any table whose rows are jobs.
+pub fn setting_columns(settings: [Setting]) -> List<data_table.Column> {
+  settings.map(
+    setting => data_table.column(
+      "{setting.id}",
+      setting.name,
+      width: width_for(setting),
+      cell_class: "setting",
+      has_data: false,
+    )
+  )
+}
+
+// Roughly enough pixels for the longest of a setting's names.
+fn width_for(setting: Setting) -> data_table.Width {
+  longest = setting.values.map(value => value.name.char_count()).max() else 0
+  (max(longest, setting.name.char_count()) * 8 + 34).clamp(84, 260)
+}
+
+// The position of the setting that one of those columns shows.
+pub fn column_named(settings: [Setting], field: Str) -> Int? {
+  settings.find_where(setting => "{setting.id}" == field)
+}
+
+pub view JobTable() {
+  live lines = List.filled_by(state.jobs.size, i => Line {
+    id: state.jobs[i].id,
+    number: i + 1,
+    status: state.space.status(state.jobs[i].cells),
+    alone: sole_pairs(state.space, state.surveyed.counts, state.jobs[i]).size,
+    minutes: state.jobs[i].minutes(state.space),
+  })
+
+  live columns = [data_table.column("number", "Job", width: 64, cell_class: "job-number")].list()
+    + setting_columns(state.space.settings)
+    + [
+      data_table.column("alone", "Only here", width: 110, cell_class: "alone"),
+      data_table.column("minutes", "Minutes", width: 88, cell_class: "minutes"),
+      data_table.actions_column("Actions", width: 76),
+    ]
+
+  live table = data_table.table(@lines, line => "{line.id}", @columns, is_paged: false)
+
+  fn add_job() {
+    id = state.change(plan => plan.add_job([]))
+    focus_cell(id, 0)
+  }
+
+  <data_table.Table
+    table={@table}
+    label="Jobs"
+    class="jobs typed"
+    cards={false}
+    empty="There are no jobs yet. Type the first one, or take the proposals below."
+  >
+    view cell(line, field) { <JobCell line={line} field={field}/> }
+  </data_table.Table>
+  <div class="row under-table">
+    <button on.click={add_job()}><Icon name={icons.plus}/>"Add a job"</button>
+    <small class="muted">"“Only here” counts the pairs that no other job tries."</small>
+  </div>
+}
+
+view JobCell(line: Line, field: Str) {
+  job = state.jobs.first_where(it => it.id == line.id) else return
+
+  match field {
+    "number" => "{line.number}"
+    "alone" => <Contribution line={line}/>
+    "minutes" => <MinutesField job={job} number={line.number}/>
+    "actions" => <JobButtons job={job} number={line.number}/>
+    else => if column_named(state.space.settings, field) is some(column) {
+      <CellField
+        job={job}
+        number={line.number}
+        column={column}
+        setting={state.space.settings[column]}
+      />
+    }
+  }
+}
+
+view Contribution(line: Line) {
+  match line.status {
+    :invalid => <span class="badge danger">"Invalid"</span>
+    :unfinished => <span class="badge">"Unfinished"</span>
+    :valid => <span class.muted={line.alone == 0}>{line.alone.with_noun("pair", "pairs")}</span>
+  }
+}
+
+view MinutesField(job: Job, number: Int) {
+  fn set_minutes(minutes: Minutes?) {
+    id = job.id
+    state.change(plan => plan.set_timed_minutes(id, minutes))
+  }
+
+  <input
+    class="quiet"
+    aria-label="Minutes of job {number}"
+    inputmode="numeric"
+    placeholder="~{state.space.estimate(job.cells)}"
+    data-tip="Enter the real time, or leave it blank for the estimate"
+    value={job.timed_minutes}
+    on.change={set_minutes(value)}
+  />
+}
+
+view JobButtons(job: Job, number: Int) {
+  <button
+    class="ghost icon small pin"
+    aria-label="Pin job {number}"
+    aria-pressed={job.is_pinned}
+    data-tip="A pinned job is never offered for removal"
+    on.click={state.change(plan => plan.set_pinned(job.id, not job.is_pinned))}
+  >
+    <Icon name={icons.pin}/>
+  </button>
+  <button
+    class="ghost icon small"
+    aria-label="Delete job {number}"
+    data-tip="Delete"
+    on.click={state.change(plan => plan.remove_job(job.id))}
+  >
+    <Icon name={icons.trash_2}/>
+  </button>
+}

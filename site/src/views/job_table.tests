@@ -1,0 +1,102 @@
+import test_tabs { BrowserTab, css, open_tab }
+import ../helpers { contributions, covered, enter, job_rows, running_time }
+
+with test_tabs
+
+fn suggestions(tab: BrowserTab) -> List<(Text, Text)> {
+  (names, notes) = (tab.texts(css(".suggestions .name")), tab.texts(css(".suggestions small")))
+  List.filled_by(names.size, i => (names[i], notes[i]))
+}
+
+test "each job shows what it alone covers, and the column sorts" {
+  tab = open_tab("/")
+  expect job_rows(tab)[3] == "Linux s390x 3.11 2.2 FITS"
+  expect contributions(tab) == [
+    "1 pair", "4 pairs", "10 pairs", "4 pairs", "10 pairs", "9 pairs", "5 pairs", "4 pairs",
+    "0 pairs", "Invalid",
+  ]
+  tab.click("Only here")
+  expect tab.texts(css("td.job-number"))[..3] == ["9", "10", "1"]
+}
+
+test "suggestions are ranked by the coverage they add, and picking one adds just that" {
+  tab = open_tab("/")
+  tab.click("Format of job 9")
+  expect suggestions(tab)
+    == [("ASDF", "+3 pairs"), ("VOTable", "+2 pairs"), ("HDF5", "+1 pair"), ("FITS", "current")]
+  tab.click(css(".suggestions .name", text: "ASDF"))
+  expect covered(tab) == "67 of 94" and contributions(tab)[8] == "3 pairs"
+  tab.click("Format of job 9")
+  expect suggestions(tab)
+    == [("ASDF", "current"), ("VOTable", "−1 pair"), ("HDF5", "−2 pairs"), ("FITS", "−3 pairs")]
+}
+
+test "suggestions warn of forbidden values and dead ends" {
+  tab = open_tab("/")
+  tab.click("Add a job")
+  enter(tab, "Processor of job 11", "s390x")
+  tab.click("NumPy of job 11")
+  expect suggestions(tab)[2] == ("nightly", "can't be finished")
+  tab.click("Python of job 11")
+  expect suggestions(tab)[1..] == [("3.12", "not with s390x"), ("3.13", "not with s390x")]
+}
+
+test "a job is typed from the keyboard, and earns nothing until it's finished" {
+  tab = open_tab("/")
+  tab.click("Add a job")
+  for (setting, start) in [
+    ("System", "win"), ("Processor", "x"), ("Python", "13"), ("NumPy", "ni"),
+  ] {
+    expect tab.is_focused("{setting} of job 11")
+    enter(tab, "{setting} of job 11", start)
+  }
+
+  expect covered(tab) == "64 of 94" and contributions(tab)[10] == "Unfinished"
+  tab.type("Format of job 11", "as")
+  tab.press("tab")
+  expect job_rows(tab)[10] == "Windows x86-64 3.13 nightly ASDF"
+
+  // The new pairs are Windows with 3.13, and ASDF with each of the other four.
+  expect covered(tab) == "69 of 94" and running_time(tab) == "2 h 41 min"
+}
+
+test "a typo is kept and marked, and takes away the job's coverage until it's mended" {
+  tab = open_tab("/")
+  enter(tab, "System of job 3", "Linxu")
+  expect tab.value("System of job 3") == "Linxu" and contributions(tab)[2] == "Invalid"
+  expect tab.attribute("System of job 3", "aria-invalid") == "true"
+  expect covered(tab) == "54 of 94"
+  enter(tab, "System of job 3", "linux")
+  expect covered(tab) == "64 of 94"
+}
+
+test "both halves of a forbidden pair are marked" {
+  tab = open_tab("/")
+  expect tab.count(css("input[aria-invalid=true]")) == 2
+  expect ["Python", "NumPy"].all(
+    name => tab.attribute("{name} of job 10", "aria-invalid") == "true"
+  )
+}
+
+test "Escape drops what was typed, leaving keeps it, and an emptied cell is blank" {
+  tab = open_tab("/")
+  tab.type("Format of job 1", "hd")
+  tab.press("escape")
+  expect tab.value("Format of job 1") == "FITS"
+  tab.type("Format of job 1", "asdf")
+  tab.focus("Budget in minutes")
+  enter(tab, "System of job 1", "")
+  expect job_rows(tab)[0] == "_ x86-64 3.12 2.2 ASDF"
+}
+
+test "a time that's entered replaces the estimate, and deleting a job takes off its time" {
+  tab = open_tab("/")
+  expect tab.attribute("Minutes of job 4", "placeholder") == "~30"
+  enter(tab, "Minutes of job 4", "45")
+  expect running_time(tab) == "2 h 39 min"
+  enter(tab, "Minutes of job 4", "-5")
+  expect running_time(tab) == "2 h 39 min"
+  tab.click("Delete job 4")
+  expect running_time(tab) == "1 h 54 min" and covered(tab) == "60 of 94"
+  expect job_rows(tab)[3] == "macOS arm64 3.12 1.26 ASDF"
+}
