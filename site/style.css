@@ -46,3 +46,28 @@ input.quiet[aria-invalid="true"] { color: var(--destructive); background: var(--
 
 .suggestions { min-width: 15rem }
 .suggestions [role="option"] { display: flex; justify-content: space-between; gap: 1.5rem }
+
+.panel > header { display: flex; flex-wrap: wrap; align-items: center; justify-content: space-between; gap: 0.5rem 1rem }
+.panel h2 { display: flex; align-items: center; gap: 0.45rem; margin: 0; font-size: 1.05rem }
+.panel h2 svg { color: var(--primary-text) }
+.panel hgroup p { margin: 0.15rem 0 0; color: var(--muted-foreground) }
+.panel.stack { --gap: 0.75rem }
+
+/* A sentence about the plan, often with a button that acts on it. */
+.note {
+  display: flex;
+  align-items: center;
+  gap: 0.6rem;
+  min-height: 2.6rem;
+  padding: 0.35rem 0.5rem 0.35rem 0.75rem;
+  border-radius: var(--radius);
+  background: var(--muted);
+  font-size: 0.93rem;
+}
+
+.note p { flex: 1; margin: 0; overflow-wrap: anywhere }
+.note > svg, .note button { flex: none }
+.note button { border: 1px solid var(--border); background: var(--card) }
+.note button:hover { background: var(--secondary) }
+.note.caution { background: var(--warning-soft) }
+.note.caution > svg { color: var(--warning) }

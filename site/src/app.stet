@@ -1,6 +1,8 @@
 import icons { Icon }
+import widgets/toasts
 import widgets/tooltips
 import ./views/job_table { JobTable }
+import ./views/proposed { Proposed }
 import ./views/summary { Summary }
 
 view Page() {
@@ -15,7 +17,9 @@ view Page() {
     <main class="stack">
       <Summary/>
       <section class="panel"><JobTable/></section>
+      <Proposed/>
     </main>
+    <toasts.ToastList/>
     <tooltips.Tooltips/>
   </div>
 }

@@ -22,3 +22,32 @@ pub fn enter(tab: BrowserTab, label: Str, text: Str) {
   tab.type(label, text)
   tab.press("enter")
 }
+
+// The example's forbidden pairs, written out again so that the tests don't take the page's word.
+pub const forbidden: List<Text> = [
+  "macOS s390x", "Windows s390x", "Windows arm64", "s390x 3.12", "s390x 3.13", "3.13 1.26",
+  "3.11 nightly",
+]
+
+// A row's pairs, each as two names with a space between them.
+pub fn pairs_of(row: Str) -> List<Text> {
+  names = row.split(' ').list()
+  var pairs = List<Text>()
+  for i, name in names {
+    for other in names[i + 1..] { pairs.push("{name} {other}") }
+  }
+
+  pairs
+}
+
+pub fn is_allowed(row: Str) -> Bool {
+  not row.contains("_") and not pairs_of(row).any(pair => forbidden.has(pair))
+}
+
+pub fn pairs_tried(rows: [Text]) -> Set<Text> {
+  Set.of(rows.filter(row => is_allowed(row)).flat_map(row => pairs_of(row)))
+}
+
+pub fn proposal_rows(tab: BrowserTab) -> List<Text> {
+  tab.texts(css(".proposed td.setting")).chunks(5).map(cells => cells.join(" "))
+}

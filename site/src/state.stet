@@ -2,6 +2,7 @@
 import storage
 import ./example { example_plan }
 import ./rules/plan { Plan }
+import ./rules/proposals { propose }
 import ./rules/survey { Survey, possible_pairs }
 
 live store = storage.slot("plan", example_plan())
@@ -14,6 +15,7 @@ pub live jobs = @current.jobs
 live possible = possible_pairs(@space)
 
 pub live surveyed = Survey(@space, @possible, @jobs)
+pub live proposals = propose(@space, @jobs, @surveyed.untried)
 pub live total_minutes = @current.total_minutes()
 
 // Every change to the plan goes through here.

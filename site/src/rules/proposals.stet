@@ -50,6 +50,11 @@ pub fn fitting(proposals: [Proposal], minutes_left: Int) -> List<Proposal> {
   taken
 }
 
+// How many of the untried pairs these proposals cover between them.
+pub fn covered_by(proposals: [Proposal], untried: Set<Pair>) -> Int {
+  untried.count(pair => proposals.any(proposal => pair.is_in(proposal.cells)))
+}
+
 fn gain_of(row: Row, untried: Set<Pair>) -> Int { pairs_in(row).count(pair => untried.has(pair)) }
 
 fn covering_rows(space: Space, untried: Set<Pair>) -> List<Row> {

@@ -1,0 +1,107 @@
+// The extra jobs that would try the untried pairs.
+import fields
+import icons { Icon }
+import extra/data_table
+import widgets/toasts
+import ../rules/proposals { Proposal, covered_by, fitting }
+import ../state
+import ../words { duration }
+import ./job_table { column_named, setting_columns }
+
+data Line { number: Int, gain: Int, minutes: Int }
+Line is fields.Fields
+
+fn accept(proposals: List<Proposal>) {
+  state.change(plan => for proposal in proposals { plan.add_job(proposal.cells) })
+  toasts.show("Added {proposals.size.with_noun("job", "jobs")}.", kind: :success)
+}
+
+fn minutes_of(proposals: [Proposal]) -> Int { proposals.sum(proposal => proposal.minutes) }
+
+// As in "3 more jobs would try 12 of the 30 untried pairs, in 45 min."
+fn effect_of(proposals: [Proposal]) -> Text {
+  (gained, untried) = (covered_by(proposals, state.surveyed.untried), state.surveyed.untried.size)
+  pairs = if gained < untried {
+    "{gained} of the {untried} untried pairs"
+  } else {
+    "every untried pair"
+  }
+
+  "{proposals.size.with_noun("more job", "more jobs")} would cover {pairs}, in about {duration(minutes_of(proposals))}."
+}
+
+pub view Proposed() {
+  live all = state.proposals
+  live minutes_left = state.current.budget.map(budget => budget - state.total_minutes)
+  live affordable = if @minutes_left is some(left) { fitting(@all, left) } else { @all }
+
+  if @all.is_empty() { return }
+  <section class="panel stack proposed" aria-label="Proposed jobs">
+    <header>
+      <hgroup>
+        <h2><Icon name={icons.sparkles}/>"Proposed jobs"</h2>
+        <p class="effect">{effect_of(@all)}</p>
+      </hgroup>
+      <button class="primary" on.click={accept(@all)}>
+        if @all.size == 1 { "Add it" } else { "Add all {@all.size}" }
+      </button>
+    </header>
+    if @minutes_left is some(left) and @affordable.size < @all.size {
+      <div class="note caution">
+        <Icon name={icons.timer}/>
+        <p>
+          "That would be {duration(minutes_of(@all) - left)} over budget. "
+          if not @affordable.is_empty() { "Within it, {effect_of(@affordable)}" }
+        </p>
+        if not @affordable.is_empty() {
+          <button class="small" on.click={accept(@affordable)}>"Add what fits"</button>
+        }
+      </div>
+    }
+    <ProposalTable proposals={@all}/>
+  </section>
+}
+
+view ProposalTable(proposals: List<Proposal>) {
+  live lines = List.filled_by(proposals.size, i => Line {
+    number: i + 1,
+    gain: proposals[i].gain,
+    minutes: proposals[i].minutes,
+  })
+
+  live columns = [data_table.column("number", "No.", width: 64, cell_class: "job-number")].list()
+    + setting_columns(state.space.settings)
+    + [
+      data_table.column("gain", "Would add", width: 110, cell_class: "gain"),
+      data_table.column("minutes", "Minutes", width: 88, cell_class: "minutes"),
+      data_table.actions_column("Actions", width: 76),
+    ]
+
+  live table = data_table.table(@lines, line => "{line.number}", @columns, is_paged: false)
+
+  <data_table.Table table={@table} label="Proposals" class="jobs" cards={false}>
+    view cell(line, field) {
+      if proposals.get(line.number - 1) is some(proposal) {
+        <ProposalCell proposal={proposal} number={line.number} field={field}/>
+      }
+    }
+  </data_table.Table>
+}
+
+view ProposalCell(proposal: Proposal, number: Int, field: Str) {
+  match field {
+    "number" => "{number}"
+    "gain" => "{proposal.gain.with_noun("pair", "pairs")}"
+    "minutes" => "~{proposal.minutes}"
+    "actions" => <button
+      class="small"
+      aria-label="Add proposal {number}"
+      on.click={accept([proposal])}
+    >
+      "Add"
+    </button>
+    else => if column_named(state.space.settings, field) is some(column) {
+      {state.space.text_of(proposal.cells.get(column) else :blank)}
+    }
+  }
+}

@@ -1,0 +1,61 @@
+import test_tabs { css, open_tab }
+import ../helpers { covered, enter, is_allowed, job_rows, pairs_tried, proposal_rows, running_time }
+
+with test_tabs
+
+fn estimate(row: Str) -> Int {
+  slow = [("macOS", 4), ("Windows", 6), ("s390x", 22), ("nightly", 3), ("HDF5", 2)]
+  8 + slow.sum(((name, minutes)) => if row.contains(name) { minutes } else { 0 })
+}
+
+test "each proposal is allowed, and shows what it would add and how long it would take" {
+  tab = open_tab("/")
+  (jobs, proposed) = (job_rows(tab), proposal_rows(tab))
+  expect not proposed.is_empty() and proposed.all(row => is_allowed(row))
+  expect tab.texts(css("td.gain"))
+    == proposed.map(row => (pairs_tried(jobs + [row]).size - 64).with_noun("pair", "pairs"))
+  expect tab.texts(css(".proposed td.minutes")) == proposed.map(row => "~{estimate(row)}")
+}
+
+test "adding them all covers every pair, in the time that was promised" {
+  tab = open_tab("/")
+  (jobs, proposed) = (job_rows(tab), proposal_rows(tab))
+  minutes = proposed.sum(row => estimate(row))
+  expect tab.texts(css(".effect"))
+    == ["{proposed.size} more jobs would cover every untried pair, in about {duration(minutes)}."]
+  tab.click("Add all {proposed.size}")
+  expect job_rows(tab) == jobs + proposed and pairs_tried(jobs + proposed).size == 94
+  expect covered(tab) == "94 of 94" and running_time(tab) == duration(144 + minutes)
+  expect tab.is_visible("Every possible pair is tried") and proposal_rows(tab).is_empty()
+}
+
+test "one proposal can be added by itself" {
+  tab = open_tab("/")
+  (jobs, second) = (job_rows(tab), proposal_rows(tab)[1])
+  tab.click("Add proposal 2")
+  expect job_rows(tab) == jobs + [second]
+  expect not proposal_rows(tab).has(second)
+}
+
+test "when they don't all fit, the page says by how much, and adds those that do" {
+  tab = open_tab("/")
+  enter(tab, "Budget in minutes", "200")
+  over = 144 + proposal_rows(tab).sum(row => estimate(row)) - 200
+  said = tab.texts(css(".caution p"))
+  tab.click("Add what fits")
+  added = job_rows(tab)[10..].list()
+  (gained, minutes) = (pairs_tried(job_rows(tab)).size - 64, added.sum(row => estimate(row)))
+  expect 0 < minutes <= 56
+  expect said == [
+    "That would be {duration(over)} over budget. Within it, {added.size} more jobs would cover "
+      + "{gained} of the 30 untried pairs, in about {minutes} min.",
+  ]
+}
+
+test "there's no warning when the proposals just fit, and nothing to add when none does" {
+  tab = open_tab("/")
+  enter(tab, "Budget in minutes", "{144 + proposal_rows(tab).sum(row => estimate(row))}")
+  expect tab.count(css(".caution")) == 0
+  enter(tab, "Budget in minutes", "100")
+  expect tab.count(css(".caution")) == 1 and not tab.is_visible("Add what fits")
+}
