@@ -42,7 +42,7 @@ input.quiet[aria-invalid="true"] { color: var(--destructive); background: var(--
 .jobs .minutes input { text-align: end }
 .jobs .setting input:placeholder-shown:not(:focus) { border: 1px dashed var(--input) }
 .jobs .pin[aria-pressed="true"] svg { color: var(--primary-text); fill: currentColor }
-.under-table { margin-top: 0.75rem; align-items: center }
+.under-table { align-items: center }
 
 .suggestions { min-width: 15rem }
 .suggestions [role="option"] { display: flex; justify-content: space-between; gap: 1.5rem }
@@ -69,5 +69,9 @@ input.quiet[aria-invalid="true"] { color: var(--destructive); background: var(--
 .note > svg, .note button { flex: none }
 .note button { border: 1px solid var(--border); background: var(--card) }
 .note button:hover { background: var(--secondary) }
+.note.mistake { background: var(--destructive-soft) }
+.note.mistake > svg { color: var(--destructive) }
+.note.saving { background: var(--selected) }
+.note.saving > svg { color: var(--primary-text) }
 .note.caution { background: var(--warning-soft) }
 .note.caution > svg { color: var(--warning) }

@@ -1,6 +1,7 @@
 import icons { Icon }
 import widgets/toasts
 import widgets/tooltips
+import ./views/job_notes { JobNotes }
 import ./views/job_table { JobTable }
 import ./views/proposed { Proposed }
 import ./views/summary { Summary }
@@ -16,7 +17,7 @@ view Page() {
     </header>
     <main class="stack">
       <Summary/>
-      <section class="panel"><JobTable/></section>
+      <section class="panel stack"><JobTable/><JobNotes/></section>
       <Proposed/>
     </main>
     <toasts.ToastList/>

@@ -2,9 +2,11 @@
 // A change that names something which has gone, as it may have in another tab, does nothing.
 import json { Json }
 import unicode
-import ./coverage { Job }
+import ./coverage { Job, pairs_in, tally }
+import ./search
 import ./space { Ban, Cell, Minutes, Pair, Row, Setting, Space, Value, ValueId }
 import ./trimming { trimmed }
+import ./wanted { Wanted }
 
 part plan_settings
 
@@ -59,6 +61,23 @@ pub fn Plan.set_timed_minutes(edit self, id: Int, minutes: Minutes?) {
 
 pub fn Plan.set_pinned(edit self, id: Int, is_pinned: Bool) {
   @jobs[@position_of(id) else return].is_pinned = is_pinned
+}
+
+// Finishes each job that can be finished, with the values that add the most coverage.
+pub fn Plan.fill_blanks(edit self) {
+  claim @space == old @space and @jobs.size == old @jobs.size
+  claim every i, job in old @jobs {
+    @jobs[i] == job or search.finishes(@space, @jobs[i].cells, job.cells)
+  }
+
+  counts = tally(@space, @jobs)
+  var untried = Set.of(@space.all_pairs().filter(pair => not counts.has(pair)))
+  for edit job in @jobs {
+    if not job.cells.has(:blank) { continue }
+    :found(cells) = search.finish(@space, job.cells, Wanted(copy untried)) else continue
+    untried.remove_all(pairs_in(cells))
+    job.cells = cells
+  }
 }
 
 // The jobs that `remove_spare_jobs` would remove.

@@ -87,6 +87,15 @@ test "a pair is forbidden once, and never within one setting" {
   expect plan.space.bans.is_empty()
 }
 
+test "blanks are filled with what's untried, and a job that can't be finished is left" {
+  var plan = small_plan()
+  plan.forbid(plan.pair_of("macOS", "HDF5"))
+  for texts in [["Linux", "FITS"], ["", "FITS"], ["", ""], ["typo", ""]] { plan.type_job(texts) }
+  plan.fill_blanks()
+  expect plan.shown()
+    == ["Linux/FITS valid", "macOS/FITS valid", "Linux/HDF5 valid", "typo/ invalid"]
+}
+
 test "the total has every job's time, valid or not" {
   var plan = small_plan()
   plan.set_base_minutes(10)

@@ -190,6 +190,15 @@ pub fn Space.estimate(self, row: [Cell]) -> Int {
   minutes
 }
 
+// A pair's values in the order of their settings.
+pub fn Space.in_order(self, pair: Pair) -> (ValueId, ValueId) {
+  if (@column_of(pair.low) else 0) <= (@column_of(pair.high) else 0) {
+    (pair.low, pair.high)
+  } else {
+    (pair.high, pair.low)
+  }
+}
+
 // What a cell shows.
 pub fn Space.text_of(self, cell: Cell) -> Text {
   match cell {

@@ -51,7 +51,7 @@ pub view CellField(job: Job, number: Int, column: Int, setting: Setting) {
     if event.key == "Enter" {
       keep_typed()
       @list.close()
-      focus_cell(job.id, column + 1)
+      if column + 1 < job.cells.size { focus_cell(job.id, column + 1) }
     }
   }
 

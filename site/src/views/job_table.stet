@@ -97,6 +97,9 @@ view Contribution(line: Line) {
   match line.status {
     :invalid => <span class="badge danger">"Invalid"</span>
     :unfinished => <span class="badge">"Unfinished"</span>
+    :valid if state.spare.any(job => job.id == line.id) => <span class="badge primary">
+      "Spare"
+    </span>
     :valid => <span class.muted={line.alone == 0}>{line.alone.with_noun("pair", "pairs")}</span>
   }
 }

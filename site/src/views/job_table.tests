@@ -13,7 +13,7 @@ test "each job shows what it alone covers, and the column sorts" {
   expect job_rows(tab)[3] == "Linux s390x 3.11 2.2 FITS"
   expect contributions(tab) == [
     "1 pair", "4 pairs", "10 pairs", "4 pairs", "10 pairs", "9 pairs", "5 pairs", "4 pairs",
-    "0 pairs", "Invalid",
+    "Spare", "Invalid",
   ]
   tab.click("Only here")
   expect tab.texts(css("td.job-number"))[..3] == ["9", "10", "1"]

@@ -1,0 +1,116 @@
+// What there is to say about the jobs: which earn no coverage and why, and which can be removed.
+import icons { Icon }
+import unicode
+import widgets/toasts
+import ../rules/coverage { Job }
+import ../rules/search
+import ../rules/space { Setting }
+import ../rules/wanted { Wanted }
+import ../state
+import ../words { duration, job_list, jobs_that }
+import ./names { PairName }
+
+pub view JobNotes() {
+  <Clashes/>
+  for column, setting in state.space.settings { <UnknownValues column={column} setting={setting}/> }
+  <Unfinished/>
+  <Spare/>
+}
+
+view Clashes() {
+  for i, ban in state.space.bans key i {
+    numbers = state.numbers_where(job => ban.pair.is_in(job.cells))
+    if numbers.is_empty() { continue }
+    <div class="note mistake">
+      <Icon name={icons.ban}/>
+      <p>
+        "{jobs_that(numbers, "has", "have")} "
+        <PairName pair={ban.pair}/>
+        ", which is forbidden. "
+        <span class="muted">{ban.reason}</span>
+      </p>
+    </div>
+  }
+}
+
+// The job numbers for each text in a column that names none of its values.
+fn unknown_names(jobs: [Job], column: Int) -> List<(Text, List<Int>)> {
+  var found = Map<Text, (Text, List<Int>)>()
+  for i, job in jobs {
+    if job.cells.get(column) is some(:unknown(name)) {
+      found.get_or_insert(unicode.name_key(name), (name, [])).1.push(i + 1)
+    }
+  }
+
+  found.values()
+}
+
+view UnknownValues(column: Int, setting: Setting) {
+  for (name, numbers) in unknown_names(state.jobs, column) key name {
+    <div class="note mistake">
+      <Icon name={icons.circle_alert}/>
+      <p>"{jobs_that(numbers, "has", "have")} “{name}”, which isn't a value of {setting.name}."</p>
+      <button
+        class="small"
+        aria-label="Add {name} to {setting.name}"
+        on.click={state.change(plan => plan.add_value(setting.id, name))}
+      >
+        "Make it one"
+      </button>
+    </div>
+  }
+}
+
+fn is_unfinished(job: Job) -> Bool { state.space.status(job.cells) == :unfinished }
+
+fn can_finish(job: Job) -> Bool {
+  search.finish(state.space, job.cells, Wanted(Set())) is :found(_)
+}
+
+view Unfinished() {
+  live open = state.numbers_where(job => is_unfinished(job) and can_finish(job))
+  live stuck = state.numbers_where(job => is_unfinished(job) and not can_finish(job))
+
+  if not @open.is_empty() {
+    <div class="note">
+      <Icon name={icons.pencil}/>
+      <p>
+        "{jobs_that(@open, "is unfinished, and earns", "are unfinished, and earn")} no coverage yet."
+      </p>
+      <button class="small" on.click={state.change(plan => plan.fill_blanks())}>
+        "Fill in the blanks"
+      </button>
+    </div>
+  }
+  if not @stuck.is_empty() {
+    <div class="note mistake">
+      <Icon name={icons.circle_alert}/>
+      <p>"{jobs_that(@stuck, "has", "have")} blanks that no allowed values were found for."</p>
+    </div>
+  }
+}
+
+view Spare() {
+  live numbers = state.numbers_where(job => state.spare.has(job))
+  live saving = duration(state.spare.sum(job => job.minutes(state.space)))
+
+  fn remove() {
+    count = @numbers.size
+    state.change(plan => plan.remove_spare_jobs())
+    toasts.show("Removed {count.with_noun("job", "jobs")}, and lost no coverage.", kind: :success)
+  }
+
+  if @numbers.is_empty() { return }
+  <div class="note saving">
+    <Icon name={icons.scissors}/>
+    if @numbers.size == 1 {
+      <p>"{job_list(@numbers)} is spare. Removing it saves {@saving} and loses no pair."</p>
+      <button class="small" on.click={remove()}>"Remove it"</button>
+    } else {
+      <p>
+        "{job_list(@numbers)} are spare. Removing them together saves {@saving} and loses no pair."
+      </p>
+      <button class="small" on.click={remove()}>"Remove all {@numbers.size}"</button>
+    }
+  </div>
+}

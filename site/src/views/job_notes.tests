@@ -1,0 +1,69 @@
+import test_tabs { BrowserTab, css, open_tab }
+import ../helpers { contributions, covered, enter, job_rows, pairs_tried, running_time }
+
+with test_tabs
+
+fn notes(tab: BrowserTab, kind: Str) -> List<Text> { tab.texts(css(".note.{kind} p")) }
+
+test "a forbidden pair is explained, until the job is mended" {
+  tab = open_tab("/")
+  expect notes(tab, "mistake") == [
+    "Job 10 has Python 3.13 with NumPy 1.26, which is forbidden. NumPy 1.26 has no wheels for 3.13",
+  ]
+  enter(tab, "NumPy of job 10", "2.2")
+  expect notes(tab, "mistake").is_empty()
+  expect covered(tab) == "{pairs_tried(job_rows(tab)).size} of 94"
+}
+
+test "a name that's new can be made a value, for every job that has it" {
+  tab = open_tab("/")
+  enter(tab, "Format of job 2", "Zarr")
+  enter(tab, "Format of job 9", "zarr")
+  expect notes(tab, "mistake")[1..] == ["Jobs 2 and 9 have “Zarr”, which isn't a value of Format."]
+  tab.click("Add Zarr to Format")
+  expect notes(tab, "mistake").size == 1 and tab.value("Format of job 9") == "Zarr"
+  expect covered(tab) == "{pairs_tried(job_rows(tab)).size} of 106"
+}
+
+test "blanks are filled with allowed values, and a dead end is pointed out" {
+  tab = open_tab("/")
+  for number in [11, 12] {
+    tab.click("Add a job")
+    enter(tab, "Processor of job {number}", "s390x")
+  }
+
+  enter(tab, "NumPy of job 12", "nightly")
+  tab.press("escape")
+  expect tab.is_visible("Job 11 is unfinished, and earns no coverage yet.")
+  expect notes(tab, "mistake")[1..] == ["Job 12 has blanks that no allowed values were found for."]
+  tab.click("Fill in the blanks")
+  expect job_rows(tab)[10..] == ["Linux s390x 3.11 1.26 VOTable", "_ s390x _ nightly _"]
+}
+
+test "a spare job is removed with no loss, unless it's pinned" {
+  tab = open_tab("/")
+  expect notes(tab, "saving") == ["Job 9 is spare. Removing it saves 14 min and loses no pair."]
+  tab.click("Pin job 9")
+  expect notes(tab, "saving").is_empty() and contributions(tab)[8] == "0 pairs"
+  tab.click("Pin job 9")
+  tab.click("Remove it")
+  expect covered(tab) == "64 of 94" and running_time(tab) == "2 h 10 min"
+}
+
+test "of two jobs that each add nothing, only one is removed if the other is then needed" {
+  tab = open_tab("/")
+  before = job_rows(tab)
+  tab.click("Add a job")
+  for (setting, name) in [
+    ("System", "Linux"), ("Processor", "s390x"), ("Python", "3.11"), ("NumPy", "2.2"),
+    ("Format", "FITS"),
+  ] {
+    enter(tab, "{setting} of job 11", name)
+  }
+
+  expect contributions(tab)[3] == "0 pairs" and contributions(tab)[10] == "Spare"
+  expect notes(tab, "saving")
+    == ["Jobs 9 and 11 are spare. Removing them together saves 44 min and loses no pair."]
+  tab.click("Remove all 2")
+  expect job_rows(tab) == before[..8] + before[9..] and covered(tab) == "64 of 94"
+}
