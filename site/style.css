@@ -19,6 +19,13 @@ html, body { background: var(--sidebar) }
 .top h1 { margin: 0; font-size: 1.25rem; white-space: nowrap }
 .top p { margin: 0; color: var(--muted-foreground) }
 
+.workspace { display: grid; grid-template-columns: minmax(0, 1fr); align-items: start; gap: 1rem }
+.workspace > .stack { --gap: 1rem; min-width: 0 }
+
+@media screen and (min-width: 70rem) {
+  .workspace { grid-template-columns: minmax(0, 1fr) clamp(22rem, 33%, 36rem) }
+}
+
 .panel {
   min-width: 0;
   padding: 0.9rem 1.1rem;
@@ -42,6 +49,7 @@ input.quiet[aria-invalid="true"] { color: var(--destructive); background: var(--
 .jobs .minutes input { text-align: end }
 .jobs .setting input:placeholder-shown:not(:focus) { border: 1px dashed var(--input) }
 .jobs .pin[aria-pressed="true"] svg { color: var(--primary-text); fill: currentColor }
+.jobs tr.has-pair { --row-background: var(--selected) }
 .under-table { align-items: center }
 
 .suggestions { min-width: 15rem }

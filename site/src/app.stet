@@ -4,6 +4,7 @@ import widgets/tooltips
 import ./views/job_notes { JobNotes }
 import ./views/job_table { JobTable }
 import ./views/proposed { Proposed }
+import ./views/sky { Sky }
 import ./views/summary { Summary }
 
 view Page() {
@@ -15,10 +16,13 @@ view Page() {
         <p class="wide-only">"Test every pair of settings, without testing every mix."</p>
       </hgroup>
     </header>
-    <main class="stack">
-      <Summary/>
-      <section class="panel stack"><JobTable/><JobNotes/></section>
-      <Proposed/>
+    <main class="workspace">
+      <div class="stack">
+        <Summary/>
+        <section class="panel stack"><JobTable/><JobNotes/></section>
+        <Proposed/>
+      </div>
+      <Sky/>
     </main>
     <toasts.ToastList/>
     <tooltips.Tooltips/>

@@ -77,9 +77,7 @@ pub fn Plan.set_base_minutes(edit self, minutes: Minutes) { @space.base_minutes 
 
 // Forbids two values of different settings, or changes the reason if they're forbidden already.
 pub fn Plan.forbid(edit self, pair: Pair, reason: Str = "") {
-  low_column = @space.column_of(pair.low) else return
-  high_column = @space.column_of(pair.high) else return
-  if low_column == high_column { return }
+  if not @space.has_pair(pair) { return }
   ban = Ban { pair, reason: unicode.trim(reason) }
   if @space.bans.find_where(other => other.pair == pair) is some(position) {
     @space.bans[position] = ban

@@ -176,6 +176,11 @@ pub fn Space.value(self, id: ValueId) -> read Value? {
   @settings[try @column_of(id)].values.first_where(value => value.id == id)
 }
 
+// Whether both of a pair's values exist, in different settings.
+pub fn Space.has_pair(self, pair: Pair) -> Bool {
+  @column_of(pair.low) is some(low) and @column_of(pair.high) is some(high) and low != high
+}
+
 pub fn Space.ban_on(self, pair: Pair) -> read Ban? { @bans.first_where(ban => ban.pair == pair) }
 
 // How long a row should take to run: the base time, plus what each of its values adds.

@@ -2,6 +2,7 @@
 import fields
 import icons { Icon }
 import extra/data_table
+import ../attention
 import ../rules/coverage { Job, sole_pairs }
 import ../rules/space { Minutes, Setting, Status }
 import ../state
@@ -66,12 +67,29 @@ pub view JobTable() {
     cards={false}
     empty="There are no jobs yet. Type the first one, or take the proposals below."
   >
-    view cell(line, field) { <JobCell line={line} field={field}/> }
+    view row(index, row) {
+      <data_table.TableRow
+        table={@table}
+        index={index}
+        row={row}
+        cell={JobCell}
+        class.has-pair={has_selected_pair(row.record.id)}
+        on.pointerenter={attention.point_at(:job(row.record.id))}
+        on.pointerleave={attention.point_at(none)}
+        on.focusin={attention.focus_on(:job(row.record.id))}
+        on.focusout={attention.focus_on(none)}
+      />
+    }
   </data_table.Table>
   <div class="row under-table">
     <button on.click={add_job()}><Icon name={icons.plus}/>"Add a job"</button>
     <small class="muted">"“Only here” counts the pairs that no other job tries."</small>
   </div>
+}
+
+fn has_selected_pair(job_id: Int) -> Bool {
+  pair = attention.pair else return false
+  state.jobs.any(job => job.id == job_id and job.covers(state.space, pair))
 }
 
 view JobCell(line: Line, field: Str) {

@@ -3,6 +3,7 @@ import fields
 import icons { Icon }
 import extra/data_table
 import widgets/toasts
+import ../attention
 import ../rules/proposals { Proposal, covered_by, fitting }
 import ../state
 import ../words { duration }
@@ -80,22 +81,31 @@ view ProposalTable(proposals: List<Proposal>) {
   live table = data_table.table(@lines, line => "{line.number}", @columns, is_paged: false)
 
   <data_table.Table table={@table} label="Proposals" class="jobs" cards={false}>
-    view cell(line, field) {
-      if proposals.get(line.number - 1) is some(proposal) {
-        <ProposalCell proposal={proposal} number={line.number} field={field}/>
-      }
+    view row(index, row) {
+      <data_table.TableRow
+        table={@table}
+        index={index}
+        row={row}
+        cell={ProposalCell}
+        on.pointerenter={attention.point_at(:proposal(row.record.number))}
+        on.pointerleave={attention.point_at(none)}
+        on.focusin={attention.focus_on(:proposal(row.record.number))}
+        on.focusout={attention.focus_on(none)}
+      />
     }
   </data_table.Table>
 }
 
-view ProposalCell(proposal: Proposal, number: Int, field: Str) {
+view ProposalCell(line: Line, field: Str) {
+  proposal = state.proposals.get(line.number - 1) else return
+
   match field {
-    "number" => "{number}"
+    "number" => "{line.number}"
     "gain" => "{proposal.gain.with_noun("pair", "pairs")}"
     "minutes" => "~{proposal.minutes}"
     "actions" => <button
       class="small"
-      aria-label="Add proposal {number}"
+      aria-label="Add proposal {line.number}"
       on.click={accept([proposal])}
     >
       "Add"
