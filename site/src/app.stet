@@ -1,21 +1,36 @@
-import icons { Icon }
+import widgets/shortcuts
 import widgets/toasts
 import widgets/tooltips
+import ./state
 import ./views/job_notes { JobNotes }
 import ./views/job_table { JobTable }
 import ./views/proposed { Proposed }
 import ./views/sky { Sky }
 import ./views/summary { Summary }
+import ./views/top_bar { TopBar }
+
+type Command = undo | redo
+
+const commands: List<shortcuts.Command<Command>> = [
+  shortcuts.Command { id: Command.undo, label: "Undo", keys: "mod+z" },
+  shortcuts.Command { id: Command.redo, label: "Redo", keys: "mod+shift+z" },
+]
+
+fn run(command: Command) {
+  match command {
+    :undo => state.step_back()
+    :redo => state.step_forward()
+  }
+}
 
 view Page() {
-  <div class="app">
-    <header class="top">
-      <Icon name={icons.telescope}/>
-      <hgroup>
-        <h1>"Coverage Grid"</h1>
-        <p class="wide-only">"Test every pair of settings, without testing every mix."</p>
-      </hgroup>
-    </header>
+  var listener = shortcuts.Listener()
+
+  <div
+    class="app"
+    on.keydown={if @listener.press(event, commands) is some(command) { run(command) }}
+  >
+    <TopBar/>
     <main class="workspace">
       <div class="stack">
         <Summary/>

@@ -1,4 +1,5 @@
-import test_tabs { css, open_tab }
+import test_tabs { becomes_true, css, open_tab }
+import ./helpers { covered, enter, job_rows }
 
 with test_tabs
 
@@ -23,4 +24,36 @@ test "the running time is held against the budget, which is kept after a reload"
 
   tab.reload()
   expect tab.value("Budget in minutes") == "143"
+}
+
+test "changes are undone and redone one at a time, by button or by key" {
+  tab = open_tab("/")
+  before = job_rows(tab)
+  expect tab.is_disabled("Undo")
+  enter(tab, "Format of job 9", "ASDF")
+  tab.click("Delete job 3")
+  expect covered(tab) == "57 of 94"
+  tab.click("Undo")
+  expect covered(tab) == "67 of 94"
+  tab.press("ctrl+z")
+  expect job_rows(tab) == before and tab.is_disabled("Undo")
+  tab.press("ctrl+shift+z")
+  tab.click("Redo")
+  expect covered(tab) == "57 of 94" and tab.is_disabled("Redo")
+}
+
+test "retyping the same value isn't a step to undo" {
+  tab = open_tab("/")
+  enter(tab, "Format of job 9", "fits")
+  expect tab.value("Format of job 9") == "FITS" and tab.is_disabled("Undo")
+}
+
+test "two tabs share the plan, and neither can undo the other's work" {
+  (first, second) = (open_tab("/"), open_tab("/"))
+  first.type("Format of job 9", "ASDF")
+  first.press("enter")
+  first.type("System of job 3", "mac")
+  second.click("Delete job 3")
+  expect becomes_true(5s, () => covered(first) == "57 of 94")
+  expect first.is_disabled("Undo") and job_rows(first) == job_rows(second)
 }

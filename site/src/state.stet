@@ -1,12 +1,16 @@
 // The plan, which is saved in the browser, and all that follows from it.
 import storage
+import extra/undo
 import ./example { example_plan }
 import ./rules/coverage { Job }
 import ./rules/plan { Plan }
 import ./rules/proposals { propose }
 import ./rules/survey { Survey, possible_pairs }
 
-live store = storage.slot("plan", example_plan())
+var history = undo.History<Plan>.new(max_steps: 200)
+
+// Once another tab has changed the plan, an Undo here would erase its work.
+live store = storage.slot("plan", example_plan(), on.outside_change: @history.clear())
 
 pub live current = @store.value
 pub live space = @current.space
@@ -25,7 +29,24 @@ pub fn numbers_where(is_wanted: fn(Job) -> Bool) -> List<Int> {
   List.filled_by(@jobs.size, i => i + 1).filter(number => is_wanted(@jobs[number - 1]))
 }
 
-// Every change to the plan goes through here.
+// Every change to the plan goes through here, and is one step of Undo.
 pub fn change<R: Owned, E>(make_change: pure fn(edit Plan) -> R fails E) -> R fails E {
-  @store.change(make_change)
+  @store.read_again()
+  before = copy @store.value
+  outcome = @store.change(make_change)
+  if @store.value != before { @history.record(before) }
+  outcome
+}
+
+pub live can_undo = @history.can_undo()
+pub live can_redo = @history.can_redo()
+
+pub fn step_back() {
+  var restored = copy @store.value
+  if @history.undo(edit restored) { @store.set(restored) }
+}
+
+pub fn step_forward() {
+  var restored = copy @store.value
+  if @history.redo(edit restored) { @store.set(restored) }
 }
