@@ -59,7 +59,10 @@ input.quiet[aria-invalid="true"] { color: var(--destructive); background: var(--
 .panel h2 { display: flex; align-items: center; gap: 0.45rem; margin: 0; font-size: 1.05rem }
 .panel h2 svg { color: var(--primary-text) }
 .panel hgroup p { margin: 0.15rem 0 0; color: var(--muted-foreground) }
-.panel.stack { --gap: 0.75rem }
+.panel.stack, .panel .stack { --gap: 0.75rem }
+.panel [role="tablist"] { margin-top: -0.5rem }
+.panel [role="tabpanel"] { min-width: 0; margin: 0; padding: 0 }
+.count { padding: 0 0.4rem; border-radius: 1rem; font-size: 0.8rem; background: var(--secondary) }
 
 /* A sentence about the plan, often with a button that acts on it. */
 .note {

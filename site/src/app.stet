@@ -2,12 +2,10 @@ import widgets/shortcuts
 import widgets/toasts
 import widgets/tooltips
 import ./state
-import ./views/job_notes { JobNotes }
-import ./views/job_table { JobTable }
-import ./views/proposed { Proposed }
 import ./views/sky { Sky }
 import ./views/summary { Summary }
 import ./views/top_bar { TopBar }
+import ./views/workbench { Workbench }
 
 type Command = undo | redo
 
@@ -34,8 +32,7 @@ view Page() {
     <main class="workspace">
       <div class="stack">
         <Summary/>
-        <section class="panel stack"><JobTable/><JobNotes/></section>
-        <Proposed/>
+        <Workbench/>
       </div>
       <Sky/>
     </main>

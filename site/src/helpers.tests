@@ -51,3 +51,8 @@ pub fn pairs_tried(rows: [Text]) -> Set<Text> {
 pub fn proposal_rows(tab: BrowserTab) -> List<Text> {
   tab.texts(css(".proposed td.setting")).chunks(5).map(cells => cells.join(" "))
 }
+
+pub fn show_tab(tab: BrowserTab, title: Str) {
+  place = ["Jobs", "Settings", "Forbidden pairs"].find(title) else panic("there's no such tab")
+  tab.click(css("[role=tab]:nth-of-type({place + 1})"))
+}

@@ -68,6 +68,14 @@ pub fn Plan.remove_value(edit self, id: ValueId) {
   }
 }
 
+// Puts a value at another place among its setting's values.
+pub fn Plan.move_value(edit self, id: ValueId, new_place: Int) {
+  (column, place) = @place_of(id) else return
+  edit values = @space.settings[column].values
+  moved = values.remove(place)
+  values.insert(new_place.clamp(0, values.size), moved)
+}
+
 pub fn Plan.set_extra_minutes(edit self, id: ValueId, minutes: Minutes) {
   (column, place) = @place_of(id) else return
   @space.settings[column].values[place].extra_minutes = minutes

@@ -1,0 +1,156 @@
+// The settings and their values, and the minutes that the estimates are made from.
+import icons { Icon }
+import extra/sortable { Sortable }
+import widgets/toasts
+import ../rules/plan { NameProblem, Plan }
+import ../rules/space { Minutes, Setting, Value }
+import ../state
+
+pub view Settings() {
+  fn set_base(minutes: Minutes) { state.change(plan => plan.set_base_minutes(minutes)) }
+
+  <p class="estimate">
+    "Until you enter its real time, a job is estimated at"
+    <input
+      aria-label="Base minutes"
+      inputmode="numeric"
+      value={state.space.base_minutes}
+      on.change={set_base(value)}
+    />
+    "minutes, plus what its values add."
+  </p>
+  <div class="cards">
+    for setting in state.space.settings { <SettingCard setting={setting}/> }
+    <div class="setting-card new">
+      <p class="muted">
+        "A setting is something that your jobs vary, such as the compiler or a library's version."
+      </p>
+      <NameForm id="new-setting" label="New setting" placeholder="Add a setting" setting_id={none}/>
+    </div>
+  </div>
+}
+
+// A name that's refused goes back to what it was, so the person is told why.
+fn rename(make_change: pure fn(edit Plan) fails NameProblem) {
+  state.change(make_change) catch problem { toasts.show(problem.message(), kind: :error) }
+}
+
+view SettingCard(setting: Setting) {
+  <section class="setting-card" aria-label={setting.name}>
+    <header>
+      <input
+        class="quiet"
+        aria-label="Name of setting {setting.name}"
+        value={setting.name}
+        on.change={rename(plan => plan.rename_setting(setting.id, value))}
+      />
+      <button
+        class="ghost icon small"
+        aria-label="Delete setting {setting.name}"
+        data-tip="Delete this setting"
+        on.click={state.change(plan => plan.remove_setting(setting.id))}
+      >
+        <Icon name={icons.trash_2}/>
+      </button>
+    </header>
+    <Sortable
+      items={setting.values}
+      id={it => it.id}
+      name={it => it.name}
+      label="Values of {setting.name}"
+      by_handle_only={true}
+      class="values"
+      on.move={state.change(plan => plan.move_value(value.id, value.to.index))}
+    >
+      view row(item) { <ValueRow item={item} setting_name={setting.name}/> }
+    </Sortable>
+    if setting.values.is_empty() {
+      <p class="warning">"No job is valid until this has a value."</p>
+    }
+    <NameForm
+      id="new-value-{setting.id}"
+      label="New values of {setting.name}"
+      placeholder="Add values: a, b, c"
+      setting_id={setting.id}
+    />
+  </section>
+}
+
+view ValueRow(item: Value, setting_name: Str) {
+  live title = "{setting_name} {item.name}"
+  live extra: Minutes? = if item.extra_minutes > 0 { item.extra_minutes } else { none }
+
+  fn set_extra(minutes: Minutes?) {
+    id = item.id
+    state.change(plan => plan.set_extra_minutes(id, minutes else 0))
+  }
+
+  <div class="value-row">
+    <input
+      class="quiet"
+      aria-label="Name of {@title}"
+      value={item.name}
+      on.change={rename(plan => plan.rename_value(item.id, value))}
+    />
+    <input
+      class="quiet extra"
+      aria-label="Extra minutes for {@title}"
+      data-tip="The minutes that this value adds to a job"
+      inputmode="numeric"
+      placeholder="0"
+      value={@extra}
+      on.change={set_extra(value)}
+    />
+    <small class="muted">"min"</small>
+    <button
+      class="ghost icon small"
+      aria-label="Delete {@title}"
+      on.click={state.change(plan => plan.remove_value(item.id))}
+    >
+      <Icon name={icons.x}/>
+    </button>
+  </div>
+}
+
+fn add_setting(name: Str) {
+  id = state.change(plan => plan.add_setting(name))
+  Window.focus("new-value-{id}")
+}
+
+// Commas separate the names. If one of them is refused, none is added.
+fn add_values(setting_id: Int, typed: Str) {
+  names = typed.split(',').list().filter(name => not name.is_blank())
+  if names.is_empty() { fail NameProblem.blank }
+  state.change(plan => for name in names { plan.add_value(setting_id, name) })
+}
+
+// Adds values to the setting that has this id, or with none, adds a setting.
+view NameForm(id: HtmlName, label: Str, placeholder: Str, setting_id: Int?) {
+  var typed = ""
+  var refusal = ""
+
+  fn submit() {
+    name = copy @typed
+    {
+      if setting_id is some(owner) { add_values(owner, name) } else { add_setting(name) }
+    } catch problem {
+      @refusal = problem.message()
+      return
+    }
+
+    @typed = ""
+  }
+
+  <form on.submit={submit()}>
+    <input
+      id={id}
+      aria-label={label}
+      placeholder={placeholder}
+      autocomplete="off"
+      value={edit @typed}
+      on.input={@refusal = ""}
+    />
+    <button class="icon" aria-label="Add: {label}"><Icon name={icons.plus}/></button>
+    if not @refusal.is_empty() { <small class="danger" role="alert">{@refusal}</small> }
+  </form>
+}
