@@ -1,6 +1,7 @@
 // The tabs in which the plan is edited.
 import widgets/tabs
 import ../state
+import ./bans { Bans }
 import ./job_notes { JobNotes }
 import ./job_table { JobTable }
 import ./proposed { Proposed }
@@ -9,6 +10,7 @@ import ./settings { Settings }
 pub table Section | title: Str {
   jobs            | "Jobs"
   settings        | "Settings"
+  bans            | "Forbidden pairs"
 }
 
 var section = Section.jobs
@@ -19,6 +21,7 @@ fn count_in(part: Section) -> Int {
   match part {
     :jobs => state.jobs.size
     :settings => state.space.settings.size
+    :bans => state.space.bans.size
   }
 }
 
@@ -39,6 +42,7 @@ pub view Workbench() {
       match @section {
         :jobs => <Jobs/>
         :settings => <Settings/>
+        :bans => <Bans/>
       }
     </tabs.Panel>
   </section>
