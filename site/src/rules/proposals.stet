@@ -1,6 +1,7 @@
 // Proposes the jobs that would try the untried pairs. The cheapest such set is too hard to find, so
 // this is greedy: it builds a few rows, takes the best one, and goes on with what is left.
 import ./coverage { Job, pairs_in }
+import ./folding { folded }
 import ./search
 import ./space { Pair, Row, Space }
 import ./trimming { trimmed }
@@ -23,7 +24,7 @@ pub fn propose(space: Space, jobs: [Job], untried: Set<Pair>) -> List<Proposal> 
     }
   }
 
-  rows = without_spares(space, jobs, covering_rows(space, untried))
+  rows = without_spares(space, jobs, folded(space, covering_rows(space, untried), untried))
   proposals = rows.map(cells => Proposal {
     cells,
     gain: gain_of(cells, untried),

@@ -21,8 +21,8 @@ test "nothing is proposed when only a forbidden pair is left" {
 test "it takes close to the fewest jobs that could do" {
   // The least that could do are 4, 9 and 15, out of 8, 81 and 1,594,323 mixes.
   expect proposed_for(space_of([2, 2, 2]), []).size == 4
-  expect proposed_for(space_of([3, 3, 3, 3]), []).size <= 10
-  expect proposed_for(space_of(List.filled(13, 3)), []).size <= 20
+  expect proposed_for(space_of([3, 3, 3, 3]), []).size == 9
+  expect proposed_for(space_of(List.filled(13, 3)), []).size <= 18
 }
 
 test "a proposal that doesn't fit is passed over for a later one that does" {
