@@ -1,9 +1,10 @@
 // The plan, which is saved in the browser, and all that follows from it.
 import storage
 import extra/undo
+import widgets/toasts
 import ./example { example_plan }
 import ./rules/coverage { Job }
-import ./rules/plan { Plan }
+import ./rules/plan { NameProblem, Plan }
 import ./rules/proposals { propose }
 import ./rules/survey { Survey, possible_pairs }
 
@@ -36,6 +37,11 @@ pub fn change<R: Owned, E>(make_change: pure fn(edit Plan) -> R fails E) -> R fa
   outcome = @store.change(make_change)
   if @store.value != before { @history.record(before) }
   outcome
+}
+
+// For a change that may be refused, where there's no form to show the reason in.
+pub fn change_or_explain(make_change: pure fn(edit Plan) fails NameProblem) {
+  change(make_change) catch problem { toasts.show(problem.message(), kind: :error) }
 }
 
 pub live can_undo = @history.can_undo()

@@ -48,6 +48,12 @@ test "a name that's blank or taken is refused" {
   expect plan.space.settings[0].name == "os"
 }
 
+test "a plan takes 120 values, and no more" {
+  var plan = small_plan()
+  for n in 0..116 { plan.add_value(1, "OS {n}") }
+  expect plan.add_value(1, "One more") fails :too_many_values
+}
+
 test "a new or renamed value mends the cells that had its name" {
   var plan = small_plan()
   plan.type_job(["windows", "FITS"])

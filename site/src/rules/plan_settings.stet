@@ -1,12 +1,17 @@
 // The changes to a plan's settings, their values and its forbidden pairs.
 part of plan
 
-pub type NameProblem = blank | taken(Text)
+// The pairs grow with the square of the values, and far past this the page would be too slow to
+// use.
+pub const max_values = 120
+
+pub type NameProblem = blank | taken(Text) | too_many_values
 
 pub fn NameProblem.message(self) -> Text {
   match self {
     :blank => "A name can't be blank."
     :taken(name) => "There's already one called “{name}”."
+    :too_many_values => "A plan can have up to {max_values} values in all."
   }
 }
 
@@ -46,6 +51,10 @@ pub fn Plan.remove_setting(edit self, id: Int) {
 pub fn Plan.add_value(edit self, setting_id: Int, typed: Str) {
   column = @column_for(setting_id) else return
   name = checked_name(typed, @space.settings[column].values.map(value => value.name))
+  if @space.settings.sum(setting => setting.values.size) >= max_values {
+    fail NameProblem.too_many_values
+  }
+
   @space.settings[column].values.push(Value { id: @next_id, name })
   @next_id += 1
   @reread_unknown_cells(column)

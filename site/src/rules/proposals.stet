@@ -10,6 +10,11 @@ import ./wanted { Wanted }
 // How many rows are built and compared for each one that's taken.
 const rows_compared = 12
 
+// These keep the page quick on a huge plan, or on one whose forbidden pairs make a hard puzzle.
+// What's left stays untried, and the page says how many pairs the proposals do cover.
+const max_rows = 200
+const max_failures = 3
+
 // `gain` is the number of untried pairs that this job would cover if it were the only one added.
 pub data Proposal { cells: Row, gain: Int, minutes: Int }
 
@@ -61,8 +66,8 @@ fn gain_of(row: Row, untried: Set<Pair>) -> Int { pairs_in(row).count(pair => un
 fn covering_rows(space: Space, untried: Set<Pair>) -> List<Row> {
   claim every row in result { space.is_valid(row) }
 
-  var rows = List<Row>(), left = copy untried
-  while not left.is_empty() {
+  var rows = List<Row>(), left = copy untried, failures = 0
+  while not left.is_empty() and rows.size < max_rows and failures < max_failures {
     wanted = Wanted(copy left)
     seeds = hardest_first(space, wanted).first_items(rows_compared).list()
     if best_row(space, seeds, wanted) is some(row) {
@@ -71,6 +76,7 @@ fn covering_rows(space: Space, untried: Set<Pair>) -> List<Row> {
     } else {
       // The search gave up on all of these, and they stay untried.
       left.remove_all(Set.of(seeds))
+      failures += 1
     }
   }
 

@@ -1,3 +1,4 @@
+import ./space { Value }
 import ./survey { Survey, possible_pairs }
 import ./worlds { World, jobs_of, row, space_of }
 
@@ -40,4 +41,27 @@ test "by a plain model, proposals are allowed, fill every hole and are all neede
   for i in 0..proposed.size {
     expect world.pairs_tried_by(world.typed_rows() + proposed[..i] + proposed[i + 1..]) != possible
   }
+}
+
+test "a huge plan gets its first 200 proposals" {
+  var space = space_of([9, 9])
+  for n in 0..20 {
+    space.settings[0].values.push(Value { id: 100 + n, name: "extra" })
+  }
+
+  expect proposed_for(space, []).size == 200
+}
+
+test "a puzzle that's too hard leaves its pairs untried, and proposes nothing" {
+  // Nine settings have to take different digits, and there are only eight.
+  var banned = List<(Int, Int)>()
+  for a in 1..=9 {
+    for b in a + 1..=9 {
+      banned.append(List.filled_by(8, n => (a * 10 + n + 1, b * 10 + n + 1)))
+    }
+  }
+
+  space = space_of(List.filled(9, 8), banned)
+  expect possible_pairs(space).size == 36 * 8 * 7
+  expect proposed_for(space, []).is_empty()
 }

@@ -4,7 +4,7 @@ import ./wanted { Wanted }
 
 // Forbidden pairs can pose a puzzle as hard as any, so a search gives up after trying this many
 // values, and doesn't freeze the page. An ordinary one tries about one for each setting.
-const max_tries = 500
+pub const max_tries = 500
 
 pub type Outcome = found(Row) | impossible | gave_up
 
@@ -28,7 +28,7 @@ pub fn finish(space: Space, row: [Cell], wanted: Wanted, tries: Int = max_tries)
 }
 
 // Looks for a valid row that has both of the pair's values.
-pub fn row_with(space: Space, pair: Pair, wanted: Wanted) -> Outcome {
+pub fn row_with(space: Space, pair: Pair, wanted: Wanted, tries: Int = max_tries) -> Outcome {
   claim if result is :found(full) { space.is_valid(full) and pair.is_in(full) }
   claim if result == :impossible and space.has_unique_ids() {
     every full: Row { not (space.is_valid(full) and pair.is_in(full)) }
@@ -46,7 +46,7 @@ pub fn row_with(space: Space, pair: Pair, wanted: Wanted) -> Outcome {
     }
   }
 
-  finish(space, row, wanted)
+  finish(space, row, wanted, tries)
 }
 
 // Nothing is wrong with the row so far, though it may have blanks.

@@ -5,6 +5,9 @@ import ./search
 import ./space { Pair, Row, Space }
 import ./wanted { Wanted }
 
+// After this many searches have given up, the rest get only a short one, so the page stays quick.
+const patience = 20
+
 // The pairs that some valid row could have. A pair that isn't forbidden may still be impossible,
 // as when its two values leave a third setting with nothing. One that the search gives up on is
 // kept, so that a hard puzzle can't make the coverage look better than it is.
@@ -19,7 +22,7 @@ pub fn possible_pairs(space: Space) -> Set<Pair> {
 
   nothing = Wanted(Set())
   pairs = space.all_pairs()
-  var possible = Set<Pair>()
+  var possible = Set<Pair>(), given_up = 0
   for at, pair in pairs {
     invariant every row: Row {
       every done in pairs[..at] {
@@ -27,7 +30,10 @@ pub fn possible_pairs(space: Space) -> Set<Pair> {
       }
     }
 
-    if search.row_with(space, pair, nothing) != :impossible { possible.add(pair) }
+    tries = if given_up < patience { search.max_tries } else { space.settings.size }
+    outcome = search.row_with(space, pair, nothing, tries)
+    if outcome == :gave_up { given_up += 1 }
+    if outcome != :impossible { possible.add(pair) }
   }
 
   possible

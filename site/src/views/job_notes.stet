@@ -53,7 +53,7 @@ view UnknownValues(column: Int, setting: Setting) {
       <button
         class="small"
         aria-label="Add {name} to {setting.name}"
-        on.click={state.change(plan => plan.add_value(setting.id, name))}
+        on.click={state.change_or_explain(plan => plan.add_value(setting.id, name))}
       >
         "Make it one"
       </button>

@@ -1,8 +1,7 @@
 // The settings and their values, and the minutes that the estimates are made from.
 import icons { Icon }
 import extra/sortable { Sortable }
-import widgets/toasts
-import ../rules/plan { NameProblem, Plan }
+import ../rules/plan { NameProblem }
 import ../rules/space { Minutes, Setting, Value }
 import ../state
 
@@ -30,11 +29,6 @@ pub view Settings() {
   </div>
 }
 
-// A name that's refused goes back to what it was, so the person is told why.
-fn rename(make_change: pure fn(edit Plan) fails NameProblem) {
-  state.change(make_change) catch problem { toasts.show(problem.message(), kind: :error) }
-}
-
 view SettingCard(setting: Setting) {
   <section class="setting-card" aria-label={setting.name}>
     <header>
@@ -42,7 +36,7 @@ view SettingCard(setting: Setting) {
         class="quiet"
         aria-label="Name of setting {setting.name}"
         value={setting.name}
-        on.change={rename(plan => plan.rename_setting(setting.id, value))}
+        on.change={state.change_or_explain(plan => plan.rename_setting(setting.id, value))}
       />
       <button
         class="ghost icon small"
@@ -90,7 +84,7 @@ view ValueRow(item: Value, setting_name: Str) {
       class="quiet"
       aria-label="Name of {@title}"
       value={item.name}
-      on.change={rename(plan => plan.rename_value(item.id, value))}
+      on.change={state.change_or_explain(plan => plan.rename_value(item.id, value))}
     />
     <input
       class="quiet extra"
