@@ -51,9 +51,7 @@ pub fn Plan.remove_setting(edit self, id: Int) {
 pub fn Plan.add_value(edit self, setting_id: Int, typed: Str) {
   column = @column_for(setting_id) else return
   name = checked_name(typed, @space.settings[column].values.map(value => value.name))
-  if @space.settings.sum(setting => setting.values.size) >= max_values {
-    fail NameProblem.too_many_values
-  }
+  if @space.value_count() >= max_values { fail NameProblem.too_many_values }
 
   @space.settings[column].values.push(Value { id: @next_id, name })
   @next_id += 1

@@ -94,6 +94,8 @@ pub fn Space.status(self, row: [Cell]) -> Status {
   :unfinished
 }
 
+pub fn Space.value_count(self) -> Int { @settings.sum(setting => setting.values.size) }
+
 pub fn Space.blank_row(self) -> Row { List.filled(@settings.size, Cell.blank) }
 
 // Every pair of values from two different settings, forbidden or not, in the settings' order.

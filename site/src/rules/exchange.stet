@@ -1,0 +1,144 @@
+// Moves jobs between a plan and other tools: a spreadsheet's rows, a CI matrix, and a file.
+import csv
+import json
+import unicode
+import ./plan { NameProblem, Plan, is_same_name, max_values }
+import ./space { Minutes }
+
+const minutes_heading = "Minutes"
+
+// More than this is surely the wrong file, and would stall the page.
+const max_imported_jobs = 1000
+
+// The valid jobs, as a GitHub Actions matrix. All is quoted, or YAML would read 3.10 as 3.1.
+pub fn to_matrix(plan: Plan) -> Text {
+  space = plan.space
+  var lines: List<Text> = ["strategy:", "  matrix:", "    include:"]
+  for job in plan.jobs {
+    if job.cells.is_empty() or not space.is_valid(job.cells) { continue }
+    entries = List.filled_by(
+      job.cells.size,
+      i => "{json.quote(space.settings[i].name)}: {json.quote(space.text_of(job.cells[i]))}",
+    )
+    lines.push("      - \{ {entries.join(", ")} }")
+  }
+
+  lines.join("\n") + "\n"
+}
+
+// Every job, as it was typed. The last column has the times that were entered, and no estimates.
+pub fn to_csv(plan: Plan) -> Text {
+  var writer = csv.Writer.for_people(',', line_ending: :lf)
+  writer.write_row(plan.space.settings.map(setting => setting.name) + [minutes_heading])
+  for job in plan.jobs {
+    minutes = job.timed_minutes.map(timed => "{timed}") else ""
+    writer.write_row(job.cells.map(cell => plan.space.text_of(cell)) + [minutes])
+  }
+
+  writer.take_text()
+}
+
+// The whole plan, with its forbidden pairs and its budget.
+pub fn to_file(plan: Plan) -> Text { json.pretty(json.encode(plan)) }
+
+// What to tell the person.
+pub data ImportProblem { message: Text }
+
+pub fn is_plan_file(text: Str) -> Bool { unicode.trim(text).starts_with("\{") }
+
+pub fn from_file(text: Str) -> Plan fails ImportProblem {
+  plan = json.decode_strict<Plan>(unicode.trim(text)) catch _ {
+    fail ImportProblem {
+      message: "That isn't a plan that this page saved, or it has been damaged.",
+    }
+  }
+
+  if plan.space.value_count() > max_values {
+    fail ImportProblem { message: NameProblem.too_many_values.message() }
+  }
+
+  plan
+}
+
+// Returns the plan with these rows added as jobs. The first row names the settings, in any order.
+// A setting or a value that the plan doesn't have yet is added to it.
+pub fn with_rows(take plan: Plan, text: Str) -> Plan fails ImportProblem {
+  rows = read_rows(text)
+  if rows.size < 2 {
+    fail ImportProblem {
+      message: "There has to be a row of headings, and then a row for each job.",
+    }
+  }
+
+  if rows.size - 1 > max_imported_jobs {
+    fail ImportProblem { message: "Up to {max_imported_jobs} jobs can be imported at once." }
+  }
+
+  has_minutes = rows[0].last() is some(last) and is_same_name(last, minutes_heading)
+  headings = rows[0].first_items(if has_minutes { rows[0].size - 1 } else { rows[0].size })
+  setting_ids = setting_ids_for(edit plan, headings)
+
+  for index, cells in rows[1..] {
+    if cells.size > rows[0].size {
+      fail ImportProblem { message: "Job {index + 1} has more cells than there are headings." }
+    }
+
+    id = plan.add_job([])
+    for i, name in cells.first_items(headings.size) {
+      learn_value(edit plan, setting_ids[i], name)
+      plan.type_cell(id, setting_ids[i], name)
+    }
+
+    if cells.get(headings.size) is some(typed) { plan.set_timed_minutes(id, read_minutes(typed)) }
+  }
+
+  plan
+}
+
+// Rows may differ in length, and the empty ones are left out.
+fn read_rows(text: Str) -> List<List<Text>> {
+  rows = csv.rows(text, csv.guess_separator(text)) catch problem {
+    fail ImportProblem { message: "That can't be read as rows: {problem}." }
+  }
+
+  rows
+    .map(cells => cells.map(cell => Text(unicode.trim(csv.unescape_formula(cell)))))
+    .filter(cells => cells.any(cell => not cell.is_empty()))
+}
+
+fn setting_ids_for(edit plan: Plan, headings: [Text]) -> List<Int> {
+  if headings.is_empty() {
+    fail ImportProblem { message: "No heading names a setting." }
+  }
+
+  var ids = List<Int>()
+  for heading in headings {
+    known = plan.space.settings.first_where(setting => is_same_name(setting.name, heading))?.id
+    id = known else (plan.add_setting(heading) catch _ {
+      fail ImportProblem { message: "Every column needs a heading." }
+    })
+
+    if ids.has(id) {
+      fail ImportProblem { message: "Two columns are headed “{heading}”." }
+    }
+
+    ids.push(id)
+  }
+
+  ids
+}
+
+fn learn_value(edit plan: Plan, setting_id: Int, name: Str) {
+  plan.add_value(setting_id, name) catch problem {
+    if problem is :blank | :taken(_) { return }
+    fail ImportProblem {
+      message: "{problem.message()} Is there a column that isn't a setting, such as the job's name?",
+    }
+  }
+}
+
+fn read_minutes(typed: Str) -> Minutes? {
+  if typed.is_empty() { return none }
+  if typed.to_int() is some(number) and Minutes.of(number) is some(minutes) { return minutes }
+  fail ImportProblem { message: "“{typed}” isn't a whole number of minutes." }
+}

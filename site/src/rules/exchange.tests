@@ -1,0 +1,68 @@
+const sample = "OS,Python,Minutes\nLinux,3.10,12\nmacOS,3.9,\nLinux,,\n"
+
+test "rows make the settings, the values and the jobs, and are written back as they were" {
+  plan = with_rows(Plan(), sample)
+  expect plan.space.settings.map(it => it.values.map(value => value.name))
+    == [["Linux", "macOS"], ["3.10", "3.9"]]
+  expect plan.jobs.map(job => job.timed_minutes) == [some(12), none, none]
+  expect to_csv(plan) == sample
+}
+
+test "rows pasted from a spreadsheet join a plan, whatever their order and case" {
+  plan = with_rows(with_rows(Plan(), sample), "\u{feff}python\t os\r\n\r\n3.9\t LINUX\r\n3.12\r\n")
+  expect to_csv(plan) == sample + "Linux,3.9,\n,3.12,\n"
+}
+
+test "names that a spreadsheet would split or run survive the trip" {
+  plan = with_rows(Plan(), "Flags,Minutes,Minutes\n\"-O2, \"\"fast\"\"\",=1+1,3\n")
+  expect to_csv(plan).contains("'=1+1")
+  expect with_rows(Plan(), to_csv(plan)) == plan
+}
+
+test "rows that can't be used are refused with the reason" {
+  many = "Name,OS\n" + List.filled_by(130, n => "job {n},Linux\n").join("")
+  for (text, words) in [
+    ("", "row of headings"),
+    ("OS,Python\n", "row of headings"),
+    ("OS,os\na,b", "Two columns are headed “os”"),
+    ("OS,,Python\na,b,c", "needs a heading"),
+    ("Minutes\n3", "No heading"),
+    ("OS,Python\na,b\na,b,c", "Job 2 has more cells"),
+    ("OS,Minutes\na,-1", "“-1” isn't a whole number"),
+    ("OS,Python\n\"a,b", "can't be read"),
+    (many, "120 values"),
+    ("OS\n" + "Linux\n".repeat(1001), "1000 jobs"),
+  ] {
+    _ = with_rows(Plan(), text) catch problem {
+      expect problem.message.contains(words)
+      continue
+    }
+
+    panic("it wasn't refused")
+  }
+}
+
+test "a matrix has only the valid jobs, with every name in quotes" {
+  expect to_matrix(with_rows(Plan(), sample)).lines() == [
+    "strategy:",
+    "  matrix:",
+    "    include:",
+    `      - { "OS": "Linux", "Python": "3.10" }`,
+    `      - { "OS": "macOS", "Python": "3.9" }`,
+  ]
+}
+
+test "a plan's file reads back, and other files are refused" {
+  plan = with_rows(Plan(), sample)
+  expect from_file(to_file(plan)) == plan
+  expect from_file(`{"name": "astropy"}`) fails ImportProblem { .. }
+
+  // Two values would share an id.
+  expect to_file(plan).contains(`"id": 7`)
+  expect from_file(to_file(plan).replace(`"id": 7`, `"id": 4`)) fails ImportProblem { .. }
+}
+
+test "any text is either read or refused" (text: Text) {
+  plan = with_rows(Plan(), text) catch _ { return }
+  expect not plan.jobs.is_empty()
+}
