@@ -13,9 +13,9 @@ html, body { background: var(--sidebar) }
 
 .app { max-width: 104rem; margin-inline: auto; padding: 0 clamp(0.75rem, 2vw, 1.5rem) 2rem }
 
-.top { display: flex; align-items: center; gap: 0.6rem; padding-block: 0.85rem }
+.top { display: flex; align-items: center; gap: 0.15rem; padding-block: 0.7rem }
 .top > svg { flex: none; width: 1.6rem; height: 1.6rem; color: var(--primary-text) }
-.top hgroup { display: flex; align-items: baseline; gap: 0.9rem; margin-inline-end: auto }
+.top hgroup { display: flex; align-items: baseline; gap: 0.9rem; margin-inline: 0.45rem auto }
 .top h1 { margin: 0; font-size: 1.25rem; white-space: nowrap }
 .top p { margin: 0; color: var(--muted-foreground) }
 
@@ -86,3 +86,10 @@ input.quiet[aria-invalid="true"] { color: var(--destructive); background: var(--
 .note.saving > svg { color: var(--primary-text) }
 .note.caution { background: var(--warning-soft) }
 .note.caution > svg { color: var(--warning) }
+
+/* The dialogs that import and export. */
+dialog.exchange { width: min(52rem, 100vw - 1.5rem); max-width: none; --code-max-height: min(20rem, 45dvh) }
+.exchange .stack { --gap: 0.8rem; min-width: 0; max-width: none }
+.exchange :is(h2, p, footer, [role="tabpanel"]) { margin: 0; padding: 0 }
+.exchange textarea { min-height: 9rem; max-height: 40dvh; font-family: var(--font-mono, monospace); white-space: pre }
+.exchange .preview { min-height: 1.5em }

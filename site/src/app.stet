@@ -31,6 +31,11 @@ view Page() {
     <TopBar/>
     <main class="workspace">
       <div class="stack">
+        if state.is_unreadable {
+          <p class="alert warning" role="alert">
+            "The plan that was saved in this browser can't be read, so this is the example."
+          </p>
+        }
         <Summary/>
         <Workbench/>
       </div>

@@ -14,6 +14,7 @@ var history = undo.History<Plan>.new(max_steps: 200)
 live store = storage.slot("plan", example_plan(), on.outside_change: @history.clear())
 
 pub live current = @store.value
+pub live is_unreadable = @store.is_unreadable
 pub live space = @current.space
 pub live jobs = @current.jobs
 
@@ -43,6 +44,8 @@ pub fn change<R: Owned, E>(make_change: pure fn(edit Plan) -> R fails E) -> R fa
 pub fn change_or_explain(make_change: pure fn(edit Plan) fails NameProblem) {
   change(make_change) catch problem { toasts.show(problem.message(), kind: :error) }
 }
+
+pub fn replace_plan(next: Plan) { change(plan => plan = next) }
 
 pub live can_undo = @history.can_undo()
 pub live can_redo = @history.can_redo()
