@@ -10,6 +10,7 @@
 }
 
 html, body { background: var(--sidebar) }
+.app * { scrollbar-width: thin }
 
 .app { max-width: 104rem; margin-inline: auto; padding: 0 clamp(0.75rem, 2vw, 1.5rem) 2rem }
 
@@ -22,8 +23,9 @@ html, body { background: var(--sidebar) }
 .workspace { display: grid; grid-template-columns: minmax(0, 1fr); align-items: start; gap: 1rem }
 .workspace > .stack { --gap: 1rem; min-width: 0 }
 
-@media screen and (min-width: 70rem) {
-  .workspace { grid-template-columns: minmax(0, 1fr) clamp(22rem, 33%, 36rem) }
+@media screen and (min-width: 77rem) {
+  .workspace { grid-template-columns: minmax(0, 1fr) clamp(24rem, 100% - 57rem, 36rem) }
+  .workspace:has(> .enlarged) { grid-template-columns: minmax(0, 1fr) }
 }
 
 .panel {
@@ -50,7 +52,40 @@ input.quiet[aria-invalid="true"] { color: var(--destructive); background: var(--
 .jobs .setting input:placeholder-shown:not(:focus) { border: 1px dashed var(--input) }
 .jobs .pin[aria-pressed="true"] svg { color: var(--primary-text); fill: currentColor }
 .jobs tr.has-pair { --row-background: var(--selected) }
+/* With a width for every column, the spare room is shared among them. */
+.jobs th:nth-last-child(2) { width: 90px }
 .under-table { align-items: center }
+
+/* On a phone each row wraps, with its figures on the first line and its values under them. */
+@media screen and (max-width: 40rem) {
+  .jobs :is(table, thead, tbody) { display: block; min-width: 0 }
+
+  .jobs tr[aria-rowindex] {
+    display: grid;
+    grid-template-columns: repeat(12, minmax(0, 1fr));
+    align-items: center;
+    height: auto;
+    padding-block: 0.3rem;
+    border-bottom: 1px solid var(--border);
+  }
+
+  .jobs tr[aria-rowindex] > * {
+    position: static;
+    grid-column: span 4;
+    width: auto;
+    max-width: none;
+    height: auto;
+    border: 0;
+    background: none;
+    box-shadow: none;
+  }
+
+  .jobs tr[aria-rowindex] > :first-child { grid-column: span 2; order: -1; text-align: start }
+  .jobs tr[aria-rowindex] > :nth-last-child(-n + 3) { order: -1 }
+  .jobs tr[aria-rowindex] > :nth-last-child(-n + 2) { grid-column: span 3 }
+  .jobs th button { padding-inline: 0 }
+  .jobs th:first-child svg { display: none }
+}
 
 .suggestions { min-width: 15rem }
 .suggestions [role="option"] { display: flex; justify-content: space-between; gap: 1.5rem }
@@ -68,7 +103,8 @@ input.quiet[aria-invalid="true"] { color: var(--destructive); background: var(--
 .note {
   display: flex;
   align-items: center;
-  gap: 0.6rem;
+  flex-wrap: wrap;
+  gap: 0.3rem 0.6rem;
   min-height: 2.6rem;
   padding: 0.35rem 0.5rem 0.35rem 0.75rem;
   border-radius: var(--radius);
@@ -76,9 +112,10 @@ input.quiet[aria-invalid="true"] { color: var(--destructive); background: var(--
   font-size: 0.93rem;
 }
 
-.note p { flex: 1; margin: 0; overflow-wrap: anywhere }
+.note p { flex: 1 1 14rem; margin: 0; overflow-wrap: anywhere }
 .note > svg, .note button { flex: none }
-.note button { border: 1px solid var(--border); background: var(--card) }
+.note > div { flex: 1 }
+.note button { margin-inline-start: auto; border: 1px solid var(--border); background: var(--card) }
 .note button:hover { background: var(--secondary) }
 .note.mistake { background: var(--destructive-soft) }
 .note.mistake > svg { color: var(--destructive) }
@@ -88,8 +125,7 @@ input.quiet[aria-invalid="true"] { color: var(--destructive); background: var(--
 .note.caution > svg { color: var(--warning) }
 
 /* The dialogs that import and export. */
-dialog.exchange { width: min(52rem, 100vw - 1.5rem); max-width: none; --code-max-height: min(20rem, 45dvh) }
+dialog.exchange { width: min(60rem, 100vw - 1.5rem); max-width: none; --code-max-height: min(20rem, 45dvh) }
 .exchange .stack { --gap: 0.8rem; min-width: 0; max-width: none }
-.exchange :is(h2, p, footer, [role="tabpanel"]) { margin: 0; padding: 0 }
+.exchange :is(h2, p, footer, [role="tabpanel"]) { margin: 0; padding: 0; border: 0 }
 .exchange textarea { min-height: 9rem; max-height: 40dvh; font-family: var(--font-mono, monospace); white-space: pre }
-.exchange .preview { min-height: 1.5em }

@@ -1,5 +1,5 @@
 import test_tabs { becomes_true, css, open_tab }
-import ./helpers { covered, enter, job_rows }
+import ./helpers { covered, enter, job_rows, show_tab }
 
 with test_tabs
 
@@ -56,4 +56,18 @@ test "two tabs share the plan, and neither can undo the other's work" {
   second.click("Delete job 3")
   expect becomes_true(5s, () => covered(first) == "57 of 94")
   expect first.is_disabled("Undo") and job_rows(first) == job_rows(second)
+}
+
+test "every tab fits a phone, and the map can take a wide window's whole width" {
+  tab = open_tab("/")
+  tab.resize(360, 740)
+  for title in ["Jobs", "Settings", "Forbidden pairs"] {
+    show_tab(tab, title)
+    expect not tab.overflows_horizontally(css("html"))
+  }
+
+  tab.resize(1440, 900)
+  expect tab.bounding_box(css(".sky")).width < 600.0
+  tab.click("Enlarge the map")
+  expect tab.bounding_box(css(".sky")).width > 1300.0
 }

@@ -28,7 +28,7 @@ pub fn setting_columns(settings: [Setting]) -> List<data_table.Column> {
 // Roughly enough pixels for the longest of a setting's names.
 fn width_for(setting: Setting) -> data_table.Width {
   longest = setting.values.map(value => value.name.char_count()).max() else 0
-  (max(longest, setting.name.char_count()) * 8 + 34).clamp(84, 260)
+  max(longest * 8 + 36, setting.name.char_count() * 8 + 22).clamp(76, 260)
 }
 
 // The position of the setting that one of those columns shows.
@@ -48,9 +48,9 @@ pub view JobTable() {
   live columns = [data_table.column("number", "Job", width: 64, cell_class: "job-number")].list()
     + setting_columns(state.space.settings)
     + [
-      data_table.column("alone", "Only here", width: 110, cell_class: "alone"),
-      data_table.column("minutes", "Minutes", width: 88, cell_class: "minutes"),
-      data_table.actions_column("Actions", width: 76),
+      data_table.column("alone", "Only here", width: 102, cell_class: "alone"),
+      data_table.column("minutes", "Minutes", width: 90, cell_class: "minutes"),
+      data_table.actions_column("Actions", width: 68),
     ]
 
   live table = data_table.table(@lines, line => "{line.id}", @columns, is_paged: false)
@@ -63,7 +63,7 @@ pub view JobTable() {
   <data_table.Table
     table={@table}
     label="Jobs"
-    class="jobs typed"
+    class="jobs typed pin-first"
     cards={false}
     empty="There are no jobs yet. Type the first one, or take the proposals below."
   >

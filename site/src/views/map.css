@@ -1,11 +1,13 @@
-.scroller { container-type: inline-size; overflow-x: auto; flex: none }
+.scroller { container-type: inline-size; flex: none; max-height: var(--map-height, 80dvh); overflow: auto; scroll-padding: 0 0 5rem 6rem }
 
 .chart {
   --gutter: 5px;
   --side: 5.6rem;
-  /* The marks share the width that the labels leave, and scroll if they'd be too small to press. */
-  --cell: clamp(1.05rem, (100cqw - var(--side) - var(--blocks) * var(--gutter) - 2px) / var(--columns), 1.9rem);
-  position: relative;
+  /* The marks share the room that the labels leave, and scroll if they'd be too small to press. */
+  --gutters: calc(var(--blocks) * var(--gutter) + 2px);
+  --widest: calc((100cqw - var(--side) - var(--gutters)) / var(--columns));
+  --tallest: calc((var(--map-height, 80dvh) - 5.5rem - var(--gutters)) / var(--rows));
+  --cell: round(down, clamp(1.07rem, min(var(--widest), var(--tallest)), 2.6rem), 1px);
   display: grid;
   gap: var(--gutter);
   width: max-content;
@@ -14,14 +16,17 @@
 }
 
 .band { display: flex; gap: var(--gutter) }
-.band > .setting-name { width: 1rem; contain: size; writing-mode: vertical-rl; rotate: 180deg }
-.band > .labels { width: calc(var(--side) - 1rem - var(--gutter)); text-align: end }
+
+/* The labels stay in view while a large map scrolls. */
+.side-labels { position: sticky; z-index: 1; inset-inline-start: 0; display: flex; gap: var(--gutter); background: var(--night) }
+.side-labels .setting-name { width: 1rem; contain: size; writing-mode: vertical-rl; rotate: 180deg }
+.side-labels .labels { width: calc(var(--side) - 1rem - var(--gutter)); text-align: end }
 .setting-name { font-size: 0.7rem; line-height: 1rem; text-align: center; color: #8f94c8 }
 .setting-name, .label { overflow: hidden; text-overflow: ellipsis; white-space: nowrap }
 .label { display: block; line-height: var(--cell); color: #c9cdf0; transition: color 0.15s }
 .label.lit { color: white; text-shadow: 0 0 0.5px white, 0 0 8px var(--star) }
 
-.foot { padding-inline-start: calc(var(--side) + var(--gutter)) }
+.foot { position: sticky; z-index: 2; bottom: 0; background: var(--night); padding-top: 2px; padding-inline-start: calc(var(--side) + var(--gutter)) }
 .foot-block { display: grid; grid-template-rows: 1fr auto; gap: 0.2rem }
 .foot .labels { display: flex }
 .foot .label { max-height: 5.5rem; writing-mode: vertical-rl; rotate: 180deg; text-align: end }
@@ -49,7 +54,7 @@ button.mark:hover { background: rgb(255 255 255 / 0.14) }
 button.mark[aria-pressed="true"] { background: rgb(255 255 255 / 0.14); box-shadow: inset 0 0 0 1.5px white }
 .mark.faded { opacity: 0.22 }
 .mark.own { background: rgb(110 231 190 / 0.2); box-shadow: inset 0 0 0 1.5px #6ee7be }
-.mark::before { content: ""; width: calc(var(--cell) * var(--span)); aspect-ratio: 1; transition: width 0.3s }
+.mark::before { content: ""; width: round(var(--cell) * var(--span), 2px); aspect-ratio: 1; transition: width 0.3s }
 
 .once::before, .several::before {
   background: var(--star);
@@ -70,5 +75,5 @@ button.mark[aria-pressed="true"] { background: rgb(255 255 255 / 0.14); box-shad
 .impossible { --span: 0.40 }
 .impossible::before { height: 2px; aspect-ratio: auto; background: #f2738c }
 
-.legend { --cell: 1.45rem; display: flex; flex-wrap: wrap; gap: 0 0.5rem; margin: 0.3rem 0 0; padding: 0; contain: inline-size; color: #c9cdf0 }
+.legend { --cell: 1.3rem; display: flex; flex-wrap: wrap; gap: 0 0.4rem; margin: 0; padding: 0; font-size: 0.78rem; color: #c9cdf0 }
 .legend li { display: flex; align-items: center; gap: 0.1rem; margin: 0 }

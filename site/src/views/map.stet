@@ -60,13 +60,16 @@ pub view PairMap() {
       role="group"
       aria-label="Map of pairs"
       style.--columns={max(@columns.size, 1)}
+      style.--rows={max(@rows.size, 1)}
       style.--blocks={@across.size}
     >
       for i, setting in @down {
         <div class="band">
-          <span class="setting-name">{setting.name}</span>
-          <div class="labels">
-            for value in setting.values { <Label value={value} is_row={true}/> }
+          <div class="side-labels">
+            <span class="setting-name">{setting.name}</span>
+            <div class="labels">
+              for value in setting.values { <Label value={value} is_row={true}/> }
+            </div>
           </div>
           for other in @across.first_items(i + 1) { <Block down={setting} across={other}/> }
         </div>
@@ -81,9 +84,9 @@ pub view PairMap() {
           </div>
         }
       </div>
-      <Legend/>
     </div>
   </div>
+  <Legend/>
 }
 
 view Label(value: Value, is_row: Bool) {

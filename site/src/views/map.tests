@@ -38,7 +38,7 @@ test "every mark is in its own row and column, and shows its pair's standing" {
           (side_values[place / foot_values.size], foot_values[place % foot_values.size])
         (words, look) = expected(jobs, "{column} {row}")
         mark = css(
-          ".band:nth-child({band}) .block:nth-child({block + 3}) .{look}:nth-child({place + 1})"
+          ".band:nth-child({band}) .block:nth-child({block + 2}) .{look}:nth-child({place + 1})"
         )
         expect tab.attribute(mark, "aria-label") == "{foot} {column} with {side} {row}: {words}"
       }

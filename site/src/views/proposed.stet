@@ -73,14 +73,14 @@ view ProposalTable(proposals: List<Proposal>) {
   live columns = [data_table.column("number", "No.", width: 64, cell_class: "job-number")].list()
     + setting_columns(state.space.settings)
     + [
-      data_table.column("gain", "Would add", width: 110, cell_class: "gain"),
-      data_table.column("minutes", "Minutes", width: 88, cell_class: "minutes"),
-      data_table.actions_column("Actions", width: 76),
+      data_table.column("gain", "Would add", width: 102, cell_class: "gain"),
+      data_table.column("minutes", "Minutes", width: 90, cell_class: "minutes"),
+      data_table.actions_column("Actions", width: 68),
     ]
 
   live table = data_table.table(@lines, line => "{line.number}", @columns, is_paged: false)
 
-  <data_table.Table table={@table} label="Proposals" class="jobs" cards={false}>
+  <data_table.Table table={@table} label="Proposals" class="jobs pin-first" cards={false}>
     view row(index, row) {
       <data_table.TableRow
         table={@table}

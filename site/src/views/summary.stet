@@ -62,7 +62,7 @@ view RunningTime() {
         <input
           aria-label="Budget in minutes"
           inputmode="numeric"
-          placeholder="none"
+          placeholder="–"
           value={@budget}
           on.change={set_budget(value)}
         />
