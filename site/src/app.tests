@@ -71,3 +71,10 @@ test "every tab fits a phone, and the map can take a wide window's whole width" 
   tab.click("Enlarge the map")
   expect tab.bounding_box(css(".sky")).width > 1300.0
 }
+
+test "whatever is clicked or typed, the page doesn't panic or hang" {
+  set_time_limit(240s)
+  tab = open_tab("/")
+  show_tab(tab, each("Jobs", "Settings", "Forbidden pairs"))
+  tab.run_random_steps(60)
+}

@@ -57,6 +57,9 @@ pub view JobTable() {
 
   fn add_job() {
     id = state.change(plan => plan.add_job([]))
+
+    // In their own order, the new job is next to the button that made it.
+    @table.sort_by(none)
     focus_cell(id, 0)
   }
 

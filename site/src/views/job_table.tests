@@ -1,5 +1,5 @@
-import test_tabs { BrowserTab, css, open_tab }
-import ../helpers { contributions, covered, enter, job_rows, running_time }
+import test_tabs { BrowserTab, css, open_tab, wait }
+import ../helpers { contributions, covered, enter, job_rows, running_time, show_tab }
 
 with test_tabs
 
@@ -99,4 +99,40 @@ test "a time that's entered replaces the estimate, and deleting a job takes off 
   tab.click("Delete job 4")
   expect running_time(tab) == "1 h 54 min" and covered(tab) == "60 of 94"
   expect job_rows(tab)[3] == "macOS arm64 3.12 1.26 ASDF"
+}
+
+test "the arrow keys pick a suggestion, and Tab alone changes nothing" {
+  tab = open_tab("/")
+  tab.focus("NumPy of job 9")
+  tab.press("tab")
+  expect tab.is_focused("Format of job 9") and tab.is_disabled("Undo")
+  for key in ["down", "down", "enter"] { tab.press(key) }
+  expect job_rows(tab)[8] == "Windows x86-64 3.12 2.2 VOTable"
+}
+
+test "a whole name is taken before a longer one that would add more" {
+  tab = open_tab("/")
+  show_tab(tab, "Settings")
+  enter(tab, "New values of Format", "FITS.gz")
+  show_tab(tab, "Jobs")
+  tab.type("Format of job 9", "fit")
+  expect suggestions(tab) == [("FITS.gz", "+4 pairs"), ("FITS", "current")]
+  enter(tab, "Format of job 9", "fits")
+  expect tab.value("Format of job 9") == "FITS"
+}
+
+test "in a long table that's sorted, a new job comes last and has the focus" {
+  tab = open_tab("/")
+  tab.click("Import")
+  rows = "Linux,x86-64,3.12,2.2,FITS\n".repeat(200)
+  tab.paste("Text to import", "System,Processor,Python,NumPy,Format\n{rows}")
+  tab.click("Add to my plan")
+  tab.click(css(".typed th button", text: "Minutes"))
+
+  // A long table measures its rows as they come into view, so scroll down first, as a person would.
+  tab.hover("Add a job")
+  wait(1s)
+  tab.click("Add a job")
+  expect tab.is_focused("System of job 211")
+  expect tab.texts(css(".typed td.job-number")).last() == "211"
 }

@@ -37,6 +37,14 @@ pub view TopBar() {
     <hgroup>
       <h1>"Coverage Grid"</h1>
       <p class="wide-only">"Test every pair of settings, without testing every mix."</p>
+      if state.current == example_plan() {
+        <span
+          class="badge primary wide-only"
+          data-tip="Change anything here, or begin your own with New or Import"
+        >
+          "Example plan"
+        </span>
+      }
     </hgroup>
     <button
       class="ghost icon"

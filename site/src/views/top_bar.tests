@@ -26,7 +26,9 @@ test "a plan is built from nothing" {
 
 test "it asks before replacing someone's own work" {
   tab = open_tab("/")
+  expect tab.is_visible("Example plan")
   tab.click("Delete job 3")
+  expect not tab.is_visible("Example plan")
   for (answer, coverage) in [("Cancel", "54 of 94"), ("Replace", "64 of 94")] {
     tab.click("New")
     tab.click("The astronomy example")
@@ -52,7 +54,7 @@ test "pasted rows are previewed, and then added as one step" {
 test "rows can start a new plan" {
   tab = open_tab("/")
   tab.click("Import")
-  tab.type("Text to import", "OS\tCPU\nLinux\tx86\nmacOS\tarm")
+  tab.paste("Text to import", "OS\tCPU\nLinux\tx86\nmacOS\tarm")
   tab.click("Start a new plan from these rows")
   expect preview(tab) == "This replaces your plan with one of 2 jobs, 2 settings and 4 values."
   tab.click("Replace my plan")
