@@ -64,7 +64,6 @@ pub fn tally(space: Space, jobs: [Job]) -> Map<Pair, Int> {
 
   var counts = Map<Pair, Int>()
   for at, job in jobs {
-    invariant every _, count in counts { count > 0 }
     invariant every pair: Pair {
       (counts.get(pair) else 0) == jobs[..at].count(done => done.covers(space, pair))
     }

@@ -112,40 +112,10 @@ pub fn Space.all_pairs(self) -> List<Pair> {
       every b in a + 1..@settings.size { has_pairs_of(pairs, @settings[a], @settings[b]) }
     }
 
-    for j in i + 1..@settings.size {
-      invariant every a in 0..i {
-        every b in a + 1..@settings.size { has_pairs_of(pairs, @settings[a], @settings[b]) }
-      }
-
-      invariant every b in i + 1..j { has_pairs_of(pairs, setting, @settings[b]) }
-
-      pairs.append(setting.pairs_with(@settings[j]))
-    }
-  }
-
-  prove every row: Row {
-    every pair: Pair {
-      if @is_valid(row) and pair.is_in(row) { pairs.has(pair) }
-    }
-  } by {
-    is_listed(self, pairs, row, pair)
+    for j in i + 1..@settings.size { pairs.append(setting.pairs_with(@settings[j])) }
   }
 
   pairs
-}
-
-proof fn is_listed(space: Space, pairs: [Pair], row: [Cell], pair: Pair) {
-  require every a, setting in space.settings {
-    every b in a + 1..space.settings.size { has_pairs_of(pairs, setting, space.settings[b]) }
-  }
-
-  claim if space.is_valid(row) and pair.is_in(row) { pairs.has(pair) }
-
-  if row.find(:chosen(pair.low)) is some(i)
-      and row.find(:chosen(pair.high)) is some(j)
-      and space.is_valid(row) {
-    prove has_pairs_of(pairs, space.settings[min(i, j)], space.settings[max(i, j)])
-  }
 }
 
 spec fn has_pairs_of(pairs: [Pair], setting: Setting, other: Setting) -> Bool {

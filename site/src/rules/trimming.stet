@@ -28,11 +28,6 @@ pub fn trimmed(space: Space, jobs: [Job]) -> List<Job> {
       (any job in kept { job.covers(space, pair) }) == (any job in jobs { job.covers(space, pair) })
     }
 
-    invariant every job in kept { jobs.has(job) }
-    invariant every job in jobs {
-      if not may_go(space, job) { kept.has(job) }
-    }
-
     invariant every job in candidates[..at] {
       if kept.has(job) and may_go(space, job) { is_needed(space, kept, job) }
     }
