@@ -5,7 +5,7 @@ import unicode
 import ./coverage { Job, pairs_in, tally }
 import ./search
 import ./space { Ban, Cell, Minutes, Pair, Row, Setting, Space, Value, ValueId }
-import ./trimming { trimmed }
+import ./trimming { may_go, trimmed }
 import ./wanted { Wanted }
 
 part plan_settings
@@ -95,6 +95,17 @@ pub fn Plan.spare_jobs(self) -> List<Job> {
     }
   }
 
+  // No more could go: each job that's left, unless it's pinned or not valid, has a pair of its own.
+  claim every job in @jobs {
+    if may_go(@space, job) and not result.has(job) {
+      any pair: Pair {
+        pair.is_in(job.cells) and every other in @jobs {
+          other == job or result.has(other) or not other.covers(@space, pair)
+        }
+      }
+    }
+  }
+
   kept = trimmed(@space, @jobs)
   @jobs.filter(job => not kept.has(job))
 }
@@ -105,6 +116,9 @@ pub fn Plan.remove_spare_jobs(edit self) {
     (any job in @jobs { job.covers(@space, pair) })
       == (any job in old @jobs { job.covers(@space, pair) })
   }
+
+  // Just the jobs that were listed go.
+  claim every job in old @jobs { @jobs.has(job) != (old self).spare_jobs().has(job) }
 
   spare = @spare_jobs()
   @jobs.retain(job => not spare.has(job))

@@ -41,7 +41,7 @@ pub fn trimmed(space: Space, jobs: [Job]) -> List<Job> {
 }
 
 // With one setting there are no pairs, and every job would look spare.
-fn may_go(space: Space, job: Job) -> Bool {
+pub fn may_go(space: Space, job: Job) -> Bool {
   space.settings.size >= 2 and not job.is_pinned and space.is_valid(job.cells)
 }
 
