@@ -1,4 +1,4 @@
-import test_tabs { becomes_true, css, open_tab }
+import test_tabs { BrowserTab, becomes_true, css, open_tab }
 import ./helpers { covered, enter, job_rows, show_tab }
 
 with test_tabs
@@ -77,4 +77,21 @@ test "whatever is clicked or typed, the page doesn't panic or hang" {
   tab = open_tab("/")
   show_tab(tab, each("Jobs", "Settings", "Forbidden pairs"))
   tab.run_random_steps(60)
+}
+
+// How much of its bar an element fills, as a whole percentage.
+fn filled(tab: BrowserTab, bar: Str, part: Str) -> Int {
+  whole = tab.bounding_box(css("{bar} .bar")).width
+  (100.0 * tab.bounding_box(css("{bar} {part}")).width / whole).round().to_int_clamped(0, 100)
+}
+
+test "the bars are drawn to scale" {
+  tab = open_tab("/")
+  expect filled(tab, ".coverage", ".fill") == 68
+
+  // Job 4 takes 30 of the budget's 300 minutes, and job 10 is the one that earns nothing.
+  expect filled(tab, ".time", ".fill:nth-child(4)") == 10
+  expect tab.count(css(".fill.idle")) == 1 and tab.count(css(".fill.idle:nth-child(10)")) == 1
+  enter(tab, "Budget in minutes", "108")
+  expect filled(tab, ".time", ".overrun") == 25
 }

@@ -47,6 +47,11 @@ test "a covered pair names its jobs, and they're marked in the table" {
   tab.click("System Windows with NumPy 2.2: 2 jobs")
   expect tab.texts(css(".standing")) == ["Jobs 7 and 9 try these together."]
   expect tab.texts(css(".has-pair .job-number")) == ["7", "9"]
+
+  // Job 10 has this pair too, but it's invalid.
+  tab.click("System macOS with Processor arm64: 1 job")
+  expect tab.texts(css(".standing")) == ["Job 5 tries these together."]
+  expect tab.texts(css(".has-pair .job-number")) == ["5"]
 }
 
 test "an untried pair can be given an allowed job" {
