@@ -20,6 +20,7 @@ test "the running time is held against the budget, which is kept after a reload"
     tab.type("Budget in minutes", typed)
     tab.press("enter")
     expect tab.texts(css(".time .verdict")) == [verdict]
+    expect tab.count(css(".verdict.danger")) == if typed == "143" { 1 } else { 0 }
   }
 
   tab.reload()

@@ -39,6 +39,8 @@ test "a proposal shows the pairs that it would add" {
   gain = pairs_tried(job_rows(tab) + [proposal_rows(tab)[0]]).size - 64
   tab.focus("Add proposal 1")
   expect heading(tab) == "Proposal 1 would add {gain} pairs"
+  expect Set.of(tab.texts(css(".label.lit")))
+    == Set.of(proposal_rows(tab)[0].split(' ').list().map(it => Text(it)))
   expect tab.count(css(".mark.own.untried")) == gain
 }
 

@@ -46,6 +46,8 @@ test "a spare job is removed with no loss, unless it's pinned" {
   tab.click("Pin job 9")
   expect notes(tab, "saving").is_empty() and contributions(tab)[8] == "0 pairs"
   tab.click("Pin job 9")
+  enter(tab, "Minutes of job 9", "90")
+  expect notes(tab, "saving") == ["Job 9 is spare. Removing it saves 1 h 30 min and loses no pair."]
   tab.click("Remove it")
   expect covered(tab) == "64 of 94" and running_time(tab) == "2 h 10 min"
 }

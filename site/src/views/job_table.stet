@@ -55,11 +55,21 @@ pub view JobTable() {
 
   live table = data_table.table(@lines, line => "{line.id}", @columns, is_paged: false)
 
-  fn add_job() {
+  action add_job() {
+    queue if running
+
     id = state.change(plan => plan.add_job([]))
 
-    // In their own order, the new job is next to the button that made it.
-    @table.sort_by(none)
+    // In their own order, the new job is next to the button that made it. Dropping a sort scrolls
+    // to the top, though, and a long table draws only the rows in view, so this scrolls back and
+    // waits.
+    if @table.sort is not none {
+      @table.sort_by(none)
+      await next_draw()
+      Window.scroll_into_view("add-job")
+      for _ in 0..3 { _ = await Window.next_frame() }
+    }
+
     focus_cell(id, 0)
   }
 
@@ -85,7 +95,7 @@ pub view JobTable() {
     }
   </data_table.Table>
   <div class="row under-table">
-    <button on.click={add_job()}><Icon name={icons.plus}/>"Add a job"</button>
+    <button id="add-job" on.click={add_job()}><Icon name={icons.plus}/>"Add a job"</button>
     <small class="muted">"“Only here” counts the pairs that no other job tries."</small>
   </div>
 }

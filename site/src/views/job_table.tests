@@ -17,6 +17,9 @@ test "each job shows what it alone covers, and the column sorts" {
   ]
   tab.click("Only here")
   expect tab.texts(css("td.job-number"))[..3] == ["9", "10", "1"]
+  tab.click(css(".typed th button", text: "Minutes"))
+  expect tab.texts(css(".typed td.job-number"))
+    == ["1", "2", "5", "6", "3", "9", "10", "7", "8", "4"]
 }
 
 test "suggestions are ranked by the coverage they add, and picking one adds just that" {
@@ -121,18 +124,21 @@ test "a whole name is taken before a longer one that would add more" {
   expect tab.value("Format of job 9") == "FITS"
 }
 
-test "in a long table that's sorted, a new job comes last and has the focus" {
+test "in a long table, sorted or not, a new job comes last and has the focus" {
+  set_time_limit(180s)
   tab = open_tab("/")
   tab.click("Import")
   rows = "Linux,x86-64,3.12,2.2,FITS\n".repeat(200)
   tab.paste("Text to import", "System,Processor,Python,NumPy,Format\n{rows}")
   tab.click("Add to my plan")
-  tab.click(css(".typed th button", text: "Minutes"))
+  heading = each("", "Job", "Minutes", "Only here")
+  if heading != "" { tab.click(css(".typed th button", text: heading)) }
 
   // A long table measures its rows as they come into view, so scroll down first, as a person would.
   tab.hover("Add a job")
   wait(1s)
   tab.click("Add a job")
+  wait(1s)
   expect tab.is_focused("System of job 211")
   expect tab.texts(css(".typed td.job-number")).last() == "211"
 }
