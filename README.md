@@ -66,8 +66,8 @@ These are only tested:
   setting leaves every job unfinished. Names are compared without regard to case.
 - **Limits.** A plan has up to 120 values, an import up to 1,000 jobs, and up to 200 jobs are
   proposed at a time. An edit took about a tenth of a second with 48 values, and up to about a
-  second with 120. If the forbidden pairs make a puzzle too hard to search, the pairs in doubt count
-  as untried, and the page says how many the proposals do cover.
+  second with 120, when the page took three to load. If the forbidden pairs make a puzzle too hard
+  to search, the pairs in doubt count as untried, and the page says how many the proposals do cover.
 
 ## The code
 

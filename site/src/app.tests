@@ -96,3 +96,18 @@ test "the bars are drawn to scale" {
   enter(tab, "Budget in minutes", "108")
   expect filled(tab, ".time", ".overrun") == 25
 }
+
+test "the largest plan is counted and gets its proposals" {
+  set_time_limit(180s)
+  headings = List.filled_by(12, i => "Setting {i}").join(",")
+  rows = List.filled_by(10, n => List.filled(12, "v{n}").join(",")).join("\n")
+  tab = open_tab("/")
+  tab.click("Import")
+  tab.click("Start a new plan from these rows")
+  tab.paste("Text to import", "{headings}\n{rows}")
+  tab.click("Replace my plan")
+
+  // Twelve settings make 66 blocks of 100 pairs, and each of the ten jobs has one pair in each.
+  expect covered(tab) == "660 of 6,600"
+  expect tab.has_text(css(".effect"), "would cover every untried pair")
+}
