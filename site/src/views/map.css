@@ -53,6 +53,7 @@
 button.mark:hover { background: rgb(255 255 255 / 0.14) }
 button.mark[aria-pressed="true"] { background: rgb(255 255 255 / 0.14); box-shadow: inset 0 0 0 1.5px white }
 .mark.faded { opacity: 0.22 }
+.mark.faded.untried { opacity: 0.5 }
 .mark.own { background: rgb(110 231 190 / 0.2); box-shadow: inset 0 0 0 1.5px #6ee7be }
 .mark::before { content: ""; width: round(var(--cell) * var(--span), 2px); aspect-ratio: 1; transition: width 0.3s }
 
