@@ -4,14 +4,15 @@ import extra/undo
 import widgets/toasts
 import ./example { example_plan }
 import ./rules/coverage { Job }
-import ./rules/plan { NameProblem, Plan }
+import ./rules/plan { NameProblem, Plan, from_saved }
 import ./rules/proposals { propose }
 import ./rules/survey { Survey, possible_pairs }
 
 var history = undo.History<Plan>.new(max_steps: 200)
 
 // Once another tab has changed the plan, an Undo here would erase its work.
-live store = storage.slot("plan", example_plan(), on.outside_change: @history.clear())
+live store =
+  storage.slot("plan", example_plan(), from_text: from_saved, on.outside_change: @history.clear())
 
 pub live current = @store.value
 pub live is_unreadable = @store.is_unreadable

@@ -30,17 +30,54 @@ pub type Plan {
   claim every i, job in @jobs {
     every j in 0..i { @jobs[j].id != job.id }
   }
+  // A chosen cell holds one of its own setting's values.
+  claim every job in @jobs { @space.can_hold(job.cells) }
+  // A forbidden pair names values of two different settings, and is listed once.
+  claim every ban in @space.bans { @space.has_pair(ban.pair) }
+  // allow(slow-guard): Each search for a valid row reads all the bans, so this is no slower.
+  claim every i, ban in @space.bans {
+    every j in 0..i { @space.bans[j].pair != ban.pair }
+  }
 
 pub Plan is Json
 
 pub fn Plan.new() -> Plan { Plan {} }
+
+// A plan's fields, without its claims.
+data UncheckedPlan {
+  space: Space = Space {},
+  jobs: List<Job> = [],
+  budget: Minutes? = none,
+  next_id: Int = 1,
+}
+
+UncheckedPlan is Json
+
+// Reads the plan that a browser saved. An earlier version of the page could save a cell with a
+// value from elsewhere, or a ban that's repeated or rules out no valid job. Such a cell is read as
+// if its text had been typed, and such a ban is dropped, so that nobody loses their plan over it.
+pub fn from_saved(text: Str) -> Plan? {
+  if json.try_decode<Plan>(text) is some(plan) { return plan }
+  var saved = try json.try_decode<UncheckedPlan>(text)
+  var seen = Set<Pair>()
+  saved.space.bans =
+    saved.space.bans.filter(ban => saved.space.has_pair(ban.pair) and seen.add(ban.pair))
+  for edit job in saved.jobs {
+    for i, setting in saved.space.settings {
+      cell = try job.cells.get(i)
+      if not setting.can_hold(cell) { job.cells[i] = cell_for(setting, saved.space.text_of(cell)) }
+    }
+  }
+
+  json.try_decode<Plan>(json.encode(saved))
+}
 
 // Every job counts, valid or not, so that a typo can't make the plan seem to fit its budget.
 pub fn Plan.total_minutes(self) -> Int { @jobs.sum(job => job.minutes(@space)) }
 
 // Returns the new job's id. A row that was made for other settings is left blank.
 pub fn Plan.add_job(edit self, cells: [Cell]) -> ignorable Int {
-  row = if cells.size == @space.settings.size { cells.list() } else { @space.blank_row() }
+  row = if @space.can_hold(cells) { cells.list() } else { @space.blank_row() }
   @jobs.push(Job { id: @next_id, cells: row })
   @next_id += 1
   @next_id - 1

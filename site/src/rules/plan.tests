@@ -130,3 +130,38 @@ test "a change to something that has gone does nothing" {
   plan.forbid(Pair { low: 2, high: 99 })
   expect plan == small_plan()
 }
+
+test "a row that was made for other settings is added blank" {
+  var plan = small_plan()
+  (linux, fits) = (Cell.chosen(plan.id_of("Linux")), Cell.chosen(plan.id_of("FITS")))
+  plan.add_job([fits, linux])
+  plan.add_job([linux])
+  plan.remove_value(plan.id_of("FITS"))
+  plan.add_job([linux, fits])
+  expect plan.shown() == ["/ unfinished", "/ unfinished", "/ unfinished"]
+}
+
+// The small plan as a browser has it. Linux and macOS are 2 and 3, and FITS and HDF5 are 5 and 6.
+fn saved_text(rows: [List<Int>], banned: [(Int, Int)]) -> Text {
+  bans = banned.map(((low, high)) => Ban { pair: Pair { low, high } })
+  json.encode(UncheckedPlan {
+    space: Space { ..small_plan().space, bans },
+    jobs: List.filled_by(rows.size, i => Job { id: 7 + i, cells: rows[i].map(id => :chosen(id)) }),
+    budget: 60,
+    next_id: 99,
+  })
+}
+
+test "a plan that was saved with misplaced cells or needless bans is mended, and keeps the rest" {
+  text = saved_text([[2, 5], [5, 2], [3, 50], [3, 6]], [(2, 3), (3, 6), (2, 50), (3, 6)])
+  plan = from_saved(text) else panic("it wasn't read")
+  expect plan.shown()
+    == ["Linux/FITS valid", "FITS/Linux invalid", "macOS/? invalid", "macOS/HDF5 invalid"]
+  expect plan.space.bans.map(ban => ban.pair) == [plan.pair_of("macOS", "HDF5")]
+  expect plan.budget == 60 and from_saved(json.encode(plan)) == plan
+}
+
+test "a saved plan that no version of the page could have written isn't read" {
+  expect from_saved(saved_text([[2]], [])) is none
+  expect from_saved(saved_text([[2, 5, 6]], [])) is none
+}

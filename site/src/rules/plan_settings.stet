@@ -73,6 +73,12 @@ pub fn Plan.remove_value(edit self, id: ValueId) {
   for edit job in @jobs {
     if job.cells[column] == :chosen(id) { job.cells[column] = :unknown(removed.name) }
   }
+
+  prove every i, setting in old @space.settings {
+    every other: ValueId {
+      other == id or @space.settings[i].offers(:chosen(other)) == setting.offers(:chosen(other))
+    }
+  }
 }
 
 // Puts a value at another place among its setting's values.
@@ -81,6 +87,9 @@ pub fn Plan.move_value(edit self, id: ValueId, new_place: Int) {
   edit values = @space.settings[column].values
   moved = values.remove(place)
   values.insert(new_place.clamp(0, values.size), moved)
+  prove every i, setting in old @space.settings {
+    every cell: Cell { @space.settings[i].offers(cell) == setting.offers(cell) }
+  }
 }
 
 pub fn Plan.set_extra_minutes(edit self, id: ValueId, minutes: Minutes) {

@@ -49,6 +49,9 @@ pub fn Cell.value_id(self) -> ValueId? {
 
 pub fn Setting.offers(self, cell: Cell) -> Bool { @values.any(value => cell == :chosen(value.id)) }
 
+// A cell may be blank or mistyped, but can't have chosen a value from somewhere else.
+pub fn Setting.can_hold(self, cell: Cell) -> Bool { cell is not :chosen(_) or @offers(cell) }
+
 // No two values share an id, whether they're in one setting or in two.
 pub fn Space.has_unique_ids(self) -> Bool {
   every i, setting in @settings {
@@ -58,6 +61,11 @@ pub fn Space.has_unique_ids(self) -> Bool {
       }
     }
   }
+}
+
+// Whether a row was made for these settings, however finished or allowed it is.
+pub fn Space.can_hold(self, row: [Cell]) -> Bool {
+  row.size == @settings.size and every i, setting in @settings { setting.can_hold(row[i]) }
 }
 
 // The bans that a row breaks.
@@ -89,8 +97,16 @@ pub type Status = valid | unfinished | invalid
 pub fn Space.status(self, row: [Cell]) -> Status {
   claim (result == :valid) == @is_valid(row)
 
+  // An unfinished row has a blank, and nothing else wrong with it.
+  claim (result == :unfinished)
+    == (row.has(:blank)
+      and row.size == @settings.size
+      and (every i, cell in row { cell == :blank or @settings[i].offers(cell) })
+      and (every ban in @bans { not ban.pair.is_in(row) }))
+
   if @is_valid(row) { return :valid }
-  if row.any(cell => cell is :unknown(_)) or not @clashes(row).is_empty() { return :invalid }
+  has_typo = row.any(cell => cell is :unknown(_))
+  if has_typo or not @can_hold(row) or not @clashes(row).is_empty() { return :invalid }
   :unfinished
 }
 
@@ -150,6 +166,14 @@ pub fn Space.value(self, id: ValueId) -> read Value? {
 
 // Whether both of a pair's values exist, in different settings.
 pub fn Space.has_pair(self, pair: Pair) -> Bool {
+  claim if @has_unique_ids() {
+    result == any i, first in @settings {
+      any j, second in @settings {
+        i != j and first.offers(:chosen(pair.low)) and second.offers(:chosen(pair.high))
+      }
+    }
+  }
+
   @column_of(pair.low) is some(low) and @column_of(pair.high) is some(high) and low != high
 }
 
@@ -185,7 +209,7 @@ pub fn Space.text_of(self, cell: Cell) -> Text {
   }
 }
 
-// Only a file that was edited by hand can name a value that isn't there.
+// A plan only names values that it has, but a row that was drawn for an earlier plan may not.
 pub fn Space.name_of(self, id: ValueId) -> Text {
   if @value(id) is some(value) { value.name } else { "?" }
 }

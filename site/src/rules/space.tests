@@ -18,6 +18,12 @@ test "a mistake makes a row invalid, even while it's unfinished" {
   expect space.status(row([0, -1, 0])) == :invalid
 }
 
+test "a row whose cells are swapped or missing is invalid, and not unfinished" {
+  space = space_of([2, 2])
+  expect [[21, 11], [21, 0]].all(ids => space.status(row(ids)) == :invalid)
+  expect space.status(row([11])) == :invalid
+}
+
 test "a pair is the same whichever way round it's given" {
   expect Pair.between(21, 11) == Pair.between(11, 21)
   expect Pair.between(11, 11) is none

@@ -94,3 +94,21 @@ test "a saved plan that can't be read is reported" {
   tab.reload()
   expect tab.is_visible(warning) and covered(tab) == "64 of 94"
 }
+
+test "a plan that was saved with a job's cells swapped still opens, and says what's wrong" {
+  tab = open_tab("/")
+  settings = `{"id":1,"name":"OS","values":[{"id":2,"name":"Linux"}]},`
+    + `{"id":3,"name":"Format","values":[{"id":4,"name":"FITS"}]}`
+  job = `{"id":5,"cells":[{"chosen":4},{"chosen":2}]}`
+  tab.store(
+    :local,
+    "plan",
+    `{"next_id":6,"space":{"settings":[` + settings + `]},"jobs":[` + job + "]}",
+  )
+  tab.reload()
+  expect covered(tab) == "0 of 1" and tab.texts(css("td.alone")) == ["Invalid"]
+  expect tab.texts(css(".note.mistake p")) == [
+    "Job 1 has “FITS”, which isn't a value of OS.",
+    "Job 1 has “Linux”, which isn't a value of Format.",
+  ]
+}
