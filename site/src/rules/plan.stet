@@ -5,7 +5,7 @@ import unicode
 import ./coverage { Job, pairs_in, tally }
 import ./search
 import ./space { Ban, Cell, Minutes, Pair, Row, Setting, Space, Value, ValueId }
-import ./trimming { may_go, trimmed }
+import ./trimming { trimmed }
 import ./wanted { Wanted }
 
 part plan_settings
@@ -37,6 +37,14 @@ pub type Plan {
   // allow(slow-guard): Each search for a valid row reads all the bans, so this is no slower.
   claim every i, ban in @space.bans {
     every j in 0..i { @space.bans[j].pair != ban.pair }
+  }
+
+  // These cover any method that's added later, too. Each one that's excepted has its own claims.
+  claim every method except [allow, remove_value, remove_setting] {
+    every ban in old @space.bans { @space.bans.any(kept => kept.pair == ban.pair) }
+  }
+  claim every method except [remove_job, remove_spare_jobs] {
+    @jobs.size >= old @jobs.size and every i, job in old @jobs { @jobs[i].id == job.id }
   }
 
 pub Plan is Json
@@ -77,32 +85,62 @@ pub fn Plan.total_minutes(self) -> Int { @jobs.sum(job => job.minutes(@space)) }
 
 // Returns the new job's id. A row that was made for other settings is left blank.
 pub fn Plan.add_job(edit self, cells: [Cell]) -> ignorable Int {
+  claim @space == old @space and @jobs.size == old @jobs.size + 1
+  claim @jobs == old @jobs + [Job { id: result, cells: @jobs[old @jobs.size].cells }]
+  claim if @space.can_hold(cells) {
+    @jobs[old @jobs.size].cells == cells
+  } else {
+    every cell in @jobs[old @jobs.size].cells { cell == :blank }
+  }
+
   row = if @space.can_hold(cells) { cells.list() } else { @space.blank_row() }
   @jobs.push(Job { id: @next_id, cells: row })
   @next_id += 1
   @next_id - 1
 }
 
-pub fn Plan.remove_job(edit self, id: Int) { _ = @jobs.remove(@position_of(id) else return) }
+pub fn Plan.remove_job(edit self, id: Int) {
+  claim @space == old @space and @jobs == (old @jobs).filter(job => job.id != id)
+
+  _ = @jobs.remove(@position_of(id) else return)
+}
 
 // Reads what was typed in a cell.
 pub fn Plan.type_cell(edit self, job_id: Int, setting_id: Int, typed: Str) {
+  claim @space == old @space and differ_only_in_cells(@jobs, old @jobs)
+  claim every i, job in old @jobs {
+    every column, setting in @space.settings {
+      is_target = job.id == job_id and setting.id == setting_id
+      @jobs[i].cells[column] == if is_target { cell_for(setting, typed) } else { job.cells[column] }
+    }
+  }
+
   position = @position_of(job_id) else return
   column = @column_for(setting_id) else return
   @jobs[position].cells[column] = cell_for(@space.settings[column], typed)
 }
 
 pub fn Plan.set_timed_minutes(edit self, id: Int, minutes: Minutes?) {
+  claim @space == old @space
+  claim @jobs == (old @jobs).map(job => if job.id == id {
+    Job { ..job, timed_minutes: minutes }
+  } else {
+    job
+  })
+
   @jobs[@position_of(id) else return].timed_minutes = minutes
 }
 
 pub fn Plan.set_pinned(edit self, id: Int, is_pinned: Bool) {
+  claim @space == old @space
+  claim @jobs == (old @jobs).map(job => if job.id == id { Job { ..job, is_pinned } } else { job })
+
   @jobs[@position_of(id) else return].is_pinned = is_pinned
 }
 
 // Finishes each job that can be finished, with the values that add the most coverage.
 pub fn Plan.fill_blanks(edit self) {
-  claim @space == old @space and @jobs.size == old @jobs.size
+  claim @space == old @space and differ_only_in_cells(@jobs, old @jobs)
   claim every i, job in old @jobs {
     @jobs[i] == job or search.finishes(@space, @jobs[i].cells, job.cells)
   }
@@ -134,7 +172,10 @@ pub fn Plan.spare_jobs(self) -> List<Job> {
 
   // No more could go: each job that's left, unless it's pinned or not valid, has a pair of its own.
   claim every job in @jobs {
-    if may_go(@space, job) and not result.has(job) {
+    if @space.settings.size >= 2
+        and not job.is_pinned
+        and @space.is_valid(job.cells)
+        and not result.has(job) {
       any pair: Pair {
         pair.is_in(job.cells) and every other in @jobs {
           other == job or result.has(other) or not other.covers(@space, pair)
@@ -156,15 +197,32 @@ pub fn Plan.remove_spare_jobs(edit self) {
 
   // Just the jobs that were listed go.
   claim every job in old @jobs { @jobs.has(job) != (old self).spare_jobs().has(job) }
+  claim @jobs == (old @jobs).filter(job => @jobs.has(job))
 
   spare = @spare_jobs()
   @jobs.retain(job => not spare.has(job))
+}
+
+// The same jobs in the same order, with the same times and pins.
+pub spec fn differ_only_in_cells(jobs: [Job], earlier: [Job]) -> Bool {
+  jobs.size == earlier.size
+    and every i, job in earlier { jobs[i] == Job { ..job, cells: jobs[i].cells } }
 }
 
 // Case and the space round a name don't matter.
 pub fn is_same_name(a: Str, b: Str) -> Bool { unicode.name_key(a) == unicode.name_key(b) }
 
 pub fn cell_for(setting: Setting, typed: Str) -> Cell {
+  spec text = unicode.trim(typed)
+  claim match result {
+    :blank => text.is_empty()
+    :chosen(id) => not text.is_empty()
+      and any value in setting.values { value.id == id and is_same_name(value.name, text) }
+    :unknown(kept) => kept == text
+      and not text.is_empty()
+      and every value in setting.values { not is_same_name(value.name, text) }
+  }
+
   name = unicode.trim(typed)
   if name.is_empty() { return :blank }
   value =
