@@ -2,7 +2,7 @@
 import csv
 import json
 import unicode
-import ./plan { NameProblem, Plan, is_same_name, max_values }
+import ./plan { NameProblem, Plan, is_same_name, keeps_cells, max_values }
 import ./space { Minutes }
 
 const minutes_heading = "Minutes"
@@ -60,9 +60,30 @@ pub fn from_file(text: Str) -> Plan fails ImportProblem {
   plan
 }
 
+// `plan` has all that `earlier` had, in the same places, and forbids just the same pairs.
+spec fn only_adds_to(plan: Plan, earlier: Plan) -> Bool {
+  plan.space.bans == earlier.space.bans
+    and plan.space.base_minutes == earlier.space.base_minutes
+    and plan.budget == earlier.budget
+    and keeps_cells(plan.space, plan.jobs, earlier.jobs)
+    and plan.space.settings.size >= earlier.space.settings.size
+    and every i, setting in earlier.space.settings {
+      grown = plan.space.settings[i]
+      grown.id == setting.id
+        and grown.name == setting.name
+        and grown.values.size >= setting.values.size
+        and every place, value in setting.values { grown.values[place] == value }
+    }
+}
+
 // Returns the plan with these rows added as jobs. The first row names the settings, in any order.
 // A setting or a value that the plan doesn't have yet is added to it.
 pub fn with_rows(take plan: Plan, text: Str) -> Plan fails ImportProblem {
+  claim if succeeds { only_adds_to(result, old plan) }
+  claim if succeeds {
+    result.jobs.size == old plan.jobs.size + read_rows(text).size - 1
+  }
+
   rows = read_rows(text)
   if rows.size < 2 {
     fail ImportProblem {
@@ -79,20 +100,32 @@ pub fn with_rows(take plan: Plan, text: Str) -> Plan fails ImportProblem {
   setting_ids = setting_ids_for(edit plan, headings)
 
   for index, cells in rows[1..] {
+    invariant only_adds_to(plan, old plan) and plan.jobs.size == old plan.jobs.size + index
+
     if cells.size > rows[0].size {
       fail ImportProblem { message: "Job {index + 1} has more cells than there are headings." }
     }
 
-    id = plan.add_job([])
-    for i, name in cells.first_items(headings.size) {
-      learn_value(edit plan, setting_ids[i], name)
-      plan.type_cell(id, setting_ids[i], name)
-    }
-
-    if cells.get(headings.size) is some(typed) { plan.set_timed_minutes(id, read_minutes(typed)) }
+    add_row(edit plan, setting_ids, cells)
   }
 
   plan
+}
+
+// The row has a cell for each of these settings, or fewer, and may then have its minutes.
+fn add_row(edit plan: Plan, setting_ids: [Int], cells: [Text]) {
+  claim only_adds_to(plan, old plan) and plan.jobs.size == old plan.jobs.size + 1
+
+  id = plan.add_job([])
+  for i, name in cells.first_items(setting_ids.size) {
+    invariant only_adds_to(plan, old plan) and plan.jobs.size == old plan.jobs.size + 1
+    invariant plan.jobs[old plan.jobs.size].id == id
+
+    learn_value(edit plan, setting_ids[i], name)
+    plan.type_cell(id, setting_ids[i], name)
+  }
+
+  if cells.get(setting_ids.size) is some(typed) { plan.set_timed_minutes(id, read_minutes(typed)) }
 }
 
 // Rows may differ in length, and the empty ones are left out.
@@ -107,12 +140,16 @@ fn read_rows(text: Str) -> List<List<Text>> {
 }
 
 fn setting_ids_for(edit plan: Plan, headings: [Text]) -> List<Int> {
+  claim only_adds_to(plan, old plan) and plan.jobs.size == old plan.jobs.size
+
   if headings.is_empty() {
     fail ImportProblem { message: "No heading names a setting." }
   }
 
   var ids = List<Int>()
   for heading in headings {
+    invariant only_adds_to(plan, old plan) and plan.jobs.size == old plan.jobs.size
+
     known = plan.space.settings.first_where(setting => is_same_name(setting.name, heading))?.id
     id = known else (plan.add_setting(heading) catch _ {
       fail ImportProblem { message: "Every column needs a heading." }
@@ -129,6 +166,8 @@ fn setting_ids_for(edit plan: Plan, headings: [Text]) -> List<Int> {
 }
 
 fn learn_value(edit plan: Plan, setting_id: Int, name: Str) {
+  claim only_adds_to(plan, old plan) and plan.jobs.size == old plan.jobs.size
+
   plan.add_value(setting_id, name) catch problem {
     if problem is :blank | :taken(_) { return }
     fail ImportProblem {

@@ -92,3 +92,34 @@ test "any text is either read or refused" (text: Text) {
   plan = with_rows(Plan(), text) catch _ { return }
   expect not plan.jobs.is_empty()
 }
+
+table Name | text: Str {
+  empty    | ""
+  linux    | "Linux"
+  shouted  | "LINUX"
+  version  | "3.10"
+  quoted   | "-O2, \"fast\""
+}
+
+test "imported names land under their own headings, and what the plan had is kept" (
+  first: (Name, Name),
+  others: List<(Name, Name)>,
+) {
+  var before = with_rows(Plan(), sample)
+  before.forbid(space.Pair { low: 4, high: 8 }, "No wheels")
+  expect before.space.bans.size == 1
+
+  // The columns are in another order than the plan's, and Format is new.
+  rows = [first] + others
+  var writer = csv.Writer.for_people(',')
+  writer.write_row(["Format", "Python", "OS"])
+  for (python, os) in rows { writer.write_row(["FITS", python.text, os.text]) }
+  after = with_rows(before, writer.take_text())
+
+  shown = after.jobs.map(job => job.cells.map(cell => after.space.text_of(cell).lower_ascii()))
+  expect shown[..3] == [["linux", "3.10", ""], ["macos", "3.9", ""], ["linux", "", ""]]
+  expect shown[3..]
+    == rows.map(((python, os)) => [os.text, python.text, "FITS"].map(it => it.lower_ascii()))
+  expect after.jobs.all(job => not job.cells.any(cell => cell is :unknown(_)))
+  expect after.space.bans == before.space.bans
+}
