@@ -57,6 +57,10 @@ pub fn from_file(text: Str) -> Plan fails ImportProblem {
     fail ImportProblem { message: NameProblem.too_many_values.message() }
   }
 
+  plan.check_names() catch problem {
+    fail ImportProblem { message: "A name in that file can't be used. {problem.message()}" }
+  }
+
   plan
 }
 

@@ -88,6 +88,20 @@ test "a plan file is refused if a cell or a forbidden pair names the wrong value
   expect from_file(file_with([2, 5], [(3, 5), (3, 5)])) fails ImportProblem { .. }
 }
 
+test "a plan file is refused if a name is blank or used twice, but two settings can share a value's" {
+  file = file_with([2, 5], [])
+  expect from_file(file.replace("FITS", "Linux")) succeeds
+  for (name, changed, reason) in [
+    ("macOS", "linux", "There's already one called “Linux”."),
+    ("Format", "os", "There's already one called “OS”."),
+    ("FITS", " ", "A name can't be blank."),
+  ] {
+    expect from_file(file.replace(name, changed)) fails ImportProblem {
+      message: "A name in that file can't be used. {reason}",
+    }
+  }
+}
+
 test "any text is either read or refused" (text: Text) {
   plan = with_rows(Plan(), text) catch _ { return }
   expect not plan.jobs.is_empty()
@@ -122,4 +136,51 @@ test "imported names land under their own headings, and what the plan had is kep
     == rows.map(((python, os)) => [os.text, python.text, "FITS"].map(it => it.lower_ascii()))
   expect after.jobs.all(job => not job.cells.any(cell => cell is :unknown(_)))
   expect after.space.bans == before.space.bans
+}
+
+type Id = Int where 1 <= it <= 12
+
+type Edit =
+  | add_setting(Name)
+  | rename_setting(Id, Name)
+  | remove_setting(Id)
+  | add_value(Id, Name)
+  | rename_value(Id, Name)
+  | remove_value(Id)
+  | move_value(Id, Int)
+  | forbid(Id, Id)
+  | type_cell(Id, Id, Name)
+  | add_job(Id, Id)
+  | fill_blanks
+
+fn apply(edit plan: Plan, change: Edit) {
+  match change {
+    :add_setting(name) => plan.add_setting(name.text)
+    :rename_setting(id, name) => plan.rename_setting(id, name.text)
+    :remove_setting(id) => plan.remove_setting(id)
+    :add_value(id, name) => plan.add_value(id, name.text)
+    :rename_value(id, name) => plan.rename_value(id, name.text)
+    :remove_value(id) => plan.remove_value(id)
+    :move_value(id, place) => plan.move_value(id, place)
+    :forbid(a, b) => if space.Pair.between(a, b) is some(pair) { plan.forbid(pair) }
+    :type_cell(job, setting, name) => plan.type_cell(job, setting, name.text)
+    :add_job(a, b) => plan.add_job([:chosen(a), :chosen(b)])
+    :fill_blanks => plan.fill_blanks()
+  }
+}
+
+test "after any edits, no cell is called mistyped wrongly, and the plan's file reads back" (
+  edits: List<Edit>,
+) {
+  var edited = with_rows(Plan(), sample)
+  for change in edits {
+    apply(edit edited, change) catch _ { continue }
+    for job in edited.jobs {
+      for i, setting in edited.space.settings {
+        expect plan.cell_for(setting, edited.space.text_of(job.cells[i])) == job.cells[i]
+      }
+    }
+  }
+
+  expect from_file(to_file(edited)) == edited
 }

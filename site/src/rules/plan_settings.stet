@@ -34,6 +34,17 @@ fn checked_name(typed: Str, others: [Text]) -> Text {
   name
 }
 
+// For a plan that comes from a file. Cells are typed by name, so of two values that shared one, the
+// second could never be chosen.
+pub fn Plan.check_names(self) {
+  check_each_name(@space.settings.map(setting => setting.name))
+  for setting in @space.settings { check_each_name(setting.values.map(value => value.name)) }
+}
+
+fn check_each_name(names: [Text]) {
+  for i, name in names { _ = checked_name(name, names[..i]) }
+}
+
 // Returns the new setting's id. Every job gets a blank cell for it, and so is unfinished.
 pub fn Plan.add_setting(edit self, typed: Str) -> ignorable Int {
   claim succeeds == is_fit_name(typed, (old @space.settings).map(setting => setting.name))
