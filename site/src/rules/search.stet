@@ -34,6 +34,8 @@ pub fn row_with(space: Space, pair: Pair, wanted: Wanted, tries: Int = max_tries
     every full: Row { not (space.is_valid(full) and pair.is_in(full)) }
   }
 
+  claim if any ban in space.bans { ban.pair == pair } { result == :impossible }
+
   low_column = space.column_of(pair.low) else return :impossible
   high_column = space.column_of(pair.high) else return :impossible
   if low_column == high_column { return :impossible }

@@ -20,6 +20,9 @@ pub fn possible_pairs(space: Space) -> Set<Pair> {
     }
   }
 
+  // A forbidden pair is never asked for, however hard the puzzle.
+  claim every ban in space.bans { not result.has(ban.pair) }
+
   nothing = Wanted(Set())
   pairs = space.all_pairs()
   var possible = Set<Pair>(), given_up = 0
@@ -69,18 +72,56 @@ pub fn Survey.covered_count(self) -> Int {
   @counts.size
 }
 
-pub fn Survey.possible_count(self) -> Int { @counts.size + @untried.size }
+// The total: each pair that's covered or untried, counted once.
+pub fn Survey.possible_count(self) -> Int {
+  claim result == @counts.keys().size + @untried.keys().size
+
+  @counts.size + @untried.size
+}
 
 // It's rounded down, so that it never says 100 while a pair is untried.
 pub fn Survey.percent(self) -> Int {
   claim (result == 100) == (@untried.is_empty() and not @counts.is_empty())
+  claim if @possible_count() == 0 {
+    result == 0
+  } else {
+    result * @possible_count() <= 100 * @covered_count() < (result + 1) * @possible_count()
+  }
 
   if @counts.is_empty() { 0 } else { @covered_count() * 100 / @possible_count() }
 }
 
+// Of the figures that the page shows: however many distinct pairs valid rows could have, the total
+// is at least that many, and at 100% the jobs cover every one of them.
+pub proof fn total_hides_no_hole(space: Space, jobs: [Job], pairs: Set<Pair>) {
+  require space.has_unique_ids()
+  require every pair in pairs {
+    any row: Row { space.is_valid(row) and pair.is_in(row) }
+  }
+
+  spec survey = Survey(space, possible_pairs(space), jobs)
+  claim survey.possible_count() >= pairs.size
+  claim if survey.percent() == 100 {
+    every pair in pairs {
+      any job in jobs { job.covers(space, pair) }
+    }
+  }
+
+  pigeonhole(pairs.keys(), pair => pair, survey.counts.keys() + survey.untried.keys())
+}
+
+spec fn Survey.is_counted(self, pair: Pair) -> Bool { @counts.has(pair) or @untried.has(pair) }
+
 pub type Standing = covered(jobs: Int) | untried | forbidden | impossible
 
 pub fn Survey.standing(self, space: Space, pair: Pair) -> Standing {
+  claim match result {
+    :covered(jobs) => @counts.get(pair) == jobs
+    :untried => @untried.has(pair)
+    :forbidden => not @is_counted(pair) and any ban in space.bans { ban.pair == pair }
+    :impossible => not @is_counted(pair) and every ban in space.bans { ban.pair != pair }
+  }
+
   if @counts.get(pair) is some(jobs) { return :covered(jobs) }
   if @untried.has(pair) { return :untried }
   if space.ban_on(pair) is not none { :forbidden } else { :impossible }

@@ -23,3 +23,15 @@ test "the untried pairs agree with a plain model" (world: World) {
   expect survey.untried == possible.difference(world.pairs_tried_by(world.typed_rows()))
   expect survey.possible_count() == possible.size
 }
+
+test "two untried pairs in hundreds keep the percentage below 100" {
+  var rows = List<List<Int>>()
+  for a in 1..=9 {
+    for b in 1..=9 { rows.push([10 + a, 20 + b, 31 + (a + b) % 9]) }
+  }
+
+  // The last job keeps its first pair, and gives up its other two.
+  rows[80][2] = 32
+  survey = survey_of(space_of([9, 9, 9]), jobs_of(rows))
+  expect (survey.covered_count(), survey.possible_count(), survey.percent()) == (241, 243, 99)
+}
