@@ -13,7 +13,14 @@ pub data Job {
 
 Job is Json
 
+// What a job counts for in the running time. Whether it's valid makes no difference.
+pub spec fn Job.time_in(self, space: Space) -> Int {
+  if @timed_minutes is some(timed) { timed } else { space.time_for(@cells) }
+}
+
 pub fn Job.minutes(self, space: Space) -> Int {
+  claim result == @time_in(space) and result >= 0
+
   if @timed_minutes is some(timed) { timed } else { space.estimate(@cells) }
 }
 

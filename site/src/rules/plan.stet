@@ -81,7 +81,12 @@ pub fn from_saved(text: Str) -> Plan? {
 }
 
 // Every job counts, valid or not, so that a typo can't make the plan seem to fit its budget.
-pub fn Plan.total_minutes(self) -> Int { @jobs.sum(job => job.minutes(@space)) }
+pub fn Plan.total_minutes(self) -> Int {
+  claim result == @jobs.sum(job => job.time_in(@space))
+  claim every job in @jobs { job.time_in(@space) <= result }
+
+  @jobs.sum(job => job.minutes(@space))
+}
 
 // Returns the new job's id. A row that was made for other settings is left blank.
 pub fn Plan.add_job(edit self, cells: [Cell]) -> ignorable Int {

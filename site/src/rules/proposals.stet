@@ -29,6 +29,12 @@ pub fn propose(space: Space, jobs: [Job], untried: Set<Pair>) -> List<Proposal> 
     }
   }
 
+  // The figures beside each one are true.
+  claim every proposal in result {
+    proposal.minutes == space.time_for(proposal.cells)
+      and proposal.gain == untried.keys().count(pair => pair.is_in(proposal.cells))
+  }
+
   rows = without_spares(space, jobs, folded(space, covering_rows(space, untried), untried))
   proposals = rows.map(cells => Proposal {
     cells,
@@ -42,7 +48,18 @@ pub fn propose(space: Space, jobs: [Job], untried: Set<Pair>) -> List<Proposal> 
 // Goes down the list, and takes each proposal that there is still time for.
 pub fn fitting(proposals: [Proposal], minutes_left: Int) -> List<Proposal> {
   claim result.is_empty() or result.sum(proposal => proposal.minutes) <= minutes_left
+  claim every proposal: Proposal {
+    result.count(it => it == proposal) <= proposals.count(it => it == proposal)
+  }
+
   claim every proposal in result { proposals.has(proposal) }
+
+  // None is left out that there was still time for.
+  claim if every proposal in proposals { proposal.minutes >= 0 } {
+    every proposal in proposals {
+      result.has(proposal) or result.sum(it => it.minutes) + proposal.minutes > minutes_left
+    }
+  }
 
   var taken = List<Proposal>(), spent = 0
   for proposal in proposals {
@@ -58,10 +75,22 @@ pub fn fitting(proposals: [Proposal], minutes_left: Int) -> List<Proposal> {
 
 // How many of the untried pairs these proposals cover between them.
 pub fn covered_by(proposals: [Proposal], untried: Set<Pair>) -> Int {
+  claim result
+    == untried.keys().count(pair => any proposal in proposals { pair.is_in(proposal.cells) })
+
   untried.count(pair => proposals.any(proposal => pair.is_in(proposal.cells)))
 }
 
-fn gain_of(row: Row, untried: Set<Pair>) -> Int { pairs_in(row).count(pair => untried.has(pair)) }
+fn gain_of(row: Row, untried: Set<Pair>) -> Int {
+  claim result == untried.keys().count(pair => pair.is_in(row))
+
+  pairs = pairs_in(row)
+  spec (ours, theirs) =
+    (pairs.keys().filter(pair => untried.has(pair)), untried.keys().filter(pair => pair.is_in(row)))
+  proof pigeonhole(ours, pair => pair, theirs)
+  proof pigeonhole(theirs, pair => pair, ours)
+  pairs.count(pair => untried.has(pair))
+}
 
 fn covering_rows(space: Space, untried: Set<Pair>) -> List<Row> {
   claim every row in result { space.is_valid(row) }
