@@ -3,11 +3,14 @@
 import json { Json }
 import unicode
 import ./coverage { Job, pairs_in, tally }
+import ./proposals { Proposal, fitting, propose }
 import ./search
 import ./space { Ban, Cell, Minutes, Pair, Row, Setting, Space, Value, ValueId }
+import ./survey { Survey, possible_pairs }
 import ./trimming { trimmed }
 import ./wanted { Wanted }
 
+part plan_proposals
 part plan_settings
 
 pub type Plan {

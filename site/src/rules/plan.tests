@@ -165,3 +165,30 @@ test "a saved plan that no version of the page could have written isn't read" {
   expect from_saved(saved_text([[2]], [])) is none
   expect from_saved(saved_text([[2, 5, 6]], [])) is none
 }
+
+fn Plan.proposed(self) -> List<Proposal> {
+  propose(@space, @jobs, Survey(@space, possible_pairs(@space), @jobs).untried)
+}
+
+test "what fits is held against the time that's left, and with no budget everything fits" {
+  var plan = small_plan()
+  plan.set_extra_minutes(plan.id_of("macOS"), 10)
+  plan.set_timed_minutes(plan.type_job(["Linux", "typo"]), 30)
+  expect plan.minutes_left() is none and plan.affordable(plan.proposed()).size == 4
+
+  // The proposals take 5, 5, 15 and 15 minutes.
+  (budget, added, total) = each((29, 0, 30), (34, 0, 30), (54, 2, 40), (55, 3, 55), (70, 4, 70))
+  plan.budget = Minutes(budget)
+  expect plan.minutes_left() == budget - 30
+  expect plan.accept(plan.affordable(plan.proposed())) == added
+  expect plan.total_minutes() == total
+}
+
+test "a proposal isn't added if it has been forbidden or has lost a value since it was made" {
+  var plan = small_plan()
+  proposals = plan.proposed()
+  plan.forbid(plan.pair_of("macOS", "FITS"))
+  plan.remove_value(plan.id_of("HDF5"))
+  expect plan.accept(proposals) == 1
+  expect plan.shown() == ["Linux/FITS valid"]
+}

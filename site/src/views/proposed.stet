@@ -4,7 +4,7 @@ import icons { Icon }
 import extra/data_table
 import widgets/toasts
 import ../attention
-import ../rules/proposals { Proposal, covered_by, fitting }
+import ../rules/proposals { Proposal, covered_by }
 import ../state
 import ../words { duration }
 import ./job_table { column_named, setting_columns }
@@ -13,8 +13,8 @@ data Line { number: Int, gain: Int, minutes: Int }
 Line is fields.Fields
 
 fn accept(proposals: List<Proposal>) {
-  state.change(plan => for proposal in proposals { plan.add_job(proposal.cells) })
-  toasts.show("Added {proposals.size.with_noun("job", "jobs")}.", kind: :success)
+  added = state.change(plan => plan.accept(proposals))
+  toasts.show("Added {added.with_noun("job", "jobs")}.", kind: :success)
 }
 
 fn minutes_of(proposals: [Proposal]) -> Int { proposals.sum(proposal => proposal.minutes) }
@@ -33,8 +33,8 @@ fn effect_of(proposals: [Proposal]) -> Text {
 
 pub view Proposed() {
   live all = state.proposals
-  live minutes_left = state.current.budget.map(budget => budget - state.total_minutes)
-  live affordable = if @minutes_left is some(left) { fitting(@all, left) } else { @all }
+  live minutes_left = state.current.minutes_left()
+  live affordable = state.current.affordable(@all)
 
   if @all.is_empty() { return }
   <section class="panel stack proposed" aria-label="Proposed jobs">
