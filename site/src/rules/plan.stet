@@ -153,6 +153,15 @@ pub fn Plan.fill_blanks(edit self) {
     @jobs[i] == job or search.finishes(@space, @jobs[i].cells, job.cells)
   }
 
+  // A job that could be finished is, unless the search gave up on it.
+  claim every i, job in old @jobs {
+    if any full: Row { search.finishes(@space, full, job.cells) } {
+      @space.is_valid(@jobs[i].cells)
+        or (not search.is_easy(@space)
+          and any wanted: Wanted { search.finish(@space, job.cells, wanted) == :gave_up })
+    }
+  }
+
   counts = tally(@space, @jobs)
   var untried = Set.of(@space.all_pairs().filter(pair => not counts.has(pair)))
   for edit job in @jobs {

@@ -1,3 +1,5 @@
+import ./worlds { World }
+
 fn small_plan() -> Plan {
   var plan = Plan()
   for (name, values) in [("OS", ["Linux", "macOS"]), ("Format", ["FITS", "HDF5"])] {
@@ -191,4 +193,18 @@ test "a proposal isn't added if it has been forbidden or has lost a value since 
   plan.remove_value(plan.id_of("HDF5"))
   expect plan.accept(proposals) == 1
   expect plan.shown() == ["Linux/FITS valid"]
+}
+
+test "by a plain model, just the jobs that some valid row agrees with are finished" (world: World) {
+  saved = UncheckedPlan { space: world.space(), jobs: world.jobs(), next_id: 10_000 }
+  var plan = from_saved(json.encode(saved)) else panic("it wasn't read")
+  plan.fill_blanks()
+  for i, typed in world.typed_rows() {
+    endings = world.valid_rows().filter(ids => typed.all(id => id == 0 or ids.has(id)))
+    if endings.is_empty() {
+      expect plan.jobs[i] == saved.jobs[i]
+    } else {
+      expect endings.has(plan.jobs[i].cells.filter_map(Cell.value_id))
+    }
+  }
 }

@@ -20,7 +20,10 @@ pub fn Plan.affordable(self, proposals: [Proposal]) -> List<Proposal> {
 // they were proposed, so one that's no longer valid is left out.
 pub fn Plan.accept(edit self, proposals: [Proposal]) -> Int {
   claim @is_result_of_adding(old self, proposals.filter(it => @space.is_valid(it.cells)))
-  claim if every it in proposals { @space.is_valid(it.cells) } { @is_result_of_adding(old self, proposals) }
+  claim if every it in proposals { @space.is_valid(it.cells) } {
+    @is_result_of_adding(old self, proposals)
+  }
+
   claim result == @jobs.size - old @jobs.size
 
   allowed = proposals.filter(it => @space.is_valid(it.cells))

@@ -15,12 +15,24 @@ pub spec fn finishes(space: Space, full: [Cell], row: [Cell]) -> Bool {
     and every i, cell in row { cell == :blank or cell == full[i] }
 }
 
+// Each setting has a value that no forbidden pair names, so a search never has to turn back. The
+// claims about such a space rule out a search that gives up needlessly.
+pub spec fn is_easy(space: Space) -> Bool {
+  space.settings.size <= max_tries and every setting in space.settings {
+    any value in setting.values {
+      every ban in space.bans { ban.pair.low != value.id and ban.pair.high != value.id }
+    }
+  }
+}
+
 // Of the values that fit, it tries first those that make the most wanted pairs.
 pub fn finish(space: Space, row: [Cell], wanted: Wanted, tries: Int = max_tries) -> Outcome {
   claim if result is :found(full) { finishes(space, full, row) }
   claim if result == :impossible {
     every full: Row { not finishes(space, full, row) }
   }
+
+  claim if is_easy(space) and tries >= space.settings.size { result != :gave_up }
 
   if not is_sound(space, row) { return :impossible }
   var tries_left = tries
@@ -35,6 +47,7 @@ pub fn row_with(space: Space, pair: Pair, wanted: Wanted, tries: Int = max_tries
   }
 
   claim if any ban in space.bans { ban.pair == pair } { result == :impossible }
+  claim if is_easy(space) and tries >= space.settings.size { result != :gave_up }
 
   low_column = space.column_of(pair.low) else return :impossible
   high_column = space.column_of(pair.high) else return :impossible
@@ -65,6 +78,10 @@ fn search(space: Space, row: [Cell], wanted: Wanted, edit tries_left: Int) -> Ou
     every full: Row { not finishes(space, full, row) }
   }
 
+  claim if is_easy(space) and old tries_left >= row.count(cell => cell == :blank) {
+    result is :found(_)
+  }
+
   barred = barred_values(space, row)
   column = tightest_blank(space, row, barred) else return :found(row.list())
   var options = space.settings[column].values.filter(value => not barred.has(value.id))
@@ -82,6 +99,10 @@ fn search(space: Space, row: [Cell], wanted: Wanted, edit tries_left: Int) -> Ou
       if finishes(space, full, row) {
         every tried in options[..at] { full[column] != :chosen(tried.id) }
       }
+    }
+
+    invariant if is_easy(space) and old tries_left >= row.count(cell => cell == :blank) {
+      at == 0 and tries_left == old tries_left
     }
 
     if tries_left <= 0 { return :gave_up }

@@ -23,6 +23,13 @@ pub fn possible_pairs(space: Space) -> Set<Pair> {
   // A forbidden pair is never asked for, however hard the puzzle.
   claim every ban in space.bans { not result.has(ban.pair) }
 
+  // Where no search gives up, nothing impossible is asked for either.
+  claim if search.is_easy(space) {
+    every pair in result {
+      any row: Row { space.is_valid(row) and pair.is_in(row) }
+    }
+  }
+
   nothing = Wanted(Set())
   pairs = space.all_pairs()
   var possible = Set<Pair>(), given_up = 0
