@@ -153,12 +153,11 @@ pub fn Plan.fill_blanks(edit self) {
     @jobs[i] == job or search.finishes(@space, @jobs[i].cells, job.cells)
   }
 
-  // A job that could be finished is, unless the search gave up on it.
+  // A job that could be finished is, unless the search may give up on it.
   claim every i, job in old @jobs {
-    if any full: Row { search.finishes(@space, full, job.cells) } {
+    can_finish = any full: Row { search.finishes(@space, full, job.cells) }
+    if can_finish and (search.is_easy(@space) or search.settles(@space, job.cells)) {
       @space.is_valid(@jobs[i].cells)
-        or (not search.is_easy(@space)
-          and any wanted: Wanted { search.finish(@space, job.cells, wanted) == :gave_up })
     }
   }
 

@@ -1,7 +1,7 @@
 // Proposes the jobs that would try the untried pairs. The cheapest such set is too hard to find, so
 // this is greedy: it builds a few rows, takes the best one, and goes on with what is left.
 import ./coverage { Job, pairs_in }
-import ./folding { folded }
+import ./folding { folded, is_in_any }
 import ./search
 import ./space { Pair, Row, Space }
 import ./trimming { trimmed }
@@ -17,6 +17,12 @@ const max_failures = 3
 
 // `gain` is the number of untried pairs that this job would cover if it were the only one added.
 pub data Proposal { cells: Row, gain: Int, minutes: Int }
+
+spec fn are_untried(space: Space, jobs: [Job], pairs: Set<Pair>) -> Bool {
+  every pair in pairs {
+    every job in jobs { not job.covers(space, pair) }
+  }
+}
 
 // Those that cover the most for their time come first.
 pub fn propose(space: Space, jobs: [Job], untried: Set<Pair>) -> List<Proposal> {
@@ -35,6 +41,18 @@ pub fn propose(space: Space, jobs: [Job], untried: Set<Pair>) -> List<Proposal> 
       and proposal.gain == untried.keys().count(pair => pair.is_in(proposal.cells))
   }
 
+  // They leave no hole, unless a search gives up or the limit on rows is reached.
+  claim if search.finds_each(space, untried) and are_untried(space, jobs, untried) {
+    covering_rows(space, untried).size == max_rows or every pair in untried {
+      any proposal in result { pair.is_in(proposal.cells) }
+    }
+  }
+
+  // Even at that limit, they cover at least as many pairs as it allows rows.
+  claim if search.finds_each(space, untried) and are_untried(space, jobs, untried) {
+    covered_by(result, untried) >= min(untried.size, max_rows)
+  }
+
   rows = without_spares(space, jobs, folded(space, covering_rows(space, untried), untried))
   proposals = rows.map(cells => Proposal {
     cells,
@@ -42,7 +60,19 @@ pub fn propose(space: Space, jobs: [Job], untried: Set<Pair>) -> List<Proposal> 
     minutes: space.estimate(cells),
   })
 
-  proposals.sorted_by(proposal => proposal.minutes * 1000 / max(proposal.gain, 1))
+  sorted = proposals.sorted_by(proposal => proposal.minutes * 1000 / max(proposal.gain, 1))
+  spec first_rows = covering_rows(space, untried)
+  prove if are_untried(space, jobs, untried) {
+    untried.keys().count(pair => is_in_any(pair, first_rows)) <= covered_by(sorted, untried)
+  } by {
+    prove every pair in untried {
+      if is_in_any(pair, first_rows) {
+        any proposal in sorted { pair.is_in(proposal.cells) }
+      }
+    }
+  }
+
+  sorted
 }
 
 // Goes down the list, and takes each proposal that there is still time for.
@@ -94,14 +124,33 @@ fn gain_of(row: Row, untried: Set<Pair>) -> Int {
 
 fn covering_rows(space: Space, untried: Set<Pair>) -> List<Row> {
   claim every row in result { space.is_valid(row) }
+  claim if search.finds_each(space, untried) {
+    result.size == max_rows or every pair in untried { is_in_any(pair, result) }
+  }
+
+  claim if search.finds_each(space, untried) {
+    result.size <= untried.keys().count(pair => is_in_any(pair, result))
+  }
 
   var rows = List<Row>(), left = copy untried, failures = 0
   while not left.is_empty() and rows.size < max_rows and failures < max_failures {
+    invariant rows.size <= max_rows and every pair in left { untried.has(pair) }
+    invariant if search.finds_each(space, untried) {
+      failures == 0 and every pair in untried { left.has(pair) != is_in_any(pair, rows) }
+    }
+
+    invariant if search.finds_each(space, untried) {
+      rows.size <= untried.keys().count(pair => is_in_any(pair, rows))
+    }
+
     wanted = Wanted(copy left)
     seeds = hardest_first(space, wanted).first_items(rows_compared).list()
+    prove seeds.size > 0 and every seed in seeds { left.has(seed) }
     if best_row(space, seeds, wanted) is some(row) {
+      spec earlier = rows
       left.remove_all(pairs_in(row))
       rows.push(row)
+      proof count_grows(untried.keys(), earlier, rows)
     } else {
       // The search gave up on all of these, and they stay untried.
       left.remove_all(Set.of(seeds))
@@ -115,6 +164,8 @@ fn covering_rows(space: Space, untried: Set<Pair>) -> List<Row> {
 // A slow value needs its jobs whatever else happens, so its pairs go first. The quick values' pairs
 // are then mostly covered along the way.
 fn hardest_first(space: Space, wanted: Wanted) -> List<Pair> {
+  claim is_permutation(result, wanted.pairs.keys())
+
   var weights = Map<Int, Int>()
   for setting in space.settings {
     for value in setting.values {
@@ -128,7 +179,16 @@ fn hardest_first(space: Space, wanted: Wanted) -> List<Pair> {
 
 // Builds a row round each seed, and returns the one that covers most, or the quickest of those.
 fn best_row(space: Space, seeds: [Pair], wanted: Wanted) -> Row? {
-  claim if result is some(row) { space.is_valid(row) }
+  claim if result is some(row) {
+    space.is_valid(row) and any seed in seeds { seed.is_in(row) }
+  }
+
+  claim if result is none {
+    every seed in seeds {
+      search.row_with(space, seed, wanted) returns _
+        and search.row_with(space, seed, wanted) is not :found(_)
+    }
+  }
 
   var rows = List<Row>()
   for seed in seeds {
@@ -142,8 +202,25 @@ fn best_row(space: Space, seeds: [Pair], wanted: Wanted) -> Row? {
 // job and then offer to remove it.
 fn without_spares(space: Space, jobs: [Job], rows: [Row]) -> List<Row> {
   claim every row in result { rows.has(row) }
+  claim every pair: Pair {
+    if (any row in rows { space.is_valid(row) and pair.is_in(row) })
+        and every job in jobs { not job.covers(space, pair) } {
+      is_in_any(pair, result)
+    }
+  }
 
   settled = jobs.map(job => Job { ..job, is_pinned: true })
   kept = trimmed(space, settled + List.filled_by(rows.size, id => Job { id, cells: rows[id] }))
   rows.filter(row => kept.any(job => not job.is_pinned and job.cells == row))
+}
+
+// Rows that have all that others have, and one pair more, cover more of a list.
+proof fn count_grows(pairs: [Pair], earlier: [Row], rows: [Row]) {
+  require every pair in pairs {
+    if is_in_any(pair, earlier) { is_in_any(pair, rows) }
+  }
+
+  claim if any pair in pairs { is_in_any(pair, rows) and not is_in_any(pair, earlier) } {
+    pairs.count(pair => is_in_any(pair, rows)) > pairs.count(pair => is_in_any(pair, earlier))
+  }
 }

@@ -65,3 +65,12 @@ test "a puzzle that's too hard leaves its pairs untried, and proposes nothing" {
   expect possible_pairs(space).size == 36 * 8 * 7
   expect proposed_for(space, []).is_empty()
 }
+
+test "by a plain model, a proposal's gain and minutes are true" (world: World) {
+  tried = world.pairs_tried_by(world.typed_rows())
+  for proposal in proposed_for(world.space(), world.jobs()) {
+    ids = proposal.cells.filter_map(space.Cell.value_id)
+    expect proposal.gain == world.pairs_tried_by([ids]).difference(tried).size
+    expect proposal.minutes == 5 + ids.sum(id => id % 10)
+  }
+}

@@ -64,6 +64,22 @@ pub fn row_with(space: Space, pair: Pair, wanted: Wanted, tries: Int = max_tries
   finish(space, row, wanted, tries)
 }
 
+// The search finishes this row or rules it out, whichever values it's steered to.
+pub spec fn settles(space: Space, row: [Cell]) -> Bool {
+  every wanted: Wanted {
+    if finish(space, row, wanted) returns outcome { outcome != :gave_up }
+  }
+}
+
+// The search finds a row for each of these pairs, whichever values it's steered to.
+pub spec fn finds_each(space: Space, pairs: Set<Pair>) -> Bool {
+  every pair in pairs {
+    every wanted: Wanted {
+      if row_with(space, pair, wanted) returns outcome { outcome is :found(_) }
+    }
+  }
+}
+
 // Nothing is wrong with the row so far, though it may have blanks.
 fn is_sound(space: Space, row: [Cell]) -> Bool {
   row.size == space.settings.size

@@ -117,6 +117,14 @@ pub proof fn total_hides_no_hole(space: Space, jobs: [Job], pairs: Set<Pair>) {
   pigeonhole(pairs.keys(), pair => pair, survey.counts.keys() + survey.untried.keys())
 }
 
+// An easy plan's untried pairs meet the condition under which `propose` leaves no hole.
+pub proof fn easy_holes_can_be_filled(space: Space, jobs: [Job]) {
+  require space.has_unique_ids() and search.is_easy(space)
+
+  spec survey = Survey(space, possible_pairs(space), jobs)
+  claim search.finds_each(space, survey.untried)
+}
+
 spec fn Survey.is_counted(self, pair: Pair) -> Bool { @counts.has(pair) or @untried.has(pair) }
 
 pub type Standing = covered(jobs: Int) | untried | forbidden | impossible

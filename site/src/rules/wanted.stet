@@ -5,6 +5,8 @@ import ./space { Cell, Pair, ValueId }
 pub type Wanted { pub readonly pairs: Set<Pair>, demand: Map<ValueId, Int> }
 
 pub fn Wanted.new(take pairs: Set<Pair>) -> Wanted {
+  claim identical(result.pairs, old pairs)
+
   var demand = Map<ValueId, Int>()
   for pair in pairs {
     demand.get_or_insert(pair.low, 0) += 1
