@@ -1,7 +1,7 @@
 // Ranks the values that could go in one cell, so that those which add coverage come first.
 import ./coverage { Job, sole_pairs }
 import ./search
-import ./space { Cell, Space, Value, ValueId }
+import ./space { Cell, Pair, Row, Space, Value, ValueId }
 import ./survey { Survey }
 import ./wanted { Wanted }
 
@@ -18,10 +18,39 @@ pub data Suggestion { key value: Value, fit: Fit }
 
 // The pairs that would be untried without this job.
 pub fn wanted_from(space: Space, survey: Survey, job: Job) -> Wanted {
+  claim every pair: Pair {
+    result.pairs.has(pair)
+      == (survey.untried.has(pair) or (job.covers(space, pair) and survey.counts.get(pair) == 1))
+  }
+
   Wanted(sole_pairs(space, survey.counts, job).union(survey.untried))
 }
 
+// What a suggestion says of the row that it would make is true.
+spec fn is_true_of(fit: Fit, space: Space, row: [Cell], id: ValueId) -> Bool {
+  is_barred = any ban in space.bans { ban.pair.has(id) and ban.pair.is_in(row) }
+  match fit {
+    :fits(_, _) => not is_barred
+    :dead_end => not is_barred and every full: Row { not search.finishes(space, full, row) }
+    :clashes_with(other) => any ban in space.bans {
+      Pair.between(id, other) == ban.pair and ban.pair.is_in(row)
+    }
+  }
+}
+
 pub fn suggest(space: Space, wanted: Wanted, job: Job, column: Int) -> List<Suggestion> {
+  claim is_permutation(result.map(it => it.value), space.settings[column].values)
+  claim every it in result {
+    is_true_of(it.fit, space, job.cells.with_item_at(column, :chosen(it.value.id)), it.value.id)
+  }
+
+  // The values that fit come first, and of those, the ones with the most gain.
+  claim every i in 1..result.size {
+    if result[i].fit is :fits(gain, _) {
+      result[i - 1].fit is :fits(earlier, _) and earlier >= gain
+    }
+  }
+
   var row = copy job.cells
   row[column] = :blank
 
@@ -34,7 +63,14 @@ pub fn suggest(space: Space, wanted: Wanted, job: Job, column: Int) -> List<Sugg
   }
 
   var suggestions = List<Suggestion>()
-  for value in space.settings[column].values {
+  for at, value in space.settings[column].values {
+    invariant row.size == job.cells.size
+      and every i, cell in job.cells { i == column or row[i] == cell }
+    invariant suggestions.map(it => it.value) == space.settings[column].values[..at]
+    invariant every it in suggestions {
+      is_true_of(it.fit, space, job.cells.with_item_at(column, :chosen(it.value.id)), it.value.id)
+    }
+
     row[column] = :chosen(value.id)
     fit: Fit = if space.clashes(row).first_where(ban => ban.pair.has(value.id)) is some(ban) {
       :clashes_with(if ban.pair.low == value.id { ban.pair.high } else { ban.pair.low })
