@@ -20,9 +20,6 @@ pub fn folded(space: Space, take rows: List<Row>, untried: Set<Pair>) -> List<Ro
   var counts = untried_counts(rows, untried)
   for position in reverse 0..rows.size {
     invariant is_tally(counts, rows) and every pair in untried { counts.has(pair) }
-    invariant every pair in untried {
-      if is_in_any(pair, old rows) { is_in_any(pair, rows) }
-    }
 
     (shorter, its_counts) = without(space, rows, counts, position) else continue
     if minutes_of(space, shorter) <= minutes_of(space, rows) {

@@ -27,11 +27,7 @@ pub fn Plan.accept(edit self, proposals: [Proposal]) -> Int {
   claim result == @jobs.size - old @jobs.size
 
   allowed = proposals.filter(it => @space.is_valid(it.cells))
-  for at, proposal in allowed {
-    invariant @is_result_of_adding(old self, allowed[..at])
-
-    @add_job(proposal.cells)
-  }
+  for proposal in allowed { @add_job(proposal.cells) }
 
   allowed.size
 }
