@@ -97,6 +97,11 @@ pub fn Plan.remove_setting(edit self, id: Int) {
   removed = @space.settings.remove(column)
   @space.bans.retain(ban => not removed.values.any(value => ban.pair.has(value.id)))
   for edit job in @jobs { _ = job.cells.remove(column) }
+
+  // No other setting has the values that went, so a ban on one of them is on no pair.
+  prove every value in removed.values {
+    every setting in @space.settings { not setting.offers(:chosen(value.id)) }
+  }
 }
 
 pub fn Plan.add_value(edit self, setting_id: Int, typed: Str) {

@@ -33,6 +33,12 @@ Cell is Json
 
 // Returns none for a value and itself.
 pub fn Pair.between(a: ValueId, b: ValueId) -> Pair? {
+  claim if result is some(pair) {
+    (pair.low, pair.high) == (a, b) or (pair.low, pair.high) == (b, a)
+  } else {
+    a == b
+  }
+
   if a == b { return none }
   Pair { low: min(a, b), high: max(a, b) }
 }
