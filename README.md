@@ -25,33 +25,68 @@ A first visit shows an example from an astronomy package. Change it, or use **Ne
 - **Settings** has the values, and the minutes that each adds to a job's estimate. **Forbidden
   pairs** has what can't coexist, and why.
 - **Export** writes a GitHub Actions matrix, CSV, or the whole plan as a file. **Import** reads the
-  last two, and rows pasted from a spreadsheet. Any change can be undone until the page is reloaded.
+  last two, and rows pasted from a spreadsheet.
+- **Undo** takes back the last 200 changes, until the page is reloaded or another tab changes the plan.
 
 ## The rules that it keeps
 
-A job is *valid* if it has one of each setting's own values and no forbidden pair. These are proved
-for every plan, of the functions in site/src/rules/:
+A job is *valid* if it has one of each setting's own values and no forbidden pair.
 
-| Rule | Where |
+### Proved
+
+These hold for every plan, of the functions in site/src/rules/.
+
+| Coverage | Where |
 |-|-|
-| A proposed job is valid, so it never has a forbidden pair. So is a job whose blanks were filled in, and it keeps the values that it had. | `propose`, `Plan.fill_blanks` |
 | A pair is covered exactly when some valid job has it, so invalid and unfinished rows earn nothing. The count is the number of distinct covered pairs. | `Survey.new`, `Survey.covered_count` |
 | What a job alone covers is just the pairs that it covers and no other job does. | `sole_pairs`, `tally` |
+| The total counts every pair that some valid job could have, and no forbidden one, so 100% hides no hole. The percentage is the count over the total, rounded down. | `possible_pairs`, `total_hides_no_hole`, `Survey.percent` |
+| A row is called unfinished just when it has a blank and nothing else wrong. | `Space.status` |
 | Removing all the spare jobs together loses no covered pair. Just the jobs that were listed go, and none of them is pinned, invalid or unfinished. | `Plan.spare_jobs`, `Plan.remove_spare_jobs` |
 | With two settings or more, each valid job that's then left is pinned or has a pair of its own. | `Plan.spare_jobs` |
-| A pair that some valid job could have is never left out of the total, so 100% hides no hole. | `possible_pairs`, `Survey.percent` |
-| The proposals that are picked to fit a number of minutes don't take longer than that, by their estimates. | `fitting` |
 
-The proofs are about calls that return, and don't rule out a panic.
+| Proposals and time | Where |
+|-|-|
+| A proposed job is valid, so it never has a forbidden pair, and it's added only if it's still valid. So is a job whose blanks were filled in, and it keeps the values that it had. | `propose`, `Plan.accept`, `Plan.fill_blanks` |
+| If no search gives up, the proposals cover every untried pair, unless they reach the limit of 200 jobs, and then they cover at least 200 pairs. A job that could be finished is, unless its search gives up. | `propose`, `Plan.fill_blanks` |
+| No search gives up if each setting has a value that's in no forbidden pair, and there are at most 500 settings. The total then has no impossible pair either. | `search.finish`, `easy_holes_can_be_filled`, `possible_pairs` |
+| The running time is the sum over all the jobs of the time that was entered, or else the base time plus what the job's values add. | `Plan.total_minutes`, `Job.minutes`, `Space.estimate` |
+| Adding proposals raises the running time by just the minutes that they show. Adding one raises the count by just the pairs that it shows. | `proposals_cost_what_they_show`, `a_proposal_gains_what_it_shows` |
+| Adding what fits never takes a plan over its budget, and leaves out no proposal that there's still time for. | `what_fits_keeps_the_budget`, `Plan.affordable`, `fitting` |
+| A cell's suggestions list each of its setting's values once, with those that fit first, by the gain that they show. A value is marked as clashing just when it does, and as a dead end only if it is one. | `suggest` |
 
-These are only tested:
+| Editing | Where |
+|-|-|
+| A chosen cell holds one of its own setting's values. A forbidden pair names values of two different settings, and is listed once. | `Plan` |
+| No edit loses a forbidden pair, except by allowing it, or deleting one of its values or their setting. None loses a job, except by deleting it or removing the spare ones. | `Plan`, and those edits |
+| Adding, renaming, moving or deleting a value or a setting leaves the other values, forbidden pairs and cells as they were. The one exception is that mistyped text may become the value of that name. An edit to one job leaves the other jobs alone. | plan.stet, plan_settings.stet |
+| Importing rows adds one job for each. It keeps the settings, values, forbidden pairs, budget and jobs that the plan had, with that same exception. | `with_rows` |
 
-- That the proposals cover every untried pair with none to spare, that impossible pairs are left out
-  of the total, and that a valid job's suggestions give the true change in coverage. Each is compared
-  with a slow, plain model on generated plans.
-- Reading what's typed as a value, the estimates and the total time, importing and exporting.
+### Where the proofs stop
+
+- They're about calls that return, and don't rule out a panic.
+- A plan like the example, where every Python is in some forbidden pair, isn't proved never to make
+  a search give up. Only tests say that such a plan gets all its proposals.
+- The proposals' figures and the budget are proved for the plan that they were worked out for. If
+  another tab changes it just before the click, only their validity is checked again.
+- They take as given how two names are compared, and how text is split into rows.
+- Undo, New and importing a plan file replace the whole plan, so they aren't edits in this sense.
+
+### Checked as it runs
+
+A plan file or a saved plan is checked against `Plan`'s claims each time that it's read. A file that
+breaks one is refused, and so is one with a blank or repeated name.
+
+### Only tested
+
+- That no proposal is spare, that a valid job's suggestions give the true change in coverage, and,
+  where searches meet dead ends, that they still fill every hole and blank and leave impossible pairs
+  out of the total. Each is compared with a slow, plain model on generated plans.
+- That the proposals are few, and their order.
+- That imported names land in the right cells, and that mistyped text does become a value that's
+  given its name. Exporting, reading a file back, and mending a saved plan.
 - All that the page draws and does: that it passes the plan to those functions and shows their
-  answers. Page tests read back the figures, the lists and every mark of the example's map.
+  answers, and Undo. Page tests read back the figures, the lists and every mark of the example's map.
 
 ## Where the brief was silent
 
@@ -64,7 +99,10 @@ These are only tested:
   are offered for removal first.
 - **Deleting a value** drops its forbidden pairs, and leaves the jobs that had it invalid. A new
   setting leaves every job unfinished. Names are compared without regard to case.
-- **Limits.** A plan has up to 120 values, an import up to 1,000 jobs, and up to 200 jobs are
+- **A saved plan is mended where a file would be refused,** if an earlier version of the page saved
+  it with a misplaced cell, or a forbidden pair that's repeated or not of two settings. The cell is
+  read as if its text had been typed, and the pair is dropped.
+- **Limits.** A plan has up to 120 values, an import of rows up to 1,000, and up to 200 jobs are
   proposed at a time. An edit took about a tenth of a second with 48 values, and up to about a
   second with 120, when the page took three to load. If the forbidden pairs make a puzzle too hard
   to search, the pairs in doubt count as untried, and the page says how many the proposals do cover.
@@ -73,6 +111,7 @@ These are only tested:
 
 site/src/rules/ has the rules, with no vars or views. state.stet has the saved plan and Undo,
 attention.stet has what's being pointed at, and views/ draws them. Tests sit beside what they test.
+A browser's saved plan is read by `from_saved`, so a new claim on `Plan` needs a mend there too.
 
 The page uses Stet's look, data_table, sortable, code_view, undo, uploads, icons and widgets. It
 leaves out these parts:
