@@ -48,7 +48,7 @@ These hold for every plan, of the functions in site/src/rules/.
 | Proposals and time | Where |
 |-|-|
 | A proposed job is valid, so it never has a forbidden pair, and it's added only if it's still valid. So is a job whose blanks were filled in, and it keeps the values that it had. | `propose`, `Plan.accept`, `Plan.fill_blanks` |
-| If no search gives up, the proposals cover every untried pair, unless they reach the limit of 200 jobs, and then they cover at least 200 pairs. A job that could be finished is, unless its search gives up. | `propose`, `Plan.fill_blanks` |
+| If the search can find a job for each untried pair, the proposals cover them all, unless they reach the limit of 200 jobs, and then they cover at least 200 pairs. A job that could be finished is, unless its search gives up. | `propose`, `Plan.fill_blanks` |
 | No search gives up if each setting has a value that's in no forbidden pair, and there are at most 500 settings. The total then has no impossible pair either. | `search.finish`, `easy_holes_can_be_filled`, `possible_pairs` |
 | The running time is the sum over all the jobs of the time that was entered, or else the base time plus what the job's values add. | `Plan.total_minutes`, `Job.minutes`, `Space.estimate` |
 | Adding proposals raises the running time by just the minutes that they show. Adding one raises the count by just the pairs that it shows. | `proposals_cost_what_they_show`, `a_proposal_gains_what_it_shows` |
