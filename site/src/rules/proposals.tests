@@ -52,6 +52,30 @@ test "a huge plan gets its first 200 proposals" {
   expect proposed_for(space, []).size == 200
 }
 
+test "on/off flags beside some version limits leave the total true, and every hole is filled" {
+  // The second processor has only the three old Pythons and the three new NumPys, and none of those
+  // go together. So no job can have it, whatever the eleven flags are.
+  var banned = List<(Int, Int)>()
+  for n in 1..=3 {
+    banned.extend([(12, 23 + n), (12, 30 + n), (20 + n, 34), (20 + n, 35), (20 + n, 36)])
+  }
+
+  var space = space_of([2, 6, 6].list() + List.filled(11, 2), banned)
+
+  // As in a new plan, no value adds any minutes.
+  for edit setting in space.settings {
+    for edit value in setting.values { value.extra_minutes = 0 }
+  }
+
+  possible = possible_pairs(space)
+
+  // The first processor pairs with 34 values, and Python with NumPy makes 27 pairs. The twelve
+  // versions pair with the flags' 22 values, and each two flags make four pairs.
+  expected = 34 + 27 + 12 * 22 + 55 * 4
+  expect covered_by(proposed_for(space, []), possible) == expected
+  expect possible.size == expected
+}
+
 test "a puzzle that's too hard leaves its pairs untried, and proposes nothing" {
   // Nine settings have to take different digits, and there are only eight.
   var banned = List<(Int, Int)>()
