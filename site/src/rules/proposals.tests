@@ -1,6 +1,6 @@
 import ./space { Value }
 import ./survey { Survey, possible_pairs }
-import ./worlds { World, jobs_of, row, space_of }
+import ./worlds { FlaggedWorld, World, jobs_of, row, space_of }
 
 fn proposed_for(space: Space, jobs: [Job]) -> List<Proposal> {
   propose(space, jobs, Survey(space, possible_pairs(space), jobs).untried)
@@ -74,6 +74,15 @@ test "on/off flags beside some version limits leave the total true, and every ho
   expected = 34 + 27 + 12 * 22 + 55 * 4
   expect covered_by(proposed_for(space, []), possible) == expected
   expect possible.size == expected
+}
+
+test "by a plain model, a plan with many flags has a true total, and proposals for all of it" (
+  world: FlaggedWorld,
+) {
+  set_time_limit(120s)
+  (space, possible) = (world.space(), world.possible_pairs())
+  expect possible_pairs(space) == possible
+  expect covered_by(propose(space, [], possible), possible) == possible.size
 }
 
 test "a puzzle that's too hard leaves its pairs untried, and proposes nothing" {

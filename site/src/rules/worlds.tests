@@ -93,3 +93,64 @@ pub fn World.valid_rows(self) -> List<List<Int>> {
 
   rows.filter(ids => @allows(ids))
 }
+
+// Forbids each value of one setting with each of another's, unless either is exempt. Version limits
+// come in blocks like this, and lead to dead ends far more often than single forbidden pairs do.
+data Limit { first: Column, first_exempt: [Bool; 3], second: Column, second_exempt: [Bool; 3] }
+
+// Four settings of three values with such limits, behind a dozen on/off flags. A flag's "on" may be
+// forbidden with one of those values, as when an optional library lacks one Python.
+pub data FlaggedWorld { limits: [Limit; 5], flags: [(Column, Digit)?; 12] }
+
+fn off(flag: Int) -> Int { 101 + flag * 10 }
+
+fn on(flag: Int) -> Int { 102 + flag * 10 }
+
+fn FlaggedWorld.without_flags(self) -> World {
+  var world = World { sizes: [3, 3, 3, 3], bans: [], rows: [] }
+  for limit in @limits {
+    for a in 1..=3 {
+      for b in 1..=3 {
+        if limit.first_exempt[a - 1] or limit.second_exempt[b - 1] { continue }
+        world.bans.push((limit.first, a, limit.second, b))
+      }
+    }
+  }
+
+  world
+}
+
+fn FlaggedWorld.rival_of(self, flag: Int) -> Int? {
+  @flags[flag].map(((column, digit)) => column * 10 + digit)
+}
+
+pub fn FlaggedWorld.space(self) -> Space {
+  var space = @without_flags().space()
+  for flag in 0..@flags.size {
+    values = [off(flag), on(flag)].map(id => Value { id, name: "v{id}" })
+    space.settings.insert(flag, Setting { id: off(flag) - 1, name: "flag {flag}", values })
+    if @rival_of(flag) is some(rival) { space.bans.push(Ban { pair: pair(on(flag), rival) }) }
+  }
+
+  space
+}
+
+// By the plain model. A valid row of the four can have any flag off, and any on that it allows.
+pub fn FlaggedWorld.possible_pairs(self) -> Set<Pair> {
+  var pairs = Set<Pair>()
+  for valid in @without_flags().valid_rows() {
+    var ids = copy valid
+    for flag in 0..@flags.size {
+      ids.push(off(flag))
+      if not valid.any(id => @rival_of(flag) == id) { ids.push(on(flag)) }
+    }
+
+    for low in ids {
+      for high in ids {
+        if low / 10 < high / 10 { pairs.add(Pair { low, high }) }
+      }
+    }
+  }
+
+  pairs
+}
