@@ -36,7 +36,11 @@ pub fn finish(space: Space, row: [Cell], wanted: Wanted, tries: Int = max_tries)
 
   if not is_sound(space, row) { return :impossible }
   var tries_left = tries
-  search(space, row, wanted, edit tries_left)
+  match search(space, row, wanted, edit tries_left) {
+    :found(full) => :found(full)
+    :needs_one_of(_) => :impossible
+    :gave_up => :gave_up
+  }
 }
 
 // Looks for a valid row that has both of the pair's values.
@@ -87,11 +91,20 @@ fn is_sound(space: Space, row: [Cell]) -> Bool {
     and not space.bans.any(ban => ban.pair.is_in(row))
 }
 
-fn search(space: Space, row: [Cell], wanted: Wanted, edit tries_left: Int) -> Outcome {
+// A dead end comes with its reason: every valid row has one of these values, and this row bars them
+// all.
+type Attempt = found(Row) | needs_one_of(Set<ValueId>) | gave_up
+
+spec fn has_one_of(row: [Cell], ids: Set<ValueId>) -> Bool {
+  any id in ids { row.has(:chosen(id)) }
+}
+
+fn search(space: Space, row: [Cell], wanted: Wanted, edit tries_left: Int) -> Attempt {
   proved require is_sound(space, row)
   claim if result is :found(full) { finishes(space, full, row) }
-  claim if result == :impossible {
-    every full: Row { not finishes(space, full, row) }
+  claim if result is :needs_one_of(ids) {
+    (every id in ids { is_barred(space, row, id) })
+      and every full: Row { not space.is_valid(full) or has_one_of(full, ids) }
   }
 
   claim if is_easy(space) and old tries_left >= row.count(cell => cell == :blank) {
@@ -100,23 +113,20 @@ fn search(space: Space, row: [Cell], wanted: Wanted, edit tries_left: Int) -> Ou
 
   barred = barred_values(space, row)
   column = tightest_blank(space, row, barred) else return :found(row.list())
-  var options = space.settings[column].values.filter(value => not barred.has(value.id))
+  values = space.settings[column].values
+  var options = values.filter(value => not barred.has(value.id))
   options.sort_by(value => preference(value, row, wanted))
 
-  // Any way to finish the row has one of these options, so it's enough to rule out each of them.
-  prove every full: Row {
-    if finishes(space, full, row) {
-      any value in options { full[column] == :chosen(value.id) }
-    }
-  }
-
+  var needed = barred.filter(id => values.any(value => value.id == id))
   for at, value in options {
+    // A valid row has one of the needed values, or else an option that's still to be tried.
     invariant every full: Row {
-      if finishes(space, full, row) {
-        every tried in options[..at] { full[column] != :chosen(tried.id) }
+      if space.is_valid(full) and not has_one_of(full, needed) {
+        any untried in options[at..] { full[column] == :chosen(untried.id) }
       }
     }
 
+    invariant every id in needed { barred.has(id) }
     invariant if is_easy(space) and old tries_left >= row.count(cell => cell == :blank) {
       at == 0 and tries_left == old tries_left
     }
@@ -125,26 +135,28 @@ fn search(space: Space, row: [Cell], wanted: Wanted, edit tries_left: Int) -> Ou
     tries_left -= 1
     var next = row.list()
     next[column] = :chosen(value.id)
-    outcome = search(space, next, wanted, edit tries_left)
-    if outcome != :impossible { return outcome }
-    prove every full: Row {
-      if finishes(space, full, row) and full[column] == :chosen(value.id) {
-        finishes(space, full, next)
-      }
-    }
+    attempt = search(space, next, wanted, edit tries_left)
+    :needs_one_of(ids) = attempt else return attempt
+
+    // If they were all barred before this cell was filled, its other options would fail in the same
+    // way. Trying them would double the work for each flag that has no part in the dead end.
+    if ids.all(id => barred.has(id)) { return attempt }
+    needed = needed.union(ids.intersection(barred))
   }
 
-  :impossible
+  :needs_one_of(needed)
+}
+
+spec fn is_barred(space: Space, row: [Cell], id: ValueId) -> Bool {
+  any ban in space.bans {
+    (ban.pair.low == id and row.has(:chosen(ban.pair.high)))
+      or (ban.pair.high == id and row.has(:chosen(ban.pair.low)))
+  }
 }
 
 // The values that can't coexist with one that's in the row.
 pub fn barred_values(space: Space, row: [Cell]) -> Set<ValueId> {
-  claim every id: ValueId {
-    result.has(id) == any ban in space.bans {
-      (ban.pair.low == id and row.has(:chosen(ban.pair.high)))
-        or (ban.pair.high == id and row.has(:chosen(ban.pair.low)))
-    }
-  }
+  claim every id: ValueId { result.has(id) == is_barred(space, row, id) }
 
   var barred = Set<ValueId>()
   for ban in space.bans {
