@@ -63,6 +63,16 @@ test "a job is typed from the keyboard, and earns nothing until it's finished" {
   expect covered(tab) == "69 of 94" and running_time(tab) == "2 h 41 min"
 }
 
+test "a row can be typed with Tab between its cells, as in a spreadsheet" {
+  tab = open_tab("/")
+  tab.click("Add a job")
+  for key in "lin\tarm\t12\t2.2\thdf\t".chars {
+    tab.press(if key == '\t' { "tab" } else { "{key}" })
+  }
+
+  expect job_rows(tab)[10] == "Linux arm64 3.12 2.2 HDF5"
+}
+
 test "a typo is kept and marked, and takes away the job's coverage until it's mended" {
   tab = open_tab("/")
   enter(tab, "System of job 3", "Linxu")
