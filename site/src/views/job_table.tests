@@ -73,6 +73,24 @@ test "a row can be typed with Tab between its cells, as in a spreadsheet" {
   expect job_rows(tab)[10] == "Linux arm64 3.12 2.2 HDF5"
 }
 
+test "whatever was typed, one press of Enter or Tab keeps it and leaves the cell" {
+  set_time_limit(240s)
+  tab = open_tab("/")
+
+  // In a sorted table, the row moves as its cell changes.
+  if each(false, true) { tab.click("Only here") }
+  for (key, next) in [("enter", "Python"), ("tab", "Python"), ("shift+tab", "System")] {
+    for (typed, kept) in [
+      ("x86-64", "x86-64"), ("arm", "arm64"), ("ARM64", "arm64"), ("vax", "vax"), ("", ""),
+    ] {
+      tab.type("Processor of job 3", typed)
+      tab.press(key)
+      expect tab.value("Processor of job 3") == kept
+      expect tab.is_focused("{next} of job 3")
+    }
+  }
+}
+
 test "a typo is kept and marked, and takes away the job's coverage until it's mended" {
   tab = open_tab("/")
   enter(tab, "System of job 3", "Linxu")
