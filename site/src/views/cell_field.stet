@@ -31,7 +31,7 @@ pub view CellField(job: Job, number: Int, column: Int, setting: Setting) {
   live is_searching = @typed is some(text) and not text.is_blank()
   live list = combobox.choices(
     @options,
-    mode: if @is_searching { :in_text } else { :suggest },
+    mode: if @is_searching { :auto_highlight } else { :suggest },
     on.pick: keep(value.value.name),
   )
 
@@ -48,6 +48,9 @@ pub view CellField(job: Job, number: Int, column: Int, setting: Setting) {
   fn press(event: KeyEvent) {
     _ = @list.press(event)
     if event.key == "Escape" { @typed = none }
+
+    // The list's own `:in_text` mode would pick on Tab too, but it keeps the focus in the cell.
+    if event.key == "Tab" and @is_searching and @list.active is some(index) { @list.pick(index) }
     if event.key == "Enter" {
       keep_typed()
       @list.close()
