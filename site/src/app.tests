@@ -59,6 +59,29 @@ test "two tabs share the plan, and neither can undo the other's work" {
   expect first.is_disabled("Undo") and job_rows(first) == job_rows(second)
 }
 
+// Another tab saves a budget of 777, and this one doesn't hear of it, as when it's been put to
+// sleep.
+fn change_behind_its_back(tab: BrowserTab) {
+  saved = tab.stored(:local, "plan") else panic("the tab has saved its plan")
+  tab.store(:local, "plan", saved.replace(`"budget":300`, `"budget":777`), is_heard: false)
+}
+
+test "a tab that has missed another's work doesn't erase it by an Undo or an import" {
+  tab = open_tab("/")
+  tab.click("Delete job 1")
+  change_behind_its_back(tab)
+  if each(true, false) {
+    tab.click("Undo")
+  } else {
+    tab.click("Import")
+    tab.paste("Text to import", "System\nLinux")
+    tab.click("Add to my plan")
+  }
+
+  tab.reload()
+  expect tab.value("Budget in minutes") == "777"
+}
+
 test "every tab fits a phone, and the map can take a wide window's whole width" {
   tab = open_tab("/")
   tab.resize(360, 740)
