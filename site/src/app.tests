@@ -59,17 +59,17 @@ test "two tabs share the plan, and neither can undo the other's work" {
   expect first.is_disabled("Undo") and job_rows(first) == job_rows(second)
 }
 
-// Another tab saves a budget of 777, and this one doesn't hear of it, as when it's been put to
-// sleep.
-fn change_behind_its_back(tab: BrowserTab) {
+// Another tab saves a new budget, and this one doesn't hear of it, as when it's asleep.
+fn change_behind_its_back(tab: BrowserTab, budget: Int) {
   saved = tab.stored(:local, "plan") else panic("the tab has saved its plan")
-  tab.store(:local, "plan", saved.replace(`"budget":300`, `"budget":777`), is_heard: false)
+  shown = "\"budget\":{tab.value("Budget in minutes")}"
+  tab.store(:local, "plan", saved.replace(shown, "\"budget\":{budget}"), is_heard: false)
 }
 
 test "a tab that has missed another's work doesn't erase it by an Undo or an import" {
   tab = open_tab("/")
   tab.click("Delete job 1")
-  change_behind_its_back(tab)
+  change_behind_its_back(tab, 777)
   if each(true, false) {
     tab.click("Undo")
   } else {
@@ -80,6 +80,74 @@ test "a tab that has missed another's work doesn't erase it by an Undo or an imp
 
   tab.reload()
   expect tab.value("Budget in minutes") == "777"
+}
+
+type Deed =
+  | undo
+  | redo
+  | start_over
+  | import_rows
+  | add_proposal
+  | add_what_fits
+  | add_job_for_pair
+  | remove_spare
+  | add_job
+  | delete_job
+  | type_cell
+  | add_value
+
+// Takes all of a deed's steps but the last, and returns what's still to be clicked.
+fn prepare(tab: BrowserTab, deed: Deed) -> Text {
+  match deed {
+    :undo => tab.click("Pin job 1")
+    :redo => for step in ["Pin job 1", "Undo"] { tab.click(step) }
+    :start_over => for step in ["New", "A blank plan"] { tab.click(step) }
+    :import_rows => {
+      tab.click("Import")
+      tab.paste("Text to import", "System\nLinux")
+    }
+    :add_job_for_pair => tab.click("Processor s390x with Format ASDF")
+    :type_cell => tab.click("Format of job 9")
+    :add_value => {
+      show_tab(tab, "Settings")
+      tab.type("New values of Format", "Zarr")
+    }
+    else => {}
+  }
+
+  match deed {
+    :undo => "Undo"
+    :redo => "Redo"
+    :start_over => "Replace"
+    :import_rows => "Add to my plan"
+    :add_proposal => "Add proposal 1"
+    :add_what_fits => "Add what fits"
+    :add_job_for_pair => "Add a job that does"
+    :remove_spare => "Remove it"
+    :add_job => "Add a job"
+    :delete_job => "Delete job 2"
+    :type_cell => css(".suggestions .name", text: "ASDF")
+    :add_value => "Add: New values of Format"
+  }
+}
+
+test "nothing is done to a plan that the tab wasn't showing: it catches up, and says so" {
+  set_time_limit(120s)
+  deed = each(Deed.all)
+  tab = open_tab("/")
+  enter(tab, "Budget in minutes", "200")
+  last_step = prepare(tab, deed)
+  change_behind_its_back(tab, 150)
+  theirs = tab.stored(:local, "plan")
+  tab.click(last_step)
+  expect tab.stored(:local, "plan") == theirs
+  expect tab.texts(css(".time .headline")) == ["2 h 24 min of 2 h 30 min"]
+  expect tab.count(css(".toast")) == 1 and tab.has_text(css(".toast"), "Another tab")
+  expect tab.count(css(".top button:disabled")) == 2  // Undo and Redo
+
+  // What was entered in a form is still there to send again.
+  if deed == :import_rows { expect tab.value("Text to import") == "System\nLinux" }
+  if deed == :add_value { expect tab.value("New values of Format") == "Zarr" }
 }
 
 test "every tab fits a phone, and the map can take a wide window's whole width" {
