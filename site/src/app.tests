@@ -150,6 +150,20 @@ test "nothing is done to a plan that the tab wasn't showing: it catches up, and 
   if deed == :add_value { expect tab.value("New values of Format") == "Zarr" }
 }
 
+test "a save that fails, or one that can't be read, isn't taken for another tab's work" {
+  tab = open_tab("/")
+  tab.click("Pin job 1")
+  if each(true, false) {
+    tab.set_storage_full(true)
+  } else {
+    tab.store(:local, "plan", "\{oops")
+    tab.reload()
+  }
+
+  for step in ["Delete job 10", "Delete job 9", "Delete job 3", "Undo"] { tab.click(step) }
+  expect job_rows(tab).size == 8 and covered(tab) == "64 of 94"
+}
+
 test "every tab fits a phone, and the map can take a wide window's whole width" {
   tab = open_tab("/")
   tab.resize(360, 740)

@@ -32,31 +32,45 @@ pub fn numbers_where(is_wanted: fn(Job) -> Bool) -> List<Int> {
   List.filled_by(@jobs.size, i => i + 1).filter(number => is_wanted(@jobs[number - 1]))
 }
 
-// Every change to the plan goes through here, and is one step of Undo.
-pub fn change<R: Owned, E>(make_change: pure fn(edit Plan) -> R fails E) -> R fails E {
+// A tab that's asleep can miss another's changes, and then whatever is done in it was meant for a
+// plan that has gone. If so, this shows the newest plan, tells the person, and returns true.
+fn had_to_catch_up() -> Bool {
+  shown = copy @store.value
   @store.read_again()
+  if @store.value == shown { return false }
+  toasts.show("Another tab had changed the plan. Check it, and try again.", kind: :warning)
+  true
+}
+
+// Every change to the plan goes through here, and is one step of Undo. Returns none, and changes
+// nothing, if the page wasn't showing the newest plan.
+pub fn change<R: Owned, E>(make_change: pure fn(edit Plan) -> R fails E) -> ignorable R? fails E {
+  if had_to_catch_up() { return none }
   before = copy @store.value
   outcome = @store.change(make_change)
   if @store.value != before { @history.record(before) }
-  outcome
+  some(outcome)
 }
 
 // For a change that may be refused, where there's no form to show the reason in.
 pub fn change_or_explain(make_change: pure fn(edit Plan) fails NameProblem) {
-  change(make_change) catch problem { toasts.show(problem.message(), kind: :error) }
+  _ = change(make_change) catch problem { toasts.show(problem.message(), kind: :error) }
 }
 
-pub fn replace_plan(next: Plan) { change(plan => plan = next) }
+// Returns false if it wasn't replaced.
+pub fn replace_plan(next: Plan) -> Bool { change(plan => plan = next) is not none }
 
 pub live can_undo = @history.can_undo()
 pub live can_redo = @history.can_redo()
 
 pub fn step_back() {
+  if had_to_catch_up() { return }
   var restored = copy @store.value
   if @history.undo(edit restored) { @store.set(restored) }
 }
 
 pub fn step_forward() {
+  if had_to_catch_up() { return }
   var restored = copy @store.value
   if @history.redo(edit restored) { @store.set(restored) }
 }

@@ -76,7 +76,7 @@ view BanForm() {
     }
 
     why = copy @reason
-    state.change(plan => plan.forbid(pair, why))
+    if state.change(plan => plan.forbid(pair, why)) is none { return }
 
     // The first value stays, since one value is often forbidden with several others.
     (@second, @reason) = (none, "")

@@ -47,7 +47,7 @@ fn add_job_with(pair: Pair) {
     return
   }
 
-  _ = state.change(plan => plan.add_job(cells))
+  if state.change(plan => plan.add_job(cells)) is none { return }
   toasts.show("Added job {state.jobs.size}.", kind: :success)
 }
 

@@ -52,8 +52,9 @@ pub view ImportDialog(on.close) {
 
   fn submit() {
     :ready(imported) = copy @preview else return
-    toasts.show("Imported {growth(@base, imported)}.", kind: :success)
-    state.replace_plan(imported)
+    added = growth(@base, imported)
+    if not state.replace_plan(imported) { return }
+    toasts.show("Imported {added}.", kind: :success)
     on.close()
   }
 

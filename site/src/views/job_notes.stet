@@ -96,7 +96,7 @@ view Spare() {
 
   fn remove() {
     count = @numbers.size
-    state.change(plan => plan.remove_spare_jobs())
+    if state.change(plan => plan.remove_spare_jobs()) is none { return }
     toasts.show("Removed {count.with_noun("job", "jobs")}, and lost no coverage.", kind: :success)
   }
 

@@ -58,7 +58,7 @@ pub view JobTable() {
   action add_job() {
     queue if running
 
-    id = state.change(plan => plan.add_job([]))
+    id = state.change(plan => plan.add_job([])) else return
 
     // In their own order, the new job is next to the button that made it. Dropping a sort scrolls
     // to the top, though, and a long table draws only the rows in view, so this scrolls back and

@@ -13,7 +13,7 @@ data Line { number: Int, gain: Int, minutes: Int }
 Line is fields.Fields
 
 fn accept(proposals: List<Proposal>) {
-  added = state.change(plan => plan.accept(proposals))
+  added = state.change(plan => plan.accept(proposals)) else return
   toasts.show("Added {added.with_noun("job", "jobs")}.", kind: :success)
 }
 

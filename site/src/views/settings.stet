@@ -106,16 +106,18 @@ view ValueRow(item: Value, setting_name: Str) {
   </div>
 }
 
-fn add_setting(name: Str) {
-  id = state.change(plan => plan.add_setting(name))
+// Returns whether it was added.
+fn add_setting(name: Str) -> Bool {
+  id = state.change(plan => plan.add_setting(name)) else return false
   Window.focus("new-value-{id}")
+  true
 }
 
 // Commas separate the names. If one of them is refused, none is added.
-fn add_values(setting_id: Int, typed: Str) {
+fn add_values(setting_id: Int, typed: Str) -> Bool {
   names = typed.split(',').list().filter(name => not name.is_blank())
   if names.is_empty() { fail NameProblem.blank }
-  state.change(plan => for name in names { plan.add_value(setting_id, name) })
+  state.change(plan => for name in names { plan.add_value(setting_id, name) }) is not none
 }
 
 // Adds values to the setting that has this id, or with none, adds a setting.
@@ -125,14 +127,14 @@ view NameForm(id: HtmlName, label: Str, placeholder: Str, setting_id: Int?) {
 
   fn submit() {
     name = copy @typed
-    {
+    was_added = {
       if setting_id is some(owner) { add_values(owner, name) } else { add_setting(name) }
     } catch problem {
       @refusal = problem.message()
       return
     }
 
-    @typed = ""
+    if was_added { @typed = "" }
   }
 
   <form on.submit={submit()}>

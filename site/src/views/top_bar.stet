@@ -24,7 +24,7 @@ action start_over(next: Plan) {
     return
   }
 
-  state.replace_plan(next)
+  if not state.replace_plan(next) { return }
   workbench.show(if next.jobs.is_empty() { :settings } else { :jobs })
 }
 
