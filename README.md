@@ -12,13 +12,29 @@ no server: the plan is saved in the browser.
     stet test --thorough --scripts    # runs the tests, some of them in Chromium
     stet release                      # writes the site to site/dist
 
+## Questions for the owner
+
+- **Should the CSV be written for a spreadsheet or for a script?** It has `3.10` as it is, which a
+  script wants, but a spreadsheet may read that as 3.1, and pasting it back would add a new value.
+  Writing `'3.10` would stop that, and a script would then see the mark.
+- **Should deleting a value keep its forbidden pairs?** They go with it, so if the value is made
+  again, a job that one of them ruled out is valid. Only Undo brings them back.
+- **Should the page say when a search has given up?** Forbidden pairs can still pose too hard a
+  puzzle, such as nine settings that must all differ and have eight values. The pairs in doubt look
+  untried, and the proposals can stop early and miss easy pairs too. If there are none, the page
+  doesn't say why.
+- **Are plan files meant to be edited by hand?** A cell that's written as mistyped stays so until
+  it's retyped, even if it names a value. And a `next_id` at the very limit of a 64-bit number is
+  accepted, after which adding anything panics.
+
 ## Using it
 
 A first visit shows an example from an astronomy package. Change it, or use **New** or **Import**.
 
 - **Jobs.** Click or type in a cell. Its suggestions begin with the value that would add the most
   pairs once the job is valid, and warn of forbidden values and dead ends. Enter or Tab takes the
-  best match for what you typed, and Escape drops it. Pin a job that has to run whatever it covers.
+  best match for what you typed and goes to the next cell, and Escape drops it. Pin a job that has
+  to run whatever it covers.
 - **The map** has a mark for each pair: a star if it's covered, and a ring if it isn't. Point at a
   job to see what it alone covers. Pick a mark to give its pair a job, or to forbid it.
 - **Proposed jobs** can be added one at a time, all at once, or as far as the budget goes.
@@ -66,9 +82,10 @@ These hold for every plan, of the functions in site/src/rules/.
 
 - They're about calls that return, and don't rule out a panic.
 - A plan like the example, where every Python is in some forbidden pair, isn't proved never to make
-  a search give up. Only tests say that such a plan gets all its proposals.
-- The proposals' figures and the budget are proved for the plan that they were worked out for. If
-  another tab changes it just before the click, only their validity is checked again.
+  a search give up. Only tests say that such a plan gets all its proposals, on generated plans of up
+  to sixteen settings.
+- The proposals' figures, the budget and the spare jobs are proved for the plan that they were worked
+  out for. That the page changes no other plan is only tested.
 - They take as given how two names are compared, and how text is split into rows.
 - Undo, New and importing a plan file replace the whole plan, so they aren't edits in this sense.
 
@@ -99,13 +116,17 @@ breaks one is refused, and so is one with a blank or repeated name.
   are offered for removal first.
 - **Deleting a value** drops its forbidden pairs, and leaves the jobs that had it invalid. A new
   setting leaves every job unfinished. Names are compared without regard to case.
+- **Tabs share the plan.** One that has missed another's change, as it may while asleep, catches up
+  at the next edit, Undo or import. It doesn't carry that out, and asks you to try again. Two tabs
+  that save within a few milliseconds can still lose one of the changes.
 - **A saved plan is mended where a file would be refused,** if an earlier version of the page saved
   it with a misplaced cell, or a forbidden pair that's repeated or not of two settings. The cell is
   read as if its text had been typed, and the pair is dropped.
 - **Limits.** A plan has up to 120 values, an import of rows up to 1,000, and up to 200 jobs are
-  proposed at a time. An edit took about a tenth of a second with 48 values, and up to about a
-  second with 120, when the page took three to load. If the forbidden pairs make a puzzle too hard
-  to search, the pairs in doubt count as untried, and the page says how many the proposals do cover.
+  proposed at a time. An edit took about a tenth of a second with 48 values. With 120 it took up to
+  a second in twelve settings, or three in sixty, and the page took three to five to load. If the
+  forbidden pairs make a puzzle too hard to search, the pairs in doubt count as untried. Where there
+  are proposals, the page says how many pairs they do cover.
 
 ## The code
 
