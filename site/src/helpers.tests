@@ -1,5 +1,14 @@
 // What the page tests share.
-import test_tabs { BrowserTab, css }
+import test_tabs { BrowserTab, css, open_tab }
+
+// Opens the page, and imports this plan file.
+pub fn open_file(file: Str) -> BrowserTab {
+  tab = open_tab("/")
+  tab.click("Import")
+  tab.paste("Text to import", file)
+  tab.click("Replace my plan")
+  tab
+}
 
 // The jobs, each as its cells with a space between them. A blank cell is "_".
 pub fn job_rows(tab: BrowserTab) -> List<Text> {

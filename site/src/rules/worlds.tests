@@ -1,6 +1,7 @@
 // Small spaces for the rules' tests. A value's id has two digits, its setting's and then its own,
 // so 23 is the third value of the second setting.
 import ./coverage { Job }
+import ./plan { Plan }
 import ./space { Ban, Cell, Pair, Row, Setting, Space, Value }
 
 pub fn pair(a: Int, b: Int) -> Pair { Pair.between(a, b) else panic("a pair has two values") }
@@ -153,4 +154,16 @@ pub fn FlaggedWorld.possible_pairs(self) -> Set<Pair> {
   }
 
   pairs
+}
+
+// A plan with no jobs. Each setting is its name and then its values, as in "Python 3.10 3.12".
+pub fn plan_of(settings: [Str]) -> Plan {
+  var plan = Plan()
+  for setting in settings {
+    names = setting.words().list()
+    id = plan.add_setting(names[0])
+    for name in names[1..] { plan.add_value(id, name) }
+  }
+
+  plan
 }

@@ -1,0 +1,25 @@
+import test_tabs { BrowserTab, css }
+import ../helpers { contributions, covered, job_rows, open_file }
+import ../rules/worlds { pair, plan_of }
+
+with test_tabs
+
+fn paste_rows(tab: BrowserTab, rows: Str) {
+  tab.click("Import")
+  tab.paste("Text to import", rows)
+}
+
+test "versions that a spreadsheet has shortened don't get round a forbidden pair" {
+  // Python's values are 2 and 3, and NumPy's are 5, 6 and 7.
+  var versions = plan_of(["Python 3.10 3.12", "NumPy 1.26 2.0 2.3"])
+  versions.forbid(pair(2, 7))
+  versions.add_job([:chosen(2), :chosen(5)])
+  versions.add_job([:chosen(3), :chosen(6)])
+  tab = open_file(exchange.to_file(versions))
+  expect covered(tab) == "2 of 5"
+
+  paste_rows(tab, "Python,NumPy\n3.1,2\n3.1,2.3")
+  tab.click("Add to my plan")
+  expect covered(tab) == "3 of 5"
+  expect job_rows(tab)[2..] == ["3.10 2.0", "3.10 2.3"] and contributions(tab)[3] == "Invalid"
+}
