@@ -1,4 +1,5 @@
 import ./space { Cell }
+import ./worlds { plan_of }
 
 const sample = "OS,Python,Minutes\nLinux,3.10,12\nmacOS,3.9,\nLinux,,\n"
 
@@ -136,6 +137,54 @@ test "imported names land under their own headings, and what the plan had is kep
     == rows.map(((python, os)) => [os.text, python.text, "FITS"].map(it => it.lower_ascii()))
   expect after.jobs.all(job => not job.cells.any(cell => cell is :unknown(_)))
   expect after.space.bans == before.space.bans
+}
+
+// Each name, and what's left of it once its final zeros have been dropped, if it has any to drop.
+table Version | text: Str | shortened: Str {
+  two         | "2"       | "2"
+  two_0       | "2.0"     | "2"
+  two_00      | "2.00"    | "2"
+  twenty      | "20"      | "20"
+  twenty_0    | "20.0"    | "20"
+  three_1     | "3.1"     | "3.1"
+  three_10    | "3.10"    | "3.1"
+  three_100   | "3.100"   | "3.1"
+  three_01    | "3.01"    | "3.01"
+  patch       | "3.1.0"   | "3.1.0"
+  tag         | "v3.1"    | "v3.1"
+  tag_0       | "v3.10"   | "v3.10"
+}
+
+test "a row's version is the value that it names, or else the one that it was shortened from" (
+  known: [Version; 3],
+  first: Version,
+  others: List<Version>,
+) {
+  (had, pasted) = (Set.of(known).keys(), [first] + others)
+
+  // Another setting's values have no say.
+  before = plan_of(["NumPy 2.0 3.10", "Python {had.map(it => it.text).join(" ")}"])
+  rows = "Python\n{pasted.map(it => it.text).join("\n")}"
+
+  var expected = List<Text>()
+  for version in pasted {
+    longer = had.filter(it => not had.has(version) and it.shortened == version.text)
+    if longer.size > 1 {
+      _ = with_rows(before, rows) catch problem {
+        expect longer.all(it => problem.message.contains("“{it.text}”"))
+        return
+      }
+
+      panic("it wasn't refused")
+    }
+
+    expected.push((longer.first() else version).text)
+  }
+
+  after = with_rows(before, rows)
+  expect after.jobs.map(job => after.space.text_of(job.cells[1])) == expected
+  expect Set.of(after.space.settings[1].values.map(value => value.name))
+    == Set.of(had.map(it => Text(it.text)) + expected)
 }
 
 type Id = Int where 1 <= it <= 12
