@@ -14,9 +14,6 @@ no server: the plan is saved in the browser.
 
 ## Questions for the owner
 
-- **Should the CSV be written for a spreadsheet or for a script?** It has `3.10` as it is, which a
-  script wants, but a spreadsheet may read that as 3.1, and pasting it back would add a new value.
-  Writing `'3.10` would stop that, and a script would then see the mark.
 - **Should deleting a value keep its forbidden pairs?** They go with it, so if the value is made
   again, a job that one of them ruled out is valid. Only Undo brings them back.
 - **Should the page say when a search has given up?** Forbidden pairs can still pose too hard a
@@ -114,6 +111,13 @@ breaks one is refused, and so is one with a blank or repeated name.
   with nothing. It's shown as a dash, and isn't counted.
 - **Proposals and removals are good, but not always the best.** Both are greedy. The slowest jobs
   are offered for removal first.
+- **A spreadsheet may shorten a version,** 3.10 to 3.1 or 2.0 to 2, since the CSV is written for
+  scripts and has names as they are. A name shortens if it's digits, a point and digits, ending in 0.
+  It loses its final zeros, and the point too if nothing follows that. An imported cell that names
+  none of its setting's values, but is the shortening of one that the plan had before the import, is
+  read as that value, and the preview says so. If it's the shortening of two, the import is refused.
+  So a plan that has both 3.1 and 3.10 takes 3.1 as written, even if a spreadsheet made it from 3.10,
+  and a real 3.1 has to be added beside 3.10 in Settings.
 - **Deleting a value** drops its forbidden pairs, and leaves the jobs that had it invalid. A new
   setting leaves every job unfinished. Names are compared without regard to case.
 - **Tabs share the plan.** One that has missed another's change, as it may while asleep, catches up

@@ -3,7 +3,7 @@ import csv
 import json
 import unicode
 import ./plan { NameProblem, Plan, is_same_name, keeps_cells, max_values }
-import ./space { Minutes }
+import ./space { Minutes, Setting }
 
 const minutes_heading = "Minutes"
 
@@ -80,12 +80,18 @@ spec fn only_adds_to(plan: Plan, earlier: Plan) -> Bool {
     }
 }
 
+// A cell that was `written` as the shortening of one of a setting's values, and is read as that
+// one.
+pub data Reading { written: Text, setting: Text, value: Text }
+
+pub data Imported { plan: Plan, readings: Set<Reading> = Set() }
+
 // Returns the plan with these rows added as jobs. The first row names the settings, in any order.
 // A setting or a value that the plan doesn't have yet is added to it.
-pub fn with_rows(take plan: Plan, text: Str) -> Plan fails ImportProblem {
-  claim if succeeds { only_adds_to(result, old plan) }
+pub fn with_rows(earlier: Plan, text: Str) -> Imported fails ImportProblem {
+  claim if succeeds { only_adds_to(result.plan, earlier) }
   claim if succeeds {
-    result.jobs.size == old plan.jobs.size + read_rows(text).size - 1
+    result.plan.jobs.size == earlier.jobs.size + read_rows(text).size - 1
   }
 
   rows = read_rows(text)
@@ -101,19 +107,64 @@ pub fn with_rows(take plan: Plan, text: Str) -> Plan fails ImportProblem {
 
   has_minutes = rows[0].last() is some(last) and is_same_name(last, minutes_heading)
   headings = rows[0].first_items(if has_minutes { rows[0].size - 1 } else { rows[0].size })
+  var plan = copy earlier, readings = Set<Reading>()
   setting_ids = setting_ids_for(edit plan, headings)
 
   for index, cells in rows[1..] {
-    invariant only_adds_to(plan, old plan) and plan.jobs.size == old plan.jobs.size + index
+    invariant only_adds_to(plan, earlier) and plan.jobs.size == earlier.jobs.size + index
 
     if cells.size > rows[0].size {
       fail ImportProblem { message: "Job {index + 1} has more cells than there are headings." }
     }
 
-    add_row(edit plan, setting_ids, cells)
+    add_row(edit plan, setting_ids, restored(earlier, setting_ids, cells, edit readings))
   }
 
-  plan
+  Imported { plan, readings }
+}
+
+// The row with each of the plan's values that a spreadsheet has shortened written out again.
+fn restored(
+  plan: Plan,
+  setting_ids: [Int],
+  cells: [Text],
+  edit readings: Set<Reading>,
+) -> List<Text> {
+  var names = cells.list()
+  for i, written in cells.first_items(setting_ids.size) {
+    setting = plan.space.settings.first_where(it => it.id == setting_ids[i]) else continue
+    names[i] = full_name(setting, written) else continue
+    readings.add(Reading { written, setting: setting.name, value: names[i] })
+  }
+
+  names
+}
+
+// The name of the value that this text is the shortening of, unless it's a value's name as it is.
+fn full_name(setting: Setting, written: Str) -> Text? {
+  names = setting.values.map(value => value.name)
+  longer = names.filter(name => shortening(unicode.trim(name)) == written)
+  if longer.is_empty() or names.any(name => is_same_name(name, written)) { return none }
+  if longer.size > 1 {
+    choices = longer.map(name => "“{name}”").join(" or ")
+    fail ImportProblem {
+      message: "“{written}” could be {setting.name} {choices}. Write out the one that you mean.",
+    }
+  }
+
+  longer[0]
+}
+
+// What a spreadsheet makes of a name that it takes for a number with needless zeros at its end.
+fn shortening(name: Str) -> Text? {
+  (whole, some(fraction)) = name.cut('.') else return none
+  if not (is_digits(whole) and is_digits(fraction) and fraction.ends_with("0")) { return none }
+  last = fraction.bytes.find_last_where(digit => digit != '0') else return whole
+  "{whole}.{fraction.first_bytes(last + 1)}"
+}
+
+fn is_digits(text: Str) -> Bool {
+  not text.is_empty() and text.bytes.all(byte => byte.is_digit())
 }
 
 // The row has a cell for each of these settings, or fewer, and may then have its minutes.

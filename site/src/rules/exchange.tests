@@ -3,8 +3,10 @@ import ./worlds { plan_of }
 
 const sample = "OS,Python,Minutes\nLinux,3.10,12\nmacOS,3.9,\nLinux,,\n"
 
+fn sample_plan() -> Plan { with_rows(Plan(), sample).plan }
+
 test "rows make the settings, the values and the jobs, and are written back as they were" {
-  plan = with_rows(Plan(), sample)
+  plan = sample_plan()
   expect plan.space.settings.map(it => it.values.map(value => value.name))
     == [["Linux", "macOS"], ["3.10", "3.9"]]
   expect plan.jobs.map(job => job.timed_minutes) == [some(12), none, none]
@@ -12,14 +14,14 @@ test "rows make the settings, the values and the jobs, and are written back as t
 }
 
 test "rows pasted from a spreadsheet join a plan, whatever their order and case" {
-  plan = with_rows(with_rows(Plan(), sample), "\u{feff}python\t os\r\n\r\n3.9\t LINUX\r\n3.12\r\n")
+  plan = with_rows(sample_plan(), "\u{feff}python\t os\r\n\r\n3.9\t LINUX\r\n3.12\r\n").plan
   expect to_csv(plan) == sample + "Linux,3.9,\n,3.12,\n"
 }
 
 test "names that a spreadsheet would split or run survive the trip" {
-  plan = with_rows(Plan(), "Flags,Minutes,Minutes\n\"-O2, \"\"fast\"\"\",=1+1,3\n")
+  plan = with_rows(Plan(), "Flags,Minutes,Minutes\n\"-O2, \"\"fast\"\"\",=1+1,3\n").plan
   expect to_csv(plan).contains("'=1+1")
-  expect with_rows(Plan(), to_csv(plan)) == plan
+  expect with_rows(Plan(), to_csv(plan)).plan == plan
 }
 
 test "rows that can't be used are refused with the reason" {
@@ -46,7 +48,7 @@ test "rows that can't be used are refused with the reason" {
 }
 
 test "a matrix has only the valid jobs, with every name in quotes" {
-  expect to_matrix(with_rows(Plan(), sample)).lines() == [
+  expect to_matrix(sample_plan()).lines() == [
     "strategy:",
     "  matrix:",
     "    include:",
@@ -56,7 +58,7 @@ test "a matrix has only the valid jobs, with every name in quotes" {
 }
 
 test "a plan's file reads back, and other files are refused" {
-  plan = with_rows(Plan(), sample)
+  plan = sample_plan()
   expect from_file(to_file(plan)) == plan
   expect from_file(`{"name": "astropy"}`) fails ImportProblem { .. }
 
@@ -104,8 +106,8 @@ test "a plan file is refused if a name is blank or used twice, but two settings 
 }
 
 test "any text is either read or refused" (text: Text) {
-  plan = with_rows(Plan(), text) catch _ { return }
-  expect not plan.jobs.is_empty()
+  imported = with_rows(Plan(), text) catch _ { return }
+  expect not imported.plan.jobs.is_empty()
 }
 
 table Name | text: Str {
@@ -120,7 +122,7 @@ test "imported names land under their own headings, and what the plan had is kep
   first: (Name, Name),
   others: List<(Name, Name)>,
 ) {
-  var before = with_rows(Plan(), sample)
+  var before = sample_plan()
   before.forbid(space.Pair { low: 4, high: 8 }, "No wheels")
   expect before.space.bans.size == 1
 
@@ -129,7 +131,7 @@ test "imported names land under their own headings, and what the plan had is kep
   var writer = csv.Writer.for_people(',')
   writer.write_row(["Format", "Python", "OS"])
   for (python, os) in rows { writer.write_row(["FITS", python.text, os.text]) }
-  after = with_rows(before, writer.take_text())
+  after = with_rows(before, writer.take_text()).plan
 
   shown = after.jobs.map(job => job.cells.map(cell => after.space.text_of(cell).lower_ascii()))
   expect shown[..3] == [["linux", "3.10", ""], ["macos", "3.9", ""], ["linux", "", ""]]
@@ -137,6 +139,34 @@ test "imported names land under their own headings, and what the plan had is kep
     == rows.map(((python, os)) => [os.text, python.text, "FITS"].map(it => it.lower_ascii()))
   expect after.jobs.all(job => not job.cells.any(cell => cell is :unknown(_)))
   expect after.space.bans == before.space.bans
+}
+
+test "only digits, a point and digits that end in 0 are shortened" {
+  for (name, short) in [
+    ("3.10", "3.1"), ("2.00", "2"), ("10.0", "10"), ("0.0", "0"), ("1.050", "1.05"),
+  ] {
+    expect shortening(name) == short
+  }
+
+  for name in ["", "10", "10.", ".10", "3.1", "1.2.0", "v3.10", "-1.0", "3.10a0", "3,10", "٣.10"] {
+    expect shortening(name) is none
+  }
+}
+
+test "a name is taken as written if it's a value's, and refused if it's short for two" {
+  before = plan_of(["Matplotlib 3.1 3.10", "Build 10 20", "Schema 2.0 2.00"])
+  imported = with_rows(before, "Matplotlib,Build,Schema\n3.1,1,2.0")
+  expect to_csv(imported.plan).lines()[1] == "3.1,1,2.0," and imported.readings.is_empty()
+  expect imported.plan.space.settings.map(setting => setting.values.size) == [2, 3, 2]
+  expect with_rows(before, "Matplotlib,Build,Schema\n3.10,10,2") fails ImportProblem {
+    message: "“2” could be Schema “2.0” or “2.00”. Write out the one that you mean.",
+  }
+}
+
+test "a shortening is reported once, and isn't looked for among new values or in the minutes" {
+  imported = with_rows(plan_of(["NumPy 2.0"]), "Python,numpy,Minutes\n3.10,2,2\n3.1,2,")
+  expect to_csv(imported.plan) == "NumPy,Python,Minutes\n2.0,3.10,2\n2.0,3.1,\n"
+  expect imported.readings.keys() == [Reading { written: "2", setting: "NumPy", value: "2.0" }]
 }
 
 // Each name, and what's left of it once its final zeros have been dropped, if it has any to drop.
@@ -181,7 +211,7 @@ test "a row's version is the value that it names, or else the one that it was sh
     expected.push((longer.first() else version).text)
   }
 
-  after = with_rows(before, rows)
+  after = with_rows(before, rows).plan
   expect after.jobs.map(job => after.space.text_of(job.cells[1])) == expected
   expect Set.of(after.space.settings[1].values.map(value => value.name))
     == Set.of(had.map(it => Text(it.text)) + expected)
@@ -221,7 +251,7 @@ fn apply(edit plan: Plan, change: Edit) {
 test "after any edits, no cell is called mistyped wrongly, and the plan's file reads back" (
   edits: List<Edit>,
 ) {
-  var edited = with_rows(Plan(), sample)
+  var edited = sample_plan()
   for change in edits {
     apply(edit edited, change) catch _ { continue }
     for job in edited.jobs {

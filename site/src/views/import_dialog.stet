@@ -2,18 +2,18 @@
 import uploads
 import widgets/dialog
 import widgets/toasts
-import ../rules/exchange
+import ../rules/exchange { Imported }
 import ../rules/plan { Plan }
 import ../state
 
 const sample = "System,Python,Minutes\nLinux,3.12,9\nmacOS,3.13,14"
 
-type Preview = nothing | refused(Text) | ready(Plan)
+type Preview = nothing | refused(Text) | ready(Imported)
 
 fn preview_of(text: Str, base: Plan) -> Preview {
   if text.is_blank() { return :nothing }
   imported = (if exchange.is_plan_file(text) {
-    exchange.from_file(text)
+    Imported { plan: exchange.from_file(text) }
   } else {
     exchange.with_rows(base, text)
   }) catch problem {
@@ -52,8 +52,8 @@ pub view ImportDialog(on.close) {
 
   fn submit() {
     :ready(imported) = copy @preview else return
-    added = growth(@base, imported)
-    if not state.replace_plan(imported) { return }
+    added = growth(@base, imported.plan)
+    if not state.replace_plan(imported.plan) { return }
     toasts.show("Imported {added}.", kind: :success)
     on.close()
   }
@@ -84,15 +84,26 @@ pub view ImportDialog(on.close) {
           </label>
         }
       </div>
-      <p class="preview" role="status" class.danger={@preview is :refused(_)}>
+      <div class="preview" role="status">
         match @preview {
           :nothing => {}
-          :refused(message) => "{message}"
-          :ready(imported)
-            if @replaces => "This replaces your plan with one of {growth(@base, imported)}."
-          :ready(imported) => "This adds {growth(@base, imported)} to your plan."
+          :refused(message) => <p class="danger">{message}</p>
+          :ready(imported) => {
+            <p>
+              if @replaces {
+                "This replaces your plan with one of {growth(@base, imported.plan)}."
+              } else {
+                "This adds {growth(@base, imported.plan)} to your plan."
+              }
+            </p>
+            <Named
+              title="Shortened versions"
+              items={imported.readings.keys()
+                .map(it => "{it.written} is read as {it.setting} {it.value}")}
+            />
+          }
         }
-      </p>
+      </div>
       <footer class="row">
         <button type="button" class="end" on.click={on.close()}>"Cancel"</button>
         <button class="primary" disabled={@preview is not :ready(_)}>
@@ -101,4 +112,14 @@ pub view ImportDialog(on.close) {
       </footer>
     </form>
   </dialog.Dialog>
+}
+
+view Named(title: Str, items: List<Text>) {
+  if items.is_empty() { return }
+  <div class="named">
+    <span class="muted">"{title}:"</span>
+    <ul aria-label={title}>
+      for i, item in items key i { <li>{item}</li> }
+    </ul>
+  </div>
 }

@@ -9,6 +9,8 @@ fn paste_rows(tab: BrowserTab, rows: Str) {
   tab.paste("Text to import", rows)
 }
 
+fn listed(tab: BrowserTab, title: Str) -> List<Text> { tab.texts(css("[aria-label='{title}'] li")) }
+
 test "versions that a spreadsheet has shortened don't get round a forbidden pair" {
   // Python's values are 2 and 3, and NumPy's are 5, 6 and 7.
   var versions = plan_of(["Python 3.10 3.12", "NumPy 1.26 2.0 2.3"])
@@ -19,7 +21,23 @@ test "versions that a spreadsheet has shortened don't get round a forbidden pair
   expect covered(tab) == "2 of 5"
 
   paste_rows(tab, "Python,NumPy\n3.1,2\n3.1,2.3")
+  expect tab.texts(css(".preview p")) == ["This adds 2 jobs, 0 settings and 0 values to your plan."]
+  expect listed(tab, "Shortened versions")
+    == ["3.1 is read as Python 3.10", "2 is read as NumPy 2.0"]
   tab.click("Add to my plan")
   expect covered(tab) == "3 of 5"
   expect job_rows(tab)[2..] == ["3.10 2.0", "3.10 2.3"] and contributions(tab)[3] == "Invalid"
+}
+
+test "rows with a version that's short for two values are refused" {
+  tab = open_file(exchange.to_file(plan_of([
+    "Matplotlib 3.1 3.10",
+    "Build 10 20",
+    "Schema 2.0 2.00",
+  ])))
+  paste_rows(tab, "Matplotlib,Build,Schema\n3.10,10,2")
+  expect tab.has_text(css(".preview"), "Schema “2.0” or “2.00”")
+    and tab.is_disabled("Add to my plan")
+  tab.click("Cancel")
+  expect job_rows(tab).is_empty() and covered(tab) == "0 of 12"
 }
