@@ -1,4 +1,4 @@
-import test_tabs { BrowserTab, css }
+import test_tabs { BrowserTab, css, open_tab }
 import ../helpers { contributions, covered, job_rows, open_file }
 import ../rules/worlds { pair, plan_of }
 
@@ -40,4 +40,13 @@ test "rows with a version that's short for two values are refused" {
     and tab.is_disabled("Add to my plan")
   tab.click("Cancel")
   expect job_rows(tab).is_empty() and covered(tab) == "0 of 12"
+}
+
+test "the preview names the values that would be added, so that a typo can be seen" {
+  tab = open_tab("/")
+  paste_rows(tab, "System,Processor,Python,NumPy,Format\nLinx,x86-64,3.12,2.20,FITS")
+  expect listed(tab, "New values") == ["System Linx", "NumPy 2.20"]
+  expect listed(tab, "New settings").is_empty() and listed(tab, "Shortened versions").is_empty()
+  tab.click("Add to my plan")
+  expect covered(tab) == "71 of 121"
 }
