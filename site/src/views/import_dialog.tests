@@ -1,5 +1,6 @@
 import test_tabs { BrowserTab, css, open_tab }
 import ../helpers { contributions, covered, job_rows, open_file }
+import ../rules/plan { from_saved }
 import ../rules/worlds { pair, plan_of }
 
 with test_tabs
@@ -49,4 +50,31 @@ test "the preview names the values that would be added, so that a typo can be se
   expect listed(tab, "New settings").is_empty() and listed(tab, "Shortened versions").is_empty()
   tab.click("Add to my plan")
   expect covered(tab) == "71 of 121"
+}
+
+// The settings of the plan that the tab has saved, and its values, each after its setting's name.
+fn saved_names(tab: BrowserTab) -> (Set<Text>, Set<Text>) {
+  saved = from_saved(tab.stored(:local, "plan") else "") else panic("the tab has saved its plan")
+  settings = saved.space.settings
+  values = settings.flat_map(setting => setting.values.map(value => "{setting.name} {value.name}"))
+  (Set.of(settings.map(setting => setting.name)), Set.of(values))
+}
+
+test "whatever rows are imported, the plan gains just the settings and values that were named" {
+  set_time_limit(240s)
+  tab = open_file(exchange.to_file(plan_of(["OS Linux", "Python 3.10"])))
+  var had = saved_names(tab)
+  headings = each("OS,Python", "python,Format", "Format,CPU,Minutes")
+  rows = each("linux,3.1", "3.10,3.10\n3.1,Linux", "FITS,\nfits,\n\"a, b\"")
+  paste_rows(tab, "{headings}\n{rows}")
+  starts_afresh = each(false, true)
+  if starts_afresh {
+    tab.click("Start a new plan from these rows")
+    had = (Set(), Set())
+  }
+
+  (settings, values) = (listed(tab, "New settings"), listed(tab, "New values"))
+  tab.click(if starts_afresh { "Replace my plan" } else { "Add to my plan" })
+  has = saved_names(tab)
+  expect settings == has.0.difference(had.0).keys() and values == has.1.difference(had.1).keys()
 }
