@@ -38,7 +38,8 @@ A first visit shows an example from an astronomy package. Change it, or use **Ne
 - **Settings** has the values, and the minutes that each adds to a job's estimate. **Forbidden
   pairs** has what can't coexist, and why.
 - **Export** writes a GitHub Actions matrix, CSV, or the whole plan as a file. **Import** reads the
-  last two, and rows pasted from a spreadsheet.
+  last two, and rows pasted from a spreadsheet. Its preview of rows names each setting and value that
+  they would add, whether to this plan or to a new one.
 - **Undo** takes back the last 200 changes, until the page is reloaded or another tab changes the plan.
 
 ## The rules that it keeps

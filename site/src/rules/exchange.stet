@@ -84,7 +84,15 @@ spec fn only_adds_to(plan: Plan, earlier: Plan) -> Bool {
 // one.
 pub data Reading { written: Text, setting: Text, value: Text }
 
-pub data Imported { plan: Plan, readings: Set<Reading> = Set() }
+pub data NewValue { setting: Text, name: Text }
+
+// The plan that an import would give, and what a person should be shown before taking it.
+pub data Imported {
+  plan: Plan,
+  readings: Set<Reading> = Set(),
+  new_settings: List<Text> = [],
+  new_values: List<NewValue> = [],
+}
 
 // Returns the plan with these rows added as jobs. The first row names the settings, in any order.
 // A setting or a value that the plan doesn't have yet is added to it.
@@ -92,6 +100,18 @@ pub fn with_rows(earlier: Plan, text: Str) -> Imported fails ImportProblem {
   claim if succeeds { only_adds_to(result.plan, earlier) }
   claim if succeeds {
     result.plan.jobs.size == earlier.jobs.size + read_rows(text).size - 1
+  }
+
+  // Each setting and value is one that the plan had, or else is named as new.
+  claim if succeeds {
+    every i, setting in result.plan.space.settings {
+      (i < earlier.space.settings.size or result.new_settings.has(setting.name))
+        and lists_new_values(
+          result.new_values,
+          setting,
+          earlier.space.settings.get(i)?.values.size else 0,
+        )
+    }
   }
 
   rows = read_rows(text)
@@ -120,7 +140,33 @@ pub fn with_rows(earlier: Plan, text: Str) -> Imported fails ImportProblem {
     add_row(edit plan, setting_ids, restored(earlier, setting_ids, cells, edit readings))
   }
 
-  Imported { plan, readings }
+  new_settings = plan.space.settings[earlier.space.settings.size..].map(setting => setting.name)
+  new_values = values_added(plan, earlier)
+  Imported { plan, readings, new_settings, new_values }
+}
+
+// Each of the setting's values is listed, apart from the first few, which it had already.
+spec fn lists_new_values(listed: [NewValue], setting: Setting, had: Int) -> Bool {
+  every place, value in setting.values {
+    place < had or listed.has(NewValue { setting: setting.name, name: value.name })
+  }
+}
+
+fn values_added(plan: Plan, earlier: Plan) -> List<NewValue> {
+  claim every i, setting in plan.space.settings {
+    lists_new_values(result, setting, earlier.space.settings.get(i)?.values.size else 0)
+  }
+
+  var added = List<NewValue>()
+  for i, setting in plan.space.settings {
+    had = earlier.space.settings.get(i)?.values.size else 0
+    added.append(setting.values[had..].map(value => NewValue {
+      setting: setting.name,
+      name: value.name,
+    }))
+  }
+
+  added
 }
 
 // The row with each of the plan's values that a spreadsheet has shortened written out again.

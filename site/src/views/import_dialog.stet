@@ -101,6 +101,11 @@ pub view ImportDialog(on.close) {
               items={imported.readings.keys()
                 .map(it => "{it.written} is read as {it.setting} {it.value}")}
             />
+            <Named title="New settings" items={imported.new_settings}/>
+            <Named
+              title="New values"
+              items={imported.new_values.map(it => "{it.setting} {it.name}")}
+            />
           }
         }
       </div>

@@ -63,18 +63,17 @@ fn saved_names(tab: BrowserTab) -> (Set<Text>, Set<Text>) {
 test "whatever rows are imported, the plan gains just the settings and values that were named" {
   set_time_limit(240s)
   tab = open_file(exchange.to_file(plan_of(["OS Linux", "Python 3.10"])))
-  var had = saved_names(tab)
-  headings = each("OS,Python", "python,Format", "Format,CPU,Minutes")
-  rows = each("linux,3.1", "3.10,3.10\n3.1,Linux", "FITS,\nfits,\n\"a, b\"")
-  paste_rows(tab, "{headings}\n{rows}")
   starts_afresh = each(false, true)
-  if starts_afresh {
-    tab.click("Start a new plan from these rows")
-    had = (Set(), Set())
+  had = if starts_afresh { (Set<Text>(), Set<Text>()) } else { saved_names(tab) }
+  for headings in ["OS,Python", "python,Format", "Format,CPU,Minutes"] {
+    for rows in ["linux,3.1", "3.10,3.10\n3.1,Linux", "FITS,\nfits,\n\"a, b\""] {
+      paste_rows(tab, "{headings}\n{rows}")
+      if starts_afresh { tab.click("Start a new plan from these rows") }
+      (settings, values) = (listed(tab, "New settings"), listed(tab, "New values"))
+      tab.click(if starts_afresh { "Replace my plan" } else { "Add to my plan" })
+      has = saved_names(tab)
+      expect settings == has.0.difference(had.0).keys() and values == has.1.difference(had.1).keys()
+      tab.click("Undo")
+    }
   }
-
-  (settings, values) = (listed(tab, "New settings"), listed(tab, "New values"))
-  tab.click(if starts_afresh { "Replace my plan" } else { "Add to my plan" })
-  has = saved_names(tab)
-  expect settings == has.0.difference(had.0).keys() and values == has.1.difference(had.1).keys()
 }

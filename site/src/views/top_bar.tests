@@ -3,7 +3,7 @@ import ../helpers { covered, enter, job_rows, running_time, show_tab }
 
 with test_tabs
 
-fn preview(tab: BrowserTab) -> Text { tab.texts(css(".preview")).join("") }
+fn preview(tab: BrowserTab) -> Text { tab.texts(css(".preview p")).join("") }
 
 test "a plan is built from nothing" {
   tab = open_tab("/")
