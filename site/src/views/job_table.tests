@@ -152,6 +152,21 @@ test "a whole name is taken before a longer one that would add more" {
   expect tab.value("Format of job 9") == "FITS"
 }
 
+test "a name that begins with what's typed is taken before one that only contains it" {
+  tab = open_tab("/")
+  tab.click("NumPy of job 1")
+  tab.press("2")
+  expect tab.texts(css(".suggestions .name")) == ["2.2", "1.26"]
+  key = each("enter", "tab")
+  tab.press(key)
+  expect tab.value("NumPy of job 1") == "2.2"
+  for (cell, typed, kept) in [("NumPy of job 1", "26", "1.26"), ("Python of job 2", "12", "3.12")] {
+    tab.type(cell, typed)
+    tab.press(key)
+    expect tab.value(cell) == kept
+  }
+}
+
 test "in a long table, sorted or not, a new job comes last and has the focus" {
   set_time_limit(180s)
   tab = open_tab("/")
