@@ -1,5 +1,8 @@
 // Ranks the values that could go in one cell, so that those which add coverage come first.
+import text_search
+import unicode
 import ./coverage { Job, sole_pairs }
+import ./plan { is_same_name }
 import ./search
 import ./space { Cell, Pair, Row, Space, Value, ValueId }
 import ./survey { Survey }
@@ -84,6 +87,13 @@ pub fn suggest(space: Space, wanted: Wanted, job: Job, column: Int) -> List<Sugg
   }
 
   suggestions.sorted_by(it => (it.fit.rank(), it.value.extra_minutes))
+}
+
+// A whole name comes before those that merely contain it, so that "3.1" isn't taken for "3.12".
+pub fn matching(suggestions: [Suggestion], typed: Str) -> List<Suggestion> {
+  suggestions
+    .filter(it => text_search.contains(it.value.name, unicode.trim(typed)))
+    .sorted_by(it => not is_same_name(it.value.name, typed))
 }
 
 fn reach_of(space: Space, wanted: Wanted, row: [Cell], id: ValueId) -> Int {

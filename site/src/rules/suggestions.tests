@@ -53,3 +53,43 @@ test "by a plain model, a valid job's suggestions say how the coverage would cha
 
   expect gains.reversed().is_sorted()
 }
+
+// Each letter as it's written, and as it's compared.
+table Letter | written: Str | plain: Str {
+  two        | "2"          | "2"
+  point      | "."          | "."
+  small_a    | "a"          | "a"
+  capital_a  | "A"          | "a"
+}
+
+data Word { first: Letter, second: Letter?, third: Letter? }
+
+fn Word.letters(self) -> List<Letter> { [some(@first), @second, @third].filter_map(it => it) }
+
+fn Word.written(self) -> Text { @letters().map(it => it.written).join("") }
+
+fn Word.plain(self) -> Text { @letters().map(it => it.plain).join("") }
+
+test "the whole name is matched first, then those that begin so, then the rest, each in order" (
+  names: [Word; 8],
+  typed: Word,
+) {
+  var (whole, beginning, inside) = (List<Int>(), List<Int>(), List<Int>())
+  for id, name in names {
+    if name.plain() == typed.plain() {
+      whole.push(id)
+    } else if name.plain().starts_with(typed.plain()) {
+      beginning.push(id)
+    } else if name.plain().contains(typed.plain()) {
+      inside.push(id)
+    }
+  }
+
+  all = List.filled_by(names.size, id => Suggestion {
+    value: Value { id, name: names[id].written() },
+    fit: :fits(-id, 0),
+  })
+
+  expect matching(all, " {typed.written()} ").map(it => it.value.id) == whole + beginning + inside
+  expect matching(all, " ") == all
+}

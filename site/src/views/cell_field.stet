@@ -1,12 +1,9 @@
 // One cell of a job: a field to type a value in, with a list of suggestions under it.
 import browser
-import text_search
-import unicode
 import widgets/combobox
 import ../rules/coverage { Job }
-import ../rules/plan { is_same_name }
 import ../rules/space { Setting }
-import ../rules/suggestions { Fit, Suggestion, suggest, wanted_from }
+import ../rules/suggestions { Fit, matching, suggest, wanted_from }
 import ../state
 
 pub fn focus_cell(job_id: Int, column: Int) { Window.focus("cell-{job_id}-{column}") }
@@ -104,13 +101,6 @@ pub view CellField(job: Job, number: Int, column: Int, setting: Setting) {
       }
     }
   </combobox.Listbox>
-}
-
-// A whole name comes before those that merely contain it, so that "3.1" isn't taken for "3.12".
-fn matching(suggestions: [Suggestion], typed: Str) -> List<Suggestion> {
-  suggestions
-    .filter(it => text_search.contains(it.value.name, unicode.trim(typed)))
-    .sorted_by(it => not is_same_name(it.value.name, typed))
 }
 
 view FitNote(fit: Fit) {
