@@ -30,8 +30,9 @@ A first visit shows an example from an astronomy package. Change it, or use **Ne
 
 - **Jobs.** Click or type in a cell. Its suggestions begin with the value that would add the most
   pairs once the job is valid, and warn of forbidden values and dead ends. Enter or Tab takes the
-  best match for what you typed and goes to the next cell, and Escape drops it. Pin a job that has
-  to run whatever it covers.
+  best match for what you typed and goes to the next cell, and Escape drops it. The whole name is
+  the best match, then names that begin with the text, and then those that only contain it. Pin a job
+  that has to run whatever it covers.
 - **The map** has a mark for each pair: a star if it's covered, and a ring if it isn't. Point at a
   job to see what it alone covers. Pick a mark to give its pair a job, or to forbid it.
 - **Proposed jobs** can be added one at a time, all at once, or as far as the budget goes.

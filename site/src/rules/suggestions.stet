@@ -89,11 +89,17 @@ pub fn suggest(space: Space, wanted: Wanted, job: Job, column: Int) -> List<Sugg
   suggestions.sorted_by(it => (it.fit.rank(), it.value.extra_minutes))
 }
 
-// A whole name comes before those that merely contain it, so that "3.1" isn't taken for "3.12".
+// The whole name comes first, so that "3.1" isn't taken for "3.12". Then come the names that begin
+// with the text, so that "2" isn't taken for "1.26". Each group keeps its order.
 pub fn matching(suggestions: [Suggestion], typed: Str) -> List<Suggestion> {
+  text = unicode.trim(typed)
   suggestions
-    .filter(it => text_search.contains(it.value.name, unicode.trim(typed)))
-    .sorted_by(it => not is_same_name(it.value.name, typed))
+    .filter(it => text_search.contains(it.value.name, text))
+    .sorted_by(it => (not is_same_name(it.value.name, text), not begins_with(it.value.name, text)))
+}
+
+fn begins_with(name: Str, text: Str) -> Bool {
+  text_search.fold(name).starts_with(text_search.fold(text))
 }
 
 fn reach_of(space: Space, wanted: Wanted, row: [Cell], id: ValueId) -> Int {

@@ -54,6 +54,8 @@ test "by a plain model, a valid job's suggestions say how the coverage would cha
   expect gains.reversed().is_sorted()
 }
 
+expect begins_with("Éclair", "ec") and not begins_with("Déclic", "ec")
+
 // Each letter as it's written, and as it's compared.
 table Letter | written: Str | plain: Str {
   two        | "2"          | "2"
