@@ -167,3 +167,27 @@ pub fn plan_of(settings: [Str]) -> Plan {
 
   plan
 }
+
+// Settings whose values are all numbered from 1, with nothing forbidden.
+pub fn grid_plan(settings: Int, values: Int) -> Plan {
+  var plan = Plan()
+  for i in 1..=settings {
+    id = plan.add_setting("s{i}")
+    for n in 1..=values { plan.add_value(id, "v{n}") }
+  }
+
+  plan
+}
+
+// Nine settings that all have to differ, with eight values each. The search gives up on it.
+pub fn puzzle_plan() -> Plan {
+  var plan = grid_plan(9, 8)
+  settings = copy plan.space.settings
+  for i, setting in settings {
+    for other in settings[..i] {
+      for n in 0..8 { plan.forbid(pair(setting.values[n].id, other.values[n].id)) }
+    }
+  }
+
+  plan
+}

@@ -1,5 +1,9 @@
-import test_tabs { css, open_tab }
-import ../helpers { covered, enter, is_allowed, job_rows, pairs_tried, proposal_rows, running_time }
+import test_tabs { BrowserTab, css, open_tab }
+import ../helpers {
+  covered, enter, is_allowed, job_rows, open_file, pairs_tried, proposal_rows, running_time,
+}
+import ../rules/exchange { to_file }
+import ../rules/worlds { grid_plan, puzzle_plan }
 
 with test_tabs
 
@@ -58,4 +62,33 @@ test "there's no warning when the proposals just fit, and nothing to add when no
   expect tab.count(css(".caution")) == 0
   enter(tab, "Budget in minutes", "100")
   expect tab.count(css(".caution")) == 1 and not tab.is_visible("Add what fits")
+}
+
+fn left_over(tab: BrowserTab) -> List<Text> { tab.texts(css(".left-over p")) }
+
+test "when the search gives up, the page says so, and doesn't point to proposals" {
+  set_time_limit(180s)
+  tab = open_file(to_file(puzzle_plan()))
+  expect covered(tab) == "0 of 2,016" and tab.count(css(".proposed :is(table, button)")) == 0
+  expect left_over(tab) == [
+    "2,016 untried pairs are left without a proposal, because the search gave up, so some may be impossible.",
+  ]
+  expect tab.is_visible("There are no jobs yet. Type the first one.")
+}
+
+test "at the limit of 200 proposals, the page says how many pairs are left" {
+  set_time_limit(120s)
+  tab = open_file(to_file(grid_plan(2, 15)))
+  expect left_over(tab)
+    == ["25 untried pairs are left without a proposal, because the limit of 200 jobs was reached."]
+  expect tab.is_visible("There are no jobs yet. Type the first one, or take the proposals below.")
+  tab.click("Add all 200")
+  expect covered(tab) == "200 of 225" and tab.is_visible("Add all 25") and left_over(tab).is_empty()
+}
+
+test "no pair is said to be left in the example, or in a plan that has no pairs" {
+  expect left_over(open_tab("/")).is_empty()
+  tab = open_file(to_file(grid_plan(1, 2)))
+  expect tab.count(css(".proposed")) == 0
+  expect tab.is_visible("There are no jobs yet. Type the first one.")
 }
