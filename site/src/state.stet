@@ -23,7 +23,8 @@ pub live jobs = @current.jobs
 live possible = possible_pairs(@space)
 
 pub live surveyed = Survey(@space, @possible, @jobs)
-pub live proposals = propose(@space, @jobs, @surveyed.untried)
+pub live offer = propose(@space, @jobs, @surveyed.untried)
+pub live proposals = @offer.proposals
 pub live spare = @current.spare_jobs()
 pub live total_minutes = @current.total_minutes()
 

@@ -169,7 +169,7 @@ test "a saved plan that no version of the page could have written isn't read" {
 }
 
 fn Plan.proposed(self) -> List<Proposal> {
-  propose(@space, @jobs, Survey(@space, possible_pairs(@space), @jobs).untried)
+  propose(@space, @jobs, Survey(@space, possible_pairs(@space), @jobs).untried).proposals
 }
 
 test "what fits is held against the time that's left, and with no budget everything fits" {

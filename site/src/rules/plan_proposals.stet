@@ -51,7 +51,10 @@ pub proof fn proposals_cost_what_they_show(
   taken: [Proposal],
   after: Plan,
 ) {
-  require every proposal in taken { propose(before.space, before.jobs, untried).has(proposal) }
+  require every proposal in taken {
+    propose(before.space, before.jobs, untried).proposals.has(proposal)
+  }
+
   require after.is_result_of_adding(before, taken)
   claim after.total_minutes() == before.total_minutes() + taken.sum(it => it.minutes)
 
@@ -62,7 +65,7 @@ pub proof fn proposals_cost_what_they_show(
 
 // "Add what fits" never takes a plan over its budget, and adds nothing to one that's over already.
 pub proof fn what_fits_keeps_the_budget(before: Plan, untried: Set<Pair>, after: Plan) {
-  spec taken = before.affordable(propose(before.space, before.jobs, untried))
+  spec taken = before.affordable(propose(before.space, before.jobs, untried).proposals)
 
   require after.is_result_of_adding(before, taken)
 
@@ -79,7 +82,7 @@ pub proof fn a_proposal_gains_what_it_shows(before: Plan, proposal: Proposal, af
   spec was = Survey(before.space, possible, before.jobs)
   spec now = Survey(after.space, possible, after.jobs)
 
-  require propose(before.space, before.jobs, was.untried).has(proposal)
+  require propose(before.space, before.jobs, was.untried).proposals.has(proposal)
   require after.is_result_of_adding(before, [proposal])
 
   claim now.covered_count() == was.covered_count() + proposal.gain

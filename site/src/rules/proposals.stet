@@ -18,6 +18,14 @@ const max_failures = 3
 // `gain` is the number of untried pairs that this job would cover if it were the only one added.
 pub data Proposal { cells: Row, gain: Int, minutes: Int }
 
+// The proposals, and how many untried pairs they leave. The last two fields say why any are left.
+pub data Offer {
+  proposals: List<Proposal>,
+  left_over: Int = 0,
+  reached_limit: Bool = false,
+  gave_up: Bool = false,
+}
+
 spec fn are_untried(space: Space, jobs: [Job], pairs: Set<Pair>) -> Bool {
   every pair in pairs {
     every job in jobs { not job.covers(space, pair) }
@@ -25,18 +33,18 @@ spec fn are_untried(space: Space, jobs: [Job], pairs: Set<Pair>) -> Bool {
 }
 
 // Those that cover the most for their time come first.
-pub fn propose(space: Space, jobs: [Job], untried: Set<Pair>) -> List<Proposal> {
-  claim every proposal in result { space.is_valid(proposal.cells) }
+pub fn propose(space: Space, jobs: [Job], untried: Set<Pair>) -> Offer {
+  claim every proposal in result.proposals { space.is_valid(proposal.cells) }
 
   // No proposed job has a forbidden pair. This says so without leaning on `is_valid`.
-  claim every proposal in result {
+  claim every proposal in result.proposals {
     every ban in space.bans {
       not (proposal.cells.has(:chosen(ban.pair.low)) and proposal.cells.has(:chosen(ban.pair.high)))
     }
   }
 
   // The figures beside each one are true.
-  claim every proposal in result {
+  claim every proposal in result.proposals {
     proposal.minutes == space.time_for(proposal.cells)
       and proposal.gain == untried.keys().count(pair => pair.is_in(proposal.cells))
   }
@@ -44,14 +52,25 @@ pub fn propose(space: Space, jobs: [Job], untried: Set<Pair>) -> List<Proposal> 
   // They leave no hole, unless a search gives up or the limit on rows is reached.
   claim if search.finds_each(space, untried) and are_untried(space, jobs, untried) {
     covering_rows(space, untried).size == max_rows or every pair in untried {
-      any proposal in result { pair.is_in(proposal.cells) }
+      any proposal in result.proposals { pair.is_in(proposal.cells) }
     }
   }
 
   // Even at that limit, they cover at least as many pairs as it allows rows.
   claim if search.finds_each(space, untried) and are_untried(space, jobs, untried) {
-    covered_by(result, untried) >= min(untried.size, max_rows)
+    covered_by(result.proposals, untried) >= min(untried.size, max_rows)
   }
+
+  // Each untried pair is covered by a proposal or counted as left over, and then a reason is given.
+  claim result.left_over
+    == untried.keys().count(pair => every it in result.proposals { not pair.is_in(it.cells) })
+  claim if result.left_over > 0 and are_untried(space, jobs, untried) {
+    result.reached_limit or result.gave_up
+  }
+
+  // The reason is true.
+  claim if result.reached_limit { covering_rows(space, untried).size == max_rows }
+  claim if result.gave_up { not search.finds_each(space, untried) }
 
   rows = without_spares(space, jobs, folded(space, covering_rows(space, untried), untried))
   proposals = rows.map(cells => Proposal {
@@ -72,7 +91,7 @@ pub fn propose(space: Space, jobs: [Job], untried: Set<Pair>) -> List<Proposal> 
     }
   }
 
-  sorted
+  Offer { proposals: sorted }
 }
 
 // Goes down the list, and takes each proposal that there is still time for.

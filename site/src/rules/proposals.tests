@@ -3,7 +3,7 @@ import ./survey { Survey, possible_pairs }
 import ./worlds { FlaggedWorld, World, jobs_of, row, space_of }
 
 fn proposed_for(space: Space, jobs: [Job]) -> List<Proposal> {
-  propose(space, jobs, Survey(space, possible_pairs(space), jobs).untried)
+  propose(space, jobs, Survey(space, possible_pairs(space), jobs).untried).proposals
 }
 
 test "the missing rows of a grid are proposed, the best value for time first" {
@@ -82,7 +82,7 @@ test "by a plain model, a plan with many flags has a true total, and proposals f
   set_time_limit(120s)
   (space, possible) = (world.space(), world.possible_pairs())
   expect possible_pairs(space) == possible
-  expect covered_by(propose(space, [], possible), possible) == possible.size
+  expect covered_by(propose(space, [], possible).proposals, possible) == possible.size
 }
 
 test "a puzzle that's too hard leaves its pairs untried, and proposes nothing" {
