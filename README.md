@@ -16,10 +16,6 @@ no server: the plan is saved in the browser.
 
 - **Should deleting a value keep its forbidden pairs?** They go with it, so if the value is made
   again, a job that one of them ruled out is valid. Only Undo brings them back.
-- **Should the page say when a search has given up?** Forbidden pairs can still pose too hard a
-  puzzle, such as nine settings that must all differ and have eight values. The pairs in doubt look
-  untried, and the proposals can stop early and miss easy pairs too. If there are none, the page
-  doesn't say why.
 - **Are plan files meant to be edited by hand?** A cell that's written as mistyped stays so until
   it's retyped, even if it names a value. And a `next_id` at the very limit of a 64-bit number is
   accepted, after which adding anything panics.
@@ -64,6 +60,7 @@ These hold for every plan, of the functions in site/src/rules/.
 |-|-|
 | A proposed job is valid, so it never has a forbidden pair, and it's added only if it's still valid. So is a job whose blanks were filled in, and it keeps the values that it had. | `propose`, `Plan.accept`, `Plan.fill_blanks` |
 | If the search can find a job for each untried pair, the proposals cover them all, unless they reach the limit of 200 jobs, and then they cover at least 200 pairs. A job that could be finished is, unless its search gives up. | `propose`, `Plan.fill_blanks` |
+| Each untried pair is covered by a proposal or counted among those that are left, and if any is left there's a reason. The limit is given only if it was reached, and giving up only if the search can fail to find a job for some untried pair. | `propose` |
 | No search gives up if each setting has a value that's in no forbidden pair, and there are at most 500 settings. The total then has no impossible pair either. | `search.finish`, `easy_holes_can_be_filled`, `possible_pairs` |
 | The running time is the sum over all the jobs of the time that was entered, or else the base time plus what the job's values add. | `Plan.total_minutes`, `Job.minutes`, `Space.estimate` |
 | Adding proposals raises the running time by just the minutes that they show. Adding one raises the count by just the pairs that it shows. | `proposals_cost_what_they_show`, `a_proposal_gains_what_it_shows` |
@@ -131,8 +128,11 @@ breaks one is refused, and so is one with a blank or repeated name.
 - **Limits.** A plan has up to 120 values, an import of rows up to 1,000, and up to 200 jobs are
   proposed at a time. An edit took about a tenth of a second with 48 values. With 120 it took up to
   a second in twelve settings, or three in sixty, and the page took three to five to load. If the
-  forbidden pairs make a puzzle too hard to search, the pairs in doubt count as untried. Where there
-  are proposals, the page says how many pairs they do cover.
+  forbidden pairs make a puzzle too hard to search, the pairs in doubt count as untried.
+- **Pairs that no proposal covers** are counted under Proposed jobs, even if nothing is proposed. The
+  page says why they're left: the limit of 200 jobs was reached, or the search gave up, so that some
+  may be impossible, or both. Needless proposals are dropped after the limit is reached, so fewer than
+  200 may be shown. A search that gives up can leave easy pairs too.
 
 ## The code
 

@@ -121,8 +121,8 @@ input.quiet[aria-invalid="true"] { color: var(--destructive); background: var(--
 .note.mistake > svg { color: var(--destructive) }
 .note.saving { background: var(--selected) }
 .note.saving > svg { color: var(--primary-text) }
-.note.caution { background: var(--warning-soft) }
-.note.caution > svg { color: var(--warning) }
+.note:is(.caution, .left-over) { background: var(--warning-soft) }
+.note:is(.caution, .left-over) > svg { color: var(--warning) }
 
 /* The dialogs that import and export. */
 dialog.exchange { width: min(60rem, 100vw - 1.5rem); max-width: none; --code-max-height: min(20rem, 45dvh) }

@@ -51,6 +51,7 @@ pub proof fn proposals_cost_what_they_show(
   taken: [Proposal],
   after: Plan,
 ) {
+  require propose(before.space, before.jobs, untried) returns _
   require every proposal in taken {
     propose(before.space, before.jobs, untried).proposals.has(proposal)
   }

@@ -11,20 +11,15 @@ import ./wanted { Wanted }
 const rows_compared = 12
 
 // These keep the page quick on a huge plan, or on one whose forbidden pairs make a hard puzzle.
-// What's left stays untried, and the page says how many pairs the proposals do cover.
-const max_rows = 200
+// What's left stays untried, and is counted in the offer.
+pub const max_rows = 200
 const max_failures = 3
 
 // `gain` is the number of untried pairs that this job would cover if it were the only one added.
 pub data Proposal { cells: Row, gain: Int, minutes: Int }
 
 // The proposals, and how many untried pairs they leave. The last two fields say why any are left.
-pub data Offer {
-  proposals: List<Proposal>,
-  left_over: Int = 0,
-  reached_limit: Bool = false,
-  gave_up: Bool = false,
-}
+pub data Offer { proposals: List<Proposal>, left_over: Int, reached_limit: Bool, gave_up: Bool }
 
 spec fn are_untried(space: Space, jobs: [Job], pairs: Set<Pair>) -> Bool {
   every pair in pairs {
@@ -51,7 +46,7 @@ pub fn propose(space: Space, jobs: [Job], untried: Set<Pair>) -> Offer {
 
   // They leave no hole, unless a search gives up or the limit on rows is reached.
   claim if search.finds_each(space, untried) and are_untried(space, jobs, untried) {
-    covering_rows(space, untried).size == max_rows or every pair in untried {
+    covering_rows(space, untried).rows.size == max_rows or every pair in untried {
       any proposal in result.proposals { pair.is_in(proposal.cells) }
     }
   }
@@ -69,10 +64,12 @@ pub fn propose(space: Space, jobs: [Job], untried: Set<Pair>) -> Offer {
   }
 
   // The reason is true.
-  claim if result.reached_limit { covering_rows(space, untried).size == max_rows }
+  claim if result.reached_limit { covering_rows(space, untried).rows.size == max_rows }
   claim if result.gave_up { not search.finds_each(space, untried) }
 
-  rows = without_spares(space, jobs, folded(space, covering_rows(space, untried), untried))
+  covering = covering_rows(space, untried)
+  spec first_rows = covering.rows
+  rows = without_spares(space, jobs, folded(space, covering.rows, untried))
   proposals = rows.map(cells => Proposal {
     cells,
     gain: gain_of(cells, untried),
@@ -80,7 +77,6 @@ pub fn propose(space: Space, jobs: [Job], untried: Set<Pair>) -> Offer {
   })
 
   sorted = proposals.sorted_by(proposal => proposal.minutes * 1000 / max(proposal.gain, 1))
-  spec first_rows = covering_rows(space, untried)
   prove if are_untried(space, jobs, untried) {
     untried.keys().count(pair => is_in_any(pair, first_rows)) <= covered_by(sorted, untried)
   } by {
@@ -91,7 +87,13 @@ pub fn propose(space: Space, jobs: [Job], untried: Set<Pair>) -> Offer {
     }
   }
 
-  Offer { proposals: sorted }
+  left_over = untried.size - covered_by(sorted, untried)
+  Offer {
+    proposals: sorted,
+    left_over,
+    reached_limit: covering.reached_limit,
+    gave_up: covering.gave_up,
+  }
 }
 
 // Goes down the list, and takes each proposal that there is still time for.
@@ -141,25 +143,28 @@ fn gain_of(row: Row, untried: Set<Pair>) -> Int {
   pairs.count(pair => untried.has(pair))
 }
 
-fn covering_rows(space: Space, untried: Set<Pair>) -> List<Row> {
-  claim every row in result { space.is_valid(row) }
-  claim if search.finds_each(space, untried) {
-    result.size == max_rows or every pair in untried { is_in_any(pair, result) }
-  }
+data Covering { rows: List<Row>, reached_limit: Bool, gave_up: Bool }
 
+fn covering_rows(space: Space, untried: Set<Pair>) -> Covering {
+  claim every row in result.rows { space.is_valid(row) }
+  claim result.reached_limit
+    or result.gave_up
+    or every pair in untried { is_in_any(pair, result.rows) }
+  claim if result.reached_limit { result.rows.size == max_rows }
   claim if search.finds_each(space, untried) {
-    result.size <= untried.keys().count(pair => is_in_any(pair, result))
+    not result.gave_up
+      and result.rows.size <= untried.keys().count(pair => is_in_any(pair, result.rows))
   }
 
   var rows = List<Row>(), left = copy untried, failures = 0
   while not left.is_empty() and rows.size < max_rows and failures < max_failures {
     invariant rows.size <= max_rows and every pair in left { untried.has(pair) }
-    invariant if search.finds_each(space, untried) {
-      failures == 0 and every pair in untried { left.has(pair) != is_in_any(pair, rows) }
+    invariant if failures == 0 {
+      every pair in untried { left.has(pair) != is_in_any(pair, rows) }
     }
 
     invariant if search.finds_each(space, untried) {
-      rows.size <= untried.keys().count(pair => is_in_any(pair, rows))
+      failures == 0 and rows.size <= untried.keys().count(pair => is_in_any(pair, rows))
     }
 
     wanted = Wanted(copy left)
@@ -177,7 +182,8 @@ fn covering_rows(space: Space, untried: Set<Pair>) -> List<Row> {
     }
   }
 
-  rows
+  reached_limit = rows.size == max_rows and not left.is_empty()
+  Covering { rows, reached_limit, gave_up: failures > 0 }
 }
 
 // A slow value needs its jobs whatever else happens, so its pairs go first. The quick values' pairs

@@ -1,6 +1,6 @@
 import ./space { Value }
 import ./survey { Survey, possible_pairs }
-import ./worlds { FlaggedWorld, World, jobs_of, row, space_of }
+import ./worlds { FlaggedWorld, World, grid_plan, jobs_of, pair, row, space_of }
 
 fn proposed_for(space: Space, jobs: [Job]) -> List<Proposal> {
   propose(space, jobs, Survey(space, possible_pairs(space), jobs).untried).proposals
@@ -106,4 +106,34 @@ test "by a plain model, a proposal's gain and minutes are true" (world: World) {
     expect proposal.gain == world.pairs_tried_by([ids]).difference(tried).size
     expect proposal.minutes == 5 + ids.sum(id => id % 10)
   }
+}
+
+test "the limit is the reason only if pairs were still to be covered when it was reached" {
+  for (values, left_over) in [(20, 0), (21, 10)] {
+    var plan = grid_plan(1, values)
+    id = plan.add_setting("other")
+    for n in 0..10 { plan.add_value(id, "v{n}") }
+    offer = propose(plan.space, [], possible_pairs(plan.space))
+    expect offer.proposals.size == 200 and offer.left_over == left_over
+    expect offer.reached_limit == (left_over > 0) and not offer.gave_up
+  }
+}
+
+test "where the search gives up on some pairs and covers others, just the rest are left over" {
+  set_time_limit(120s)
+
+  // Nine settings have to differ, and have nine digits. But 101 rules out the ninth.
+  var banned = List.filled_by(9, i => (i * 10 + 19, 101))
+  for a in 1..=9 {
+    for b in a + 1..=9 {
+      banned.append(List.filled_by(9, n => (a * 10 + n + 1, b * 10 + n + 1)))
+    }
+  }
+
+  space = space_of(List.filled(9, 9) + [2], banned)
+  untried = Set.of([pair(11, 22), pair(11, 101), pair(12, 101), pair(13, 102)])
+  offer = propose(space, [], untried)
+  left = untried.filter(it => not offer.proposals.any(proposal => it.is_in(proposal.cells)))
+  expect offer.left_over == left.size and offer.gave_up and not offer.reached_limit
+  expect left.has(pair(11, 101)) and left.has(pair(12, 101)) and not left.has(pair(13, 102))
 }

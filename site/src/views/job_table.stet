@@ -78,7 +78,13 @@ pub view JobTable() {
     label="Jobs"
     class="jobs typed pin-first"
     cards={false}
-    empty="There are no jobs yet. Type the first one, or take the proposals below."
+    empty={
+      if state.proposals.is_empty() {
+        "There are no jobs yet. Type the first one."
+      } else {
+        "There are no jobs yet. Type the first one, or take the proposals below."
+      }
+    }
   >
     view row(index, row) {
       <data_table.TableRow

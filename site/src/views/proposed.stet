@@ -4,7 +4,7 @@ import icons { Icon }
 import extra/data_table
 import widgets/toasts
 import ../attention
-import ../rules/proposals { Proposal, covered_by }
+import ../rules/proposals { Offer, Proposal, covered_by, max_rows }
 import ../state
 import ../words { duration }
 import ./job_table { column_named, setting_columns }
@@ -20,8 +20,8 @@ fn accept(proposals: List<Proposal>) {
 fn minutes_of(proposals: [Proposal]) -> Int { proposals.sum(proposal => proposal.minutes) }
 
 // As in "3 more jobs would try 12 of the 30 untried pairs, in 45 min."
-fn effect_of(proposals: [Proposal]) -> Text {
-  (gained, untried) = (covered_by(proposals, state.surveyed.untried), state.surveyed.untried.size)
+fn effect_of(proposals: [Proposal], gained: Int) -> Text {
+  untried = state.surveyed.untried.size
   pairs = if gained < untried {
     "{gained} of the {untried} untried pairs"
   } else {
@@ -31,35 +31,60 @@ fn effect_of(proposals: [Proposal]) -> Text {
   "{proposals.size.with_noun("more job", "more jobs")} would cover {pairs}, in about {duration(minutes_of(proposals))}."
 }
 
+fn left_over_notice(offer: Offer) -> Text {
+  var reasons = List<Text>()
+  if offer.reached_limit { reasons.push("the limit of {max_rows} jobs was reached") }
+  if offer.gave_up {
+    reasons.push("the search gave up, so some may be impossible")
+  }
+
+  pairs = offer.left_over.with_noun("untried pair is", "untried pairs are")
+  "{pairs} left without a proposal, because {reasons.join(" and ")}."
+}
+
 pub view Proposed() {
   live all = state.proposals
   live minutes_left = state.current.minutes_left()
   live affordable = state.current.affordable(@all)
 
-  if @all.is_empty() { return }
+  if state.surveyed.untried.is_empty() { return }
   <section class="panel stack proposed" aria-label="Proposed jobs">
     <header>
       <hgroup>
         <h2><Icon name={icons.sparkles}/>"Proposed jobs"</h2>
-        <p class="effect">{effect_of(@all)}</p>
+        if not @all.is_empty() {
+          <p class="effect">
+            {effect_of(@all, state.surveyed.untried.size - state.offer.left_over)}
+          </p>
+        }
       </hgroup>
-      <button class="primary" on.click={accept(@all)}>
-        if @all.size == 1 { "Add it" } else { "Add all {@all.size}" }
-      </button>
+      if not @all.is_empty() {
+        <button class="primary" on.click={accept(@all)}>
+          if @all.size == 1 { "Add it" } else { "Add all {@all.size}" }
+        </button>
+      }
     </header>
+    if state.offer.left_over > 0 {
+      <div class="note left-over">
+        <Icon name={icons.circle_alert}/>
+        <p>{left_over_notice(state.offer)}</p>
+      </div>
+    }
     if @minutes_left is some(left) and @affordable.size < @all.size {
       <div class="note caution">
         <Icon name={icons.timer}/>
         <p>
           "That would be {duration(minutes_of(@all) - left)} over budget. "
-          if not @affordable.is_empty() { "Within it, {effect_of(@affordable)}" }
+          if not @affordable.is_empty() {
+            "Within it, {effect_of(@affordable, covered_by(@affordable, state.surveyed.untried))}"
+          }
         </p>
         if not @affordable.is_empty() {
           <button class="small" on.click={accept(@affordable)}>"Add what fits"</button>
         }
       </div>
     }
-    <ProposalTable proposals={@all}/>
+    if not @all.is_empty() { <ProposalTable proposals={@all}/> }
   </section>
 }
 

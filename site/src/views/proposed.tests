@@ -92,3 +92,7 @@ test "no pair is said to be left in the example, or in a plan that has no pairs"
   expect tab.count(css(".proposed")) == 0
   expect tab.is_visible("There are no jobs yet. Type the first one.")
 }
+
+expect left_over_notice(Offer { proposals: [], left_over: 1, reached_limit: true, gave_up: true })
+  == "1 untried pair is left without a proposal, because the limit of 200 jobs was reached and "
+    + "the search gave up, so some may be impossible."
