@@ -52,6 +52,21 @@ test "deleting a value spoils its jobs, and deleting a setting takes its column"
   expect contributions(tab)[9] != "Invalid"
 }
 
+fn forbidden_count(tab: BrowserTab) -> Text { tab.texts(css("[role=tab] .count"))[2] }
+
+fn notices(tab: BrowserTab) -> List<Text> {
+  tab.texts(css(".toast")).map(text => Text(text.strip_suffix(" Dismiss") else text))
+}
+
+test "deleting a value says how many forbidden pairs went, and Undo brings them back" {
+  tab = open_settings()
+  tab.click("Delete Processor s390x")
+  expect forbidden_count(tab) == "3"
+  expect notices(tab) == ["4 forbidden pairs went with Processor s390x. Undo brings them back."]
+  tab.click("Undo")
+  expect forbidden_count(tab) == "7"
+}
+
 test "the estimates follow the base time and each value's extra minutes" {
   tab = open_settings()
   enter(tab, "Base minutes", "10")
