@@ -1,5 +1,6 @@
-import test_tabs { BrowserTab, css, open_tab }
-import ../helpers { contributions, covered, enter, job_rows, running_time, show_tab }
+import test_tabs { BrowserTab, css, open_tab, wait }
+import ../helpers { contributions, covered, enter, forbidden, job_rows, running_time, show_tab }
+import ../example
 
 with test_tabs
 
@@ -65,6 +66,29 @@ test "deleting a value says how many forbidden pairs went, and Undo brings them 
   expect notices(tab) == ["4 forbidden pairs went with Processor s390x. Undo brings them back."]
   tab.click("Undo")
   expect forbidden_count(tab) == "7"
+}
+
+test "whatever is deleted, there's a notice just if forbidden pairs go, and it counts them" {
+  set_time_limit(240s)
+  tab = open_settings()
+  setting = each(example.example_plan().space.settings)
+  names = setting.values.map(value => value.name)
+  deletions = [("setting {setting.name}", copy names)].list()
+    + names.map(name => ("{setting.name} {name}", [name].list()))
+  for (title, gone) in deletions {
+    lost = forbidden.count(pair => pair.words().list().any(name => gone.has(name)))
+    tab.click("Delete {title}")
+    expect forbidden_count(tab) == "{7 - lost}"
+    expect notices(tab) == match lost {
+      0 => List<Text>()
+      1 => ["1 forbidden pair went with {title}. Undo brings it back."]
+      else => ["{lost} forbidden pairs went with {title}. Undo brings them back."]
+    }
+
+    tab.click("Undo")
+    expect forbidden_count(tab) == "7"
+    wait(11s)
+  }
 }
 
 test "the estimates follow the base time and each value's extra minutes" {
