@@ -14,8 +14,6 @@ no server: the plan is saved in the browser.
 
 ## Questions for the owner
 
-- **Should deleting a value keep its forbidden pairs?** They go with it, so if the value is made
-  again, a job that one of them ruled out is valid. Only Undo brings them back.
 - **Are plan files meant to be edited by hand?** A cell that's written as mistyped stays so until
   it's retyped, even if it names a value. And a `next_id` at the very limit of a 64-bit number is
   accepted, after which adding anything panics.
@@ -117,8 +115,9 @@ breaks one is refused, and so is one with a blank or repeated name.
   read as that value, and the preview says so. If it's the shortening of two, the import is refused.
   So a plan that has both 3.1 and 3.10 takes 3.1 as written, even if a spreadsheet made it from 3.10,
   and a real 3.1 has to be added beside 3.10 in Settings.
-- **Deleting a value** drops its forbidden pairs, and leaves the jobs that had it invalid. A new
-  setting leaves every job unfinished. Names are compared without regard to case.
+- **Deleting a value or a setting** drops its forbidden pairs. If any go, a notice says how many, and
+  that Undo brings them back. Making the value again doesn't. The jobs that had a deleted value are
+  invalid, and a new setting leaves every job unfinished. Names are compared without regard to case.
 - **Tabs share the plan.** One that has missed another's change, as it may while asleep, catches up
   at the next edit, Undo or import. It doesn't carry that out, and asks you to try again. Two tabs
   that save within a few milliseconds can still lose one of the changes.

@@ -26,6 +26,11 @@ pub fn running_time(tab: BrowserTab) -> Text { tab.texts(css(".time .headline st
 
 pub fn contributions(tab: BrowserTab) -> List<Text> { tab.texts(css("td.alone")) }
 
+// What each toast says, without its button.
+pub fn notices(tab: BrowserTab) -> List<Text> {
+  tab.texts(css(".toast")).map(text => Text(text.strip_suffix(" ×") else text))
+}
+
 // Types in a field and presses Enter.
 pub fn enter(tab: BrowserTab, label: Str, text: Str) {
   tab.type(label, text)

@@ -1,7 +1,8 @@
 // The settings and their values, and the minutes that the estimates are made from.
 import icons { Icon }
 import extra/sortable { Sortable }
-import ../rules/plan { NameProblem }
+import widgets/toasts
+import ../rules/plan { NameProblem, Plan }
 import ../rules/space { Minutes, Setting, Value }
 import ../state
 
@@ -29,6 +30,18 @@ pub view Settings() {
   </div>
 }
 
+// The forbidden pairs that go with a setting or a value aren't in sight here, so this tells of
+// them.
+fn delete(title: Str, remove: pure fn(edit Plan)) {
+  before = state.space.bans.size
+  if state.change(remove) is none { return }
+  lost = before - state.space.bans.size
+  if lost == 0 { return }
+  (pairs, them) =
+    (lost.with_noun("forbidden pair", "forbidden pairs"), if lost == 1 { "it" } else { "them" })
+  toasts.show("{pairs} went with {title}. Undo brings {them} back.", kind: :warning, duration: 10s)
+}
+
 view SettingCard(setting: Setting) {
   <section class="setting-card" aria-label={setting.name}>
     <header>
@@ -42,7 +55,7 @@ view SettingCard(setting: Setting) {
         class="ghost icon small"
         aria-label="Delete setting {setting.name}"
         data-tip="Delete this setting"
-        on.click={state.change(plan => plan.remove_setting(setting.id))}
+        on.click={delete("setting {setting.name}", plan => plan.remove_setting(setting.id))}
       >
         <Icon name={icons.trash_2}/>
       </button>
@@ -99,7 +112,7 @@ view ValueRow(item: Value, setting_name: Str) {
     <button
       class="ghost icon small"
       aria-label="Delete {@title}"
-      on.click={state.change(plan => plan.remove_value(item.id))}
+      on.click={delete(@title, plan => plan.remove_value(item.id))}
     >
       <Icon name={icons.x}/>
     </button>

@@ -1,5 +1,7 @@
 import test_tabs { BrowserTab, css, open_tab, wait }
-import ../helpers { contributions, covered, enter, forbidden, job_rows, running_time, show_tab }
+import ../helpers {
+  contributions, covered, enter, forbidden, job_rows, notices, running_time, show_tab,
+}
 import ../example
 
 with test_tabs
@@ -54,10 +56,6 @@ test "deleting a value spoils its jobs, and deleting a setting takes its column"
 }
 
 fn forbidden_count(tab: BrowserTab) -> Text { tab.texts(css("[role=tab] .count"))[2] }
-
-fn notices(tab: BrowserTab) -> List<Text> {
-  tab.texts(css(".toast")).map(text => Text(text.strip_suffix(" Dismiss") else text))
-}
 
 test "deleting a value says how many forbidden pairs went, and Undo brings them back" {
   tab = open_settings()
