@@ -1,5 +1,5 @@
 import test_tabs { BrowserTab, css, open_tab }
-import ../helpers { contributions, covered, job_rows, open_file }
+import ../helpers { contributions, covered, enter, job_rows, open_file, show_tab }
 import ../rules/plan { from_saved }
 import ../rules/worlds { pair, plan_of }
 
@@ -76,4 +76,27 @@ test "whatever rows are imported, the plan gains just the settings and values th
       tab.click("Undo")
     }
   }
+}
+
+// The file of a plan with one job, (a1, b1), after a change by hand.
+fn edited_file(from: Str, to: Str) -> Text {
+  var small = plan_of(["A a1 a2", "B b1 b2"])
+  small.add_job([:chosen(2), :chosen(5)])
+  file = exchange.to_file(small)
+  expect file.contains(from)
+  file.replace(from, to)
+}
+
+test "a job, a value and a setting can be added to a plan file, whatever its next id" {
+  set_time_limit(120s)
+  next_id = each(Int.max_value(), Int.max_value() - 1, 1 << 53)
+  tab = open_file(edited_file(`"next_id": 8`, `"next_id": ` + "{next_id}"))
+  tab.click("Add a job")
+  expect job_rows(tab) == ["a1 b1", "_ _"]
+  show_tab(tab, "Settings")
+  enter(tab, "New values of A", "a3")
+  expect covered(tab) == "1 of 6"
+  enter(tab, "New setting", "C")
+  show_tab(tab, "Jobs")
+  expect job_rows(tab) == ["a1 b1 _", "_ _ _"]
 }
