@@ -1,4 +1,5 @@
-import ./space { Cell }
+import ./coverage { Job }
+import ./space { Ban, Cell, Pair, Setting, Space, Value }
 import ./worlds { plan_of }
 
 const sample = "OS,Python,Minutes\nLinux,3.10,12\nmacOS,3.9,\nLinux,,\n"
@@ -262,4 +263,49 @@ test "after any edits, no cell is called mistyped wrongly, and the plan's file r
   }
 
   expect from_file(to_file(edited)) == edited
+}
+
+// A small plan's file, whose ids count up from `first`. The job shares its id with a value.
+fn file_numbered(first: Int, next_id: Int) -> Text {
+  ids = List.filled_by(5, n => first + n)
+  linux = Value { id: ids[1], name: "Linux", extra_minutes: 3 }
+  space = Space {
+    settings: [
+      Setting { id: ids[0], name: "OS", values: [linux, Value { id: ids[4], name: "macOS" }] },
+      Setting { id: ids[2], name: "Python", values: [Value { id: ids[3], name: "3.10" }] },
+    ],
+    bans: [Ban { pair: Pair { low: ids[3], high: ids[4] }, reason: "No runners" }],
+  }
+
+  job = Job { id: ids[4], cells: [:chosen(ids[1]), :chosen(ids[3])], is_pinned: true }
+  "\{\"next_id\":{next_id},\"budget\":60,\"space\":{json.encode(space)},\"jobs\":[{json.encode(job)}]}"
+}
+
+type Slack = Int where 0 <= it <= 9
+
+test "however a file or a save is numbered, it's the same plan, and takes any edits" (
+  unused: Slack,
+  edits: List<Edit>,
+) {
+  last = Int.max_value() - unused
+  first = each(Int.min_value(), -2, 1, 1 << 53, last - 5)
+  text = file_numbered(first, each(first + 5, last))
+  var read = if each(true, false) {
+    from_file(text)
+  } else {
+    plan.from_saved(text) else panic("it wasn't read")
+  }
+
+  expect to_csv(read) == "OS,Python,Minutes\nLinux,3.10,\n" and read.jobs[0].is_pinned
+  expect read.minutes_left() == 52 and read.space.bans.size == 1
+  ban = read.space.bans[0]
+  expect [read.space.name_of(ban.pair.low), read.space.name_of(ban.pair.high), ban.reason]
+    == ["3.10", "macOS", "No runners"]
+
+  for change in edits {
+    apply(edit read, change) catch _ { continue }
+  }
+
+  read = with_rows(read, "Compiler\ngcc\nclang\nicc\nmsvc\nnvcc").plan
+  expect from_file(to_file(read)) == read
 }
