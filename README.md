@@ -15,8 +15,7 @@ no server: the plan is saved in the browser.
 ## Questions for the owner
 
 - **Are plan files meant to be edited by hand?** A cell that's written as mistyped stays so until
-  it's retyped, even if it names a value. And a `next_id` at the very limit of a 64-bit number is
-  accepted, after which adding anything panics.
+  it's retyped, even if it names a value.
 
 ## Using it
 
@@ -121,6 +120,9 @@ breaks one is refused, and so is one with a blank or repeated name.
 - **Tabs share the plan.** One that has missed another's change, as it may while asleep, catches up
   at the next edit, Undo or import. It doesn't carry that out, and asks you to try again. Two tabs
   that save within a few milliseconds can still lose one of the changes.
+- **A plan file may be edited by hand.** If its `next_id` is over 2⁶², the plan is numbered afresh, so
+  that there are always ids to add things with. Any other file keeps its ids. A browser's saved plan
+  is read in the same way.
 - **A saved plan is mended where a file would be refused,** if an earlier version of the page saved
   it with a misplaced cell, or a forbidden pair that's repeated or not of two settings. The cell is
   read as if its text had been typed, and the pair is dropped.

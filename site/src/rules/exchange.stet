@@ -2,7 +2,7 @@
 import csv
 import json
 import unicode
-import ./plan { NameProblem, Plan, is_same_name, keeps_cells, max_values }
+import ./plan { NameProblem, Plan, is_same_name, keeps_cells, max_values, mended }
 import ./space { Minutes, Setting }
 
 const minutes_heading = "Minutes"
@@ -61,7 +61,7 @@ pub fn from_file(text: Str) -> Plan fails ImportProblem {
     fail ImportProblem { message: "A name in that file can't be used. {problem.message()}" }
   }
 
-  plan
+  mended(plan)
 }
 
 // `plan` has all that `earlier` had, in the same places, and forbids just the same pairs.

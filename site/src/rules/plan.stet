@@ -64,10 +64,13 @@ data UncheckedPlan {
 
 UncheckedPlan is Json
 
-// Reads the plan that a browser saved. An earlier version of the page could save a cell with a
-// value from elsewhere, or a ban that's repeated or rules out no valid job. Such a cell is read as
-// if its text had been typed, and such a ban is dropped, so that nobody loses their plan over it.
-pub fn from_saved(text: Str) -> Plan? {
+// Reads the plan that a browser saved, which may have come from a file that was edited by hand.
+pub fn from_saved(text: Str) -> Plan? { mended(try decode_saved(text)) }
+
+// An earlier version of the page could save a cell with a value from elsewhere, or a ban that's
+// repeated or rules out no valid job. Such a cell is read as if its text had been typed, and such a
+// ban is dropped, so that nobody loses their plan over it.
+fn decode_saved(text: Str) -> Plan? {
   if json.try_decode<Plan>(text) is some(plan) { return plan }
   var saved = try json.try_decode<UncheckedPlan>(text)
   var seen = Set<Pair>()
@@ -81,6 +84,39 @@ pub fn from_saved(text: Str) -> Plan? {
   }
 
   json.try_decode<Plan>(json.encode(saved))
+}
+
+// Up to here, more ids are left than anyone could use.
+const highest_next_id = 1 << 62
+
+// Puts right what a hand edit can leave wrong in a plan without breaking its claims.
+pub fn mended(take plan: Plan) -> Plan {
+  if plan.next_id > highest_next_id { renumbered(plan) } else { plan }
+}
+
+// The same plan with its ids counted from 1. They keep their order, which a Pair relies on.
+fn renumbered(plan: Plan) -> Plan {
+  ids = plan.space.settings.flat_map(it => it.values.map(value => value.id) + [it.id])
+    + plan.jobs.map(job => job.id)
+  var new_ids = Map<Int, Int>()
+  for i, id in ids.sorted() { new_ids[id] = i + 1 }
+
+  var next = UncheckedPlan { space: plan.space, jobs: plan.jobs, budget: plan.budget, next_id: ids.size + 1 }
+  for edit setting in next.space.settings {
+    setting.id = new_ids[setting.id]
+    for edit value in setting.values { value.id = new_ids[value.id] }
+  }
+
+  for edit ban in next.space.bans {
+    ban.pair = Pair { low: new_ids[ban.pair.low], high: new_ids[ban.pair.high] }
+  }
+
+  for edit job in next.jobs {
+    job.id = new_ids[job.id]
+    job.cells = job.cells.map(cell => if cell is :chosen(id) { :chosen(new_ids[id]) } else { cell })
+  }
+
+  json.try_decode<Plan>(json.encode(next)) else panic("new ids break none of a plan's claims")
 }
 
 // Every job counts, valid or not, so that a typo can't make the plan seem to fit its budget.

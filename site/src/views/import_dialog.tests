@@ -89,7 +89,7 @@ fn edited_file(from: Str, to: Str) -> Text {
 
 test "a job, a value and a setting can be added to a plan file, whatever its next id" {
   set_time_limit(120s)
-  next_id = each(Int.max_value(), Int.max_value() - 1, 1 << 53)
+  next_id = each(Int.max_value(), Int.max_value() - 1, 1 << 62, 1 << 53)
   tab = open_file(edited_file(`"next_id": 8`, `"next_id": ` + "{next_id}"))
   tab.click("Add a job")
   expect job_rows(tab) == ["a1 b1", "_ _"]
