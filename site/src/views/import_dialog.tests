@@ -1,3 +1,4 @@
+import json
 import test_tabs { BrowserTab, css, open_tab }
 import ../helpers { contributions, covered, enter, job_rows, open_file, show_tab }
 import ../rules/plan { from_saved }
@@ -82,7 +83,7 @@ test "whatever rows are imported, the plan gains just the settings and values th
 fn edited_file(from: Str, to: Str) -> Text {
   var small = plan_of(["A a1 a2", "B b1 b2"])
   small.add_job([:chosen(2), :chosen(5)])
-  file = exchange.to_file(small)
+  file = json.encode(small)
   expect file.contains(from)
   file.replace(from, to)
 }
@@ -90,7 +91,7 @@ fn edited_file(from: Str, to: Str) -> Text {
 test "a job, a value and a setting can be added to a plan file, whatever its next id" {
   set_time_limit(120s)
   next_id = each(Int.max_value(), Int.max_value() - 1, 1 << 62, 1 << 53)
-  tab = open_file(edited_file(`"next_id": 8`, `"next_id": ` + "{next_id}"))
+  tab = open_file(edited_file(`"next_id":8`, `"next_id":` + "{next_id}"))
   tab.click("Add a job")
   expect job_rows(tab) == ["a1 b1", "_ _"]
   show_tab(tab, "Settings")
@@ -99,4 +100,9 @@ test "a job, a value and a setting can be added to a plan file, whatever its nex
   enter(tab, "New setting", "C")
   show_tab(tab, "Jobs")
   expect job_rows(tab) == ["a1 b1 _", "_ _ _"]
+}
+
+test "a cell that a file calls mistyped is read as the value that it names" {
+  tab = open_file(edited_file(`{"chosen":2}`, `{"unknown": "a1"}`))
+  expect covered(tab) == "1 of 4" and contributions(tab) == ["1 pair"]
 }
