@@ -47,6 +47,8 @@ pub data ImportProblem { message: Text }
 pub fn is_plan_file(text: Str) -> Bool { unicode.trim(text).starts_with("\{") }
 
 pub fn from_file(text: Str) -> Plan fails ImportProblem {
+  claim if succeeds { result.has_only_true_typos() }
+
   plan = json.decode_strict<Plan>(unicode.trim(text)) catch _ {
     fail ImportProblem {
       message: "That isn't a plan that this page saved, or it has been damaged.",

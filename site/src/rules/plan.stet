@@ -65,7 +65,11 @@ data UncheckedPlan {
 UncheckedPlan is Json
 
 // Reads the plan that a browser saved, which may have come from a file that was edited by hand.
-pub fn from_saved(text: Str) -> Plan? { mended(try decode_saved(text)) }
+pub fn from_saved(text: Str) -> Plan? {
+  claim if result is some(plan) { plan.has_only_true_typos() }
+
+  mended(try decode_saved(text))
+}
 
 // An earlier version of the page could save a cell with a value from elsewhere, or a ban that's
 // repeated or rules out no valid job. Such a cell is read as if its text had been typed, and such a
@@ -86,6 +90,17 @@ fn decode_saved(text: Str) -> Plan? {
   json.try_decode<Plan>(json.encode(saved))
 }
 
+// No cell that's called mistyped names one of its setting's values.
+pub spec fn Plan.has_only_true_typos(self) -> Bool {
+  every job in @jobs {
+    every column, setting in @space.settings { not is_false_typo(setting, job.cells[column]) }
+  }
+}
+
+spec fn is_false_typo(setting: Setting, cell: Cell) -> Bool {
+  cell is :unknown(typed) and cell_for(setting, typed) is :chosen(_)
+}
+
 // Up to here, more ids are left than anyone could use.
 const highest_next_id = 1 << 62
 
@@ -101,7 +116,13 @@ fn renumbered(plan: Plan) -> Plan {
   var new_ids = Map<Int, Int>()
   for i, id in ids.sorted() { new_ids[id] = i + 1 }
 
-  var next = UncheckedPlan { space: plan.space, jobs: plan.jobs, budget: plan.budget, next_id: ids.size + 1 }
+  var next = UncheckedPlan {
+    space: plan.space,
+    jobs: plan.jobs,
+    budget: plan.budget,
+    next_id: ids.size + 1,
+  }
+
   for edit setting in next.space.settings {
     setting.id = new_ids[setting.id]
     for edit value in setting.values { value.id = new_ids[value.id] }
