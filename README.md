@@ -12,11 +12,6 @@ no server: the plan is saved in the browser.
     stet test --thorough --scripts    # runs the tests, some of them in Chromium
     stet release                      # writes the site to site/dist
 
-## Questions for the owner
-
-- **Are plan files meant to be edited by hand?** A cell that's written as mistyped stays so until
-  it's retyped, even if it names a value.
-
 ## Using it
 
 A first visit shows an example from an astronomy package. Change it, or use **New** or **Import**.
@@ -120,7 +115,8 @@ breaks one is refused, and so is one with a blank or repeated name.
 - **Tabs share the plan.** One that has missed another's change, as it may while asleep, catches up
   at the next edit, Undo or import. It doesn't carry that out, and asks you to try again. Two tabs
   that save within a few milliseconds can still lose one of the changes.
-- **A plan file may be edited by hand.** If its `next_id` is over 2⁶², the plan is numbered afresh, so
+- **A plan file may be edited by hand.** A cell that's written as mistyped, but names one of its
+  setting's values, is read as that value. If `next_id` is over 2⁶², the plan is numbered afresh, so
   that there are always ids to add things with. Any other file keeps its ids. A browser's saved plan
   is read in the same way.
 - **A saved plan is mended where a file would be refused,** if an earlier version of the page saved

@@ -106,11 +106,24 @@ const highest_next_id = 1 << 62
 
 // Puts right what a hand edit can leave wrong in a plan without breaking its claims.
 pub fn mended(take plan: Plan) -> Plan {
-  if plan.next_id > highest_next_id { renumbered(plan) } else { plan }
+  claim result.has_only_true_typos()
+
+  if plan.next_id > highest_next_id { plan = renumbered(plan) }
+  for column in 0..plan.space.settings.size {
+    invariant every job in plan.jobs {
+      every done in 0..column {
+        not is_false_typo(plan.space.settings[done], job.cells[done])
+      }
+    }
+
+    plan.reread_unknown_cells(column)
+  }
+
+  plan
 }
 
 // The same plan with its ids counted from 1. They keep their order, which a Pair relies on.
-fn renumbered(plan: Plan) -> Plan {
+fn renumbered(take plan: Plan) -> Plan {
   ids = plan.space.settings.flat_map(it => it.values.map(value => value.id) + [it.id])
     + plan.jobs.map(job => job.id)
   var new_ids = Map<Int, Int>()

@@ -163,6 +163,15 @@ test "a plan that was saved with misplaced cells or needless bans is mended, and
   expect plan.budget == 60 and from_saved(json.encode(plan)) == plan
 }
 
+test "a saved cell that's called mistyped stays so only if it names no value of its own setting" {
+  text = saved_text([[2, 5], [3, 6]], [])
+    .replace(`{"chosen":2}`, `{"unknown":" LINUX"}`)
+    .replace(`{"chosen":5}`, `{"unknown":"FITS"}`)
+    .replace(`{"chosen":6}`, `{"unknown":"Linux"}`)
+  plan = from_saved(text) else panic("it wasn't read")
+  expect text.contains("LINUX") and plan.shown() == ["Linux/FITS valid", "macOS/Linux invalid"]
+}
+
 test "a saved plan that no version of the page could have written isn't read" {
   expect from_saved(saved_text([[2]], [])) is none
   expect from_saved(saved_text([[2, 5, 6]], [])) is none

@@ -279,10 +279,13 @@ fn Plan.place_of(self, id: ValueId) -> (Int, Int)? {
   (column, try @space.settings[column].values.find_where(value => value.id == id))
 }
 
-// Text that named no value may name one that has just been added or renamed.
+// Text that named no value may name one that has just been added or renamed, or edited into a file.
 fn Plan.reread_unknown_cells(edit self, column: Int) {
   claim @space == old @space and @next_id == old @next_id and @budget == old @budget
   claim @jobs.size == old @jobs.size and keeps_cells(@space, @jobs, old @jobs)
+  claim every job in @jobs {
+    not is_false_typo(@space.settings[column], job.cells[column])
+  }
 
   for edit job in @jobs {
     if job.cells[column] is :unknown(typed)
