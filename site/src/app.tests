@@ -1,5 +1,5 @@
 import test_tabs { BrowserTab, becomes_true, css, open_tab }
-import ./helpers { covered, enter, job_rows, show_tab }
+import ./helpers { covered, enter, job_rows, notices, show_tab }
 
 with test_tabs
 
@@ -25,6 +25,26 @@ test "the running time is held against the budget, which is kept after a reload"
 
   tab.reload()
   expect tab.value("Budget in minutes") == "143"
+}
+
+fn is_asked_for_minutes(tab: BrowserTab, field: Str) -> Bool {
+  notices(tab) == ["{field}: enter whole minutes from 0 to 100,000."]
+    and not tab.has_text(css("body"), "This isn't valid")
+}
+
+test "a field that refuses some minutes says what it takes" {
+  set_time_limit(120s)
+  (part, field, typed) = each(
+    ("Jobs", "Minutes of job 1", "12.5"),
+    ("Jobs", "Budget in minutes", "5h"),
+    ("Settings", "Base minutes", "-3"),
+    ("Settings", "Extra minutes for Format HDF5", "100001"),
+  )
+  tab = open_tab("/")
+  show_tab(tab, part)
+  enter(tab, field, typed)
+  expect is_asked_for_minutes(tab, field)
+  expect tab.texts(css(".time .headline")) == ["2 h 24 min of 5 h"]
 }
 
 test "changes are undone and redone one at a time, by button or by key" {
