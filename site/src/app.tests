@@ -1,5 +1,6 @@
-import test_tabs { BrowserTab, becomes_true, css, open_tab }
+import test_tabs { BrowserTab, becomes_true, css, open_tab, wait }
 import ./helpers { covered, enter, job_rows, notices, show_tab }
+import ./words { duration }
 
 with test_tabs
 
@@ -45,6 +46,39 @@ test "a field that refuses some minutes says what it takes" {
   enter(tab, field, typed)
   expect is_asked_for_minutes(tab, field)
   expect tab.texts(css(".time .headline")) == ["2 h 24 min of 5 h"]
+}
+
+test "each field of minutes takes just the whole ones up to 100,000, and otherwise asks for those" {
+  set_time_limit(240s)
+
+  // The minutes that each field stands for in the example, and how many jobs they count for.
+  (part, field, was, jobs) = each(
+    ("Jobs", "Minutes of job 1", 8, 1),
+    ("Jobs", "Budget in minutes", 300, 0),
+    ("Settings", "Base minutes", 8, 10),
+    ("Settings", "Extra minutes for Format HDF5", 2, 3),
+  )
+  tab = open_tab("/")
+  show_tab(tab, part)
+  (shown, figures) = (tab.value(field), tab.texts(css(".time .headline")))
+  for typed in ["0.5", "-1", "100001", "1e3", "ten", "9".repeat(30)] {
+    tab.type(field, typed)
+    tab.press("tab")
+    expect is_asked_for_minutes(tab, field)
+      and tab.value(field) == shown
+      and tab.is_disabled("Undo")
+    wait(6s)
+  }
+
+  // A number can be written as the person's language has it.
+  for (typed, minutes) in [("0", 0), (" 7 ", 7), ("100000", 100_000), ("1,000", 1000), ("٣", 3)] {
+    enter(tab, field, typed)
+    expect notices(tab).is_empty() and tab.is_focused(field)
+    (total, budget) = if jobs == 0 { (144, minutes) } else { (144 + jobs * (minutes - was), 300) }
+    expect tab.texts(css(".time .headline")) == ["{duration(total)} of {duration(budget)}"]
+    tab.click("Undo")
+    expect tab.value(field) == shown and tab.texts(css(".time .headline")) == figures
+  }
 }
 
 test "changes are undone and redone one at a time, by button or by key" {
