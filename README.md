@@ -98,6 +98,8 @@ breaks one is refused, and so is one with a blank or repeated name.
 - **Every job's time counts,** valid or not, so that a typo can't make a plan seem to fit. The time
   is the sum of the jobs' minutes, and not the wait when they run side by side. The exported matrix
   has only the valid jobs.
+- **Minutes are whole numbers from 0 to 100,000,** in a job, the budget, the base time and a value's
+  extra time. Anything else is refused, with a notice that says so. Only the base time can't be blank.
 - **A pair can be impossible without being forbidden,** as when its two values leave a third setting
   with nothing. It's shown as a dash, and isn't counted.
 - **Proposals and removals are good, but not always the best.** Both are greedy. The slowest jobs

@@ -204,6 +204,20 @@ test "nothing is done to a plan that the tab wasn't showing: it catches up, and 
   if deed == :add_value { expect tab.value("New values of Format") == "Zarr" }
 }
 
+test "a field of minutes shows what the plan has, if it's left blank wrongly or the tab is behind" {
+  tab = open_tab("/")
+  show_tab(tab, "Settings")
+  enter(tab, "Base minutes", "")
+  expect is_asked_for_minutes(tab, "Base minutes")
+  enter(tab, "Budget in minutes", "200")
+  expect tab.value("Base minutes") == "8"
+  change_behind_its_back(tab, 150)
+  enter(tab, "Base minutes", "9")
+  expect tab.value("Base minutes") == "8" and tab.value("Budget in minutes") == "150"
+  enter(tab, "Base minutes", "9")
+  expect tab.value("Base minutes") == "9"
+}
+
 test "a save that fails, or one that can't be read, isn't taken for another tab's work" {
   tab = open_tab("/")
   tab.click("Pin job 1")

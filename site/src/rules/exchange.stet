@@ -282,5 +282,5 @@ fn learn_value(edit plan: Plan, setting_id: Int, name: Str) {
 fn read_minutes(typed: Str) -> Minutes? {
   if typed.is_empty() { return none }
   if typed.to_int() is some(number) and Minutes.of(number) is some(minutes) { return minutes }
-  fail ImportProblem { message: "“{typed}” isn't a whole number of minutes." }
+  fail ImportProblem { message: "“{typed}” isn't a whole number of minutes from 0 to 100,000." }
 }

@@ -35,6 +35,7 @@ test "rows that can't be used are refused with the reason" {
     ("Minutes\n3", "No heading"),
     ("OS,Python\na,b\na,b,c", "Job 2 has more cells"),
     ("OS,Minutes\na,-1", "“-1” isn't a whole number"),
+    ("OS,Minutes\na,100001", "minutes from 0 to 100,000"),
     ("OS,Python\n\"a,b", "can't be read"),
     (many, "120 values"),
     ("OS\n" + "Linux\n".repeat(1001), "1000 jobs"),

@@ -7,6 +7,7 @@ import ../rules/coverage { Job, sole_pairs }
 import ../rules/space { Minutes, Setting, Status }
 import ../state
 import ./cell_field { CellField, focus_cell }
+import ./minutes_input { MinutesInput }
 
 // A job as the table has it. The settings' columns differ from plan to plan, so they aren't fields.
 data Line { id: Int, number: Int, status: Status, alone: Int, minutes: Int }
@@ -147,14 +148,13 @@ view MinutesField(job: Job, number: Int) {
     state.change(plan => plan.set_timed_minutes(id, minutes))
   }
 
-  <input
+  <MinutesInput
     class="quiet"
-    aria-label="Minutes of job {number}"
-    inputmode="numeric"
+    label="Minutes of job {number}"
     placeholder="~{state.space.estimate(job.cells)}"
     data-tip="Enter the real time, or leave it blank for the estimate"
-    value={job.timed_minutes}
-    on.change={set_minutes(value)}
+    minutes={job.timed_minutes}
+    on.set={set_minutes(value)}
   />
 }
 

@@ -5,17 +5,18 @@ import widgets/toasts
 import ../rules/plan { NameProblem, Plan }
 import ../rules/space { Minutes, Setting, Value }
 import ../state
+import ./minutes_input { MinutesInput }
 
 pub view Settings() {
   fn set_base(minutes: Minutes) { state.change(plan => plan.set_base_minutes(minutes)) }
 
   <p class="estimate">
     "Until you enter its real time, a job is estimated at"
-    <input
-      aria-label="Base minutes"
-      inputmode="numeric"
-      value={state.space.base_minutes}
-      on.change={set_base(value)}
+    <MinutesInput
+      label="Base minutes"
+      minutes={state.space.base_minutes}
+      is_required={true}
+      on.set={if value is some(minutes) { set_base(minutes) }}
     />
     "minutes, plus what its values add."
   </p>
@@ -99,14 +100,13 @@ view ValueRow(item: Value, setting_name: Str) {
       value={item.name}
       on.change={state.change_or_explain(plan => plan.rename_value(item.id, value))}
     />
-    <input
+    <MinutesInput
       class="quiet extra"
-      aria-label="Extra minutes for {@title}"
+      label="Extra minutes for {@title}"
       data-tip="The minutes that this value adds to a job"
-      inputmode="numeric"
       placeholder="0"
-      value={@extra}
-      on.change={set_extra(value)}
+      minutes={@extra}
+      on.set={set_extra(value)}
     />
     <small class="muted">"min"</small>
     <button

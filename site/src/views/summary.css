@@ -20,7 +20,7 @@ h2 { font-size: 0.85rem; font-weight: 500; color: var(--muted-foreground) }
 .headline strong { font-size: 1.7rem; letter-spacing: -0.02em; color: var(--foreground) }
 .aside { grid-area: 1 / 2 / 3; align-self: center; gap: 0.15rem; font-size: 0.8rem; color: var(--muted-foreground) }
 .aside .input { width: 6.5rem; padding-inline-end: 0.6rem }
-.aside input { min-width: 0; text-align: end }
+.aside :global(input) { min-width: 0; text-align: end }
 .percent { font-size: 1.7rem; font-weight: 600; color: var(--primary-text) }
 .verdict { grid-column: 1 / -1; font-size: 0.875rem }
 

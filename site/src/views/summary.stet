@@ -2,6 +2,7 @@
 import ../rules/space { Minutes }
 import ../state
 import ../words { duration }
+import ./minutes_input { MinutesInput }
 
 pub view Summary() {
   <div class="summary">
@@ -59,12 +60,11 @@ view RunningTime() {
     <label class="aside">
       "Budget"
       <span class="input">
-        <input
-          aria-label="Budget in minutes"
-          inputmode="numeric"
+        <MinutesInput
+          label="Budget in minutes"
           placeholder="–"
-          value={@budget}
-          on.change={set_budget(value)}
+          minutes={@budget}
+          on.set={set_budget(value)}
         />
         "min"
       </span>
