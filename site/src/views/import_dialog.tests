@@ -106,3 +106,25 @@ test "a cell that a file calls mistyped is read as the value that it names" {
   tab = open_file(edited_file(`{"chosen":2}`, `{"unknown": "a1"}`))
   expect covered(tab) == "1 of 4" and contributions(tab) == ["1 pair"]
 }
+
+// Each id that's written with a # is counted from `first`, and the names and cells are all odd.
+fn odd_file(first: Int) -> Text {
+  var file: Text = `{"next_id":#7,"budget":0,"space":{"settings":[`
+    + `{"id":#1,"name":" Minutes ","values":[{"id":#1,"name":" 3.10"},{"id":#0,"name":"a\nb"}]},`
+    + `{"id":#2,"name":"<b>","values":[{"id":#3,"name":"?","extra_minutes":100000},{"id":#4,"name":"x"}]}`
+    + `],"bans":[{"pair":{"low":#0,"high":#3}}]},"jobs":[`
+    + `{"id":#1,"cells":[{"chosen":#1},{"chosen":#3}]},`
+    + `{"id":#6,"cells":[{"unknown":""},{"unknown":" y "}]}]}`
+  for n in 0..8 { file = file.replace("#{n}", "{first + n}") }
+  file
+}
+
+test "whatever is clicked or typed in an oddly written plan file, the page doesn't panic" {
+  set_time_limit(240s)
+  tab = open_file(odd_file(each(Int.min_value(), -2, (1 << 62) - 8, Int.max_value() - 7)))
+  expect covered(tab) == "1 of 3"
+  tab.click("Add all 2")
+  expect covered(tab) == "3 of 3"
+  for part in ["Forbidden pairs", "Settings"] { show_tab(tab, part) }
+  tab.run_random_steps(25)
+}
