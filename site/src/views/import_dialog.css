@@ -1,4 +1,4 @@
-.preview { display: grid; gap: 0.4rem; max-height: 30dvh; overflow-y: auto; overflow-wrap: anywhere }
+.preview { display: grid; gap: 0.4rem; overflow-wrap: anywhere }
 
 .named { display: flex; flex-wrap: wrap; align-items: baseline; gap: 0.3rem 0.6rem }
 .named ul { display: flex; flex: 1 1 16rem; flex-wrap: wrap; gap: 0.3rem; margin: 0; padding: 0; list-style: none }

@@ -1,5 +1,5 @@
 import json
-import test_tabs { BrowserTab, css, open_tab }
+import test_tabs { BrowserTab, css, open_tab, wait }
 import ../helpers { contributions, covered, enter, job_rows, open_file, show_tab }
 import ../rules/plan { from_saved }
 import ../rules/worlds { pair, plan_of }
@@ -77,6 +77,20 @@ test "whatever rows are imported, the plan gains just the settings and values th
       tab.click("Undo")
     }
   }
+}
+
+test "the most rows can be imported into the largest plan, with every version shortened" {
+  set_time_limit(180s)
+  names = List.filled_by(12, i => "s{i}")
+  versions = List.filled_by(10, n => "{n}.10").join(" ")
+  settings = names.map(name => "{name} {versions}")
+  tab = open_file(exchange.to_file(plan_of(settings.map(it => it[..]))))
+  wait(6s)  // That import's toast would cover the button of so tall a dialog.
+  rows = List.filled_by(1000, n => List.filled(12, "{n % 10}.1").join(","))
+  paste_rows(tab, "{names.join(",")}\n{rows.join("\n")}")
+  expect listed(tab, "Shortened versions").size == 120 and listed(tab, "New values").is_empty()
+  tab.click("Add to my plan")
+  expect covered(tab) == "660 of 6,600"
 }
 
 // The file of a plan with one job, (a1, b1), after a change by hand.
