@@ -64,7 +64,8 @@ These hold for every plan, of the functions in site/src/rules/.
 | A chosen cell holds one of its own setting's values. A forbidden pair names values of two different settings, and is listed once. | `Plan` |
 | No edit loses a forbidden pair, except by allowing it, or deleting one of its values or their setting. None loses a job, except by deleting it or removing the spare ones. | `Plan`, and those edits |
 | Adding, renaming, moving or deleting a value or a setting leaves the other values, forbidden pairs and cells as they were. The one exception is that mistyped text may become the value of that name. An edit to one job leaves the other jobs alone. | plan.stet, plan_settings.stet |
-| Importing rows adds one job for each. It keeps the settings, values, forbidden pairs, budget and jobs that the plan had, with that same exception. | `with_rows` |
+| Importing rows adds one job for each. It keeps the settings, values, forbidden pairs, budget and jobs that the plan had, with that same exception. Each setting and value that it adds is in the lists that it returns for the preview. | `with_rows` |
+| In a plan that's read from a file or from the browser, no cell that's called mistyped names one of its setting's values. | `from_file`, `from_saved` |
 
 ### Where the proofs stop
 
@@ -80,18 +81,25 @@ These hold for every plan, of the functions in site/src/rules/.
 ### Checked as it runs
 
 A plan file or a saved plan is checked against `Plan`'s claims each time that it's read. A file that
-breaks one is refused, and so is one with a blank or repeated name.
+breaks one is refused, and so is one with a blank or repeated name. A plan that's numbered afresh is
+checked again.
 
 ### Only tested
 
 - That no proposal is spare, that a valid job's suggestions give the true change in coverage, and,
   where searches meet dead ends, that they still fill every hole and blank and leave impossible pairs
   out of the total. Each is compared with a slow, plain model on generated plans.
-- That the proposals are few, and their order.
-- That imported names land in the right cells, and that mistyped text does become a value that's
+- That the proposals are few, and their order. That the limit isn't given as a reason when the last
+  of the 200 jobs covered all that was left.
+- The order of the matches for typed text.
+- That imported names land in the right cells, that shortened versions are read as they should be,
+  and that the preview lists nothing that isn't added. That mistyped text does become a value that's
   given its name. Exporting, reading a file back, and mending a saved plan.
+- That no plan file that's accepted makes a later edit panic, and that numbering a plan afresh changes
+  nothing else. Both are tried with ids at each end of their range, and generated edits.
 - All that the page draws and does: that it passes the plan to those functions and shows their
-  answers, and Undo. Page tests read back the figures, the lists and every mark of the example's map.
+  answers, its notices, and Undo. Page tests read back the figures, the lists and every mark of the
+  example's map.
 
 ## Where the brief was silent
 
@@ -110,7 +118,7 @@ breaks one is refused, and so is one with a blank or repeated name.
   none of its setting's values, but is the shortening of one that the plan had before the import, is
   read as that value, and the preview says so. If it's the shortening of two, the import is refused.
   So a plan that has both 3.1 and 3.10 takes 3.1 as written, even if a spreadsheet made it from 3.10,
-  and a real 3.1 has to be added beside 3.10 in Settings.
+  and an import can't add a real 3.1 beside 3.10. Add that in Settings.
 - **Deleting a value or a setting** drops its forbidden pairs. If any go, a notice says how many, and
   that Undo brings them back. Making the value again doesn't. The jobs that had a deleted value are
   invalid, and a new setting leaves every job unfinished. Names are compared without regard to case.
@@ -128,7 +136,7 @@ breaks one is refused, and so is one with a blank or repeated name.
   proposed at a time. An edit took about a tenth of a second with 48 values. With 120 it took up to
   a second in twelve settings, or three in sixty, and the page took three to five to load. If the
   forbidden pairs make a puzzle too hard to search, the pairs in doubt count as untried.
-- **Pairs that no proposal covers** are counted under Proposed jobs, even if nothing is proposed. The
+- **Pairs that no proposal covers** are counted on the Jobs tab, even if nothing is proposed. The
   page says why they're left: the limit of 200 jobs was reached, or the search gave up, so that some
   may be impossible, or both. Needless proposals are dropped after the limit is reached, so fewer than
   200 may be shown. A search that gives up can leave easy pairs too.
