@@ -89,6 +89,8 @@ pub proof fn a_proposal_gains_what_it_shows(before: Plan, proposal: Proposal, af
   claim now.covered_count() == was.covered_count() + proposal.gain
 
   spec gained = was.untried.keys().filter(pair => pair.is_in(proposal.cells))
+  prove was.untried.keys().all_distinct(it => it)
+  prove gained.all_distinct(it => it)
   prove after.jobs == before.jobs + [after.jobs[before.jobs.size]]
   prove every pair: Pair {
     now.counts.has(pair) == (was.counts.has(pair) or gained.has(pair))
