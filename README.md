@@ -24,12 +24,45 @@ A first visit shows an example from an astronomy package. Change it, or use **Ne
 - **The map** has a mark for each pair: a star if it's covered, and a ring if it isn't. Point at a
   job to see what it alone covers. Pick a mark to give its pair a job, or to forbid it.
 - **Proposed jobs** can be added one at a time, all at once, or as far as the budget goes.
-- **Settings** has the values, and the minutes that each adds to a job's estimate. **Forbidden
+- **Settings** has the values, and the minutes that each adds to a job's formula time. **Forbidden
   pairs** has what can't coexist, and why.
 - **Export** writes a GitHub Actions matrix, CSV, or the whole plan as a file. **Import** reads the
   last two, and rows pasted from a spreadsheet. Its preview of rows names each setting and value that
   they would add, whether to this plan or to a new one.
 - **Undo** takes back the last 200 changes, until the page is reloaded or another tab changes the plan.
+
+## Times
+
+A job counts for the time that you entered, or else for its estimate, which is shown as ~40. The
+total, the budget, and the order of proposals and removals all go by these. Which rows get proposed
+goes by formula times.
+
+- A row's *formula time* is the base time plus what its values add.
+- A *measured job* is a valid job with an entered time. Any other job's entered time counts in the
+  total, but teaches nothing.
+- A row's *nearest jobs* are the measured jobs that share the most values with it: all that tie, even
+  at none. Blank and mistyped cells share nothing. The button beside a row's minutes names them.
+- Its *estimate* is its formula time, plus the mean of each nearest job's entered time minus that
+  job's formula time, rounded up. It's never less than the smallest of its formula time and those
+  jobs' entered times. With no measured job, it's the formula time.
+
+**Estimates for unmeasured values may be far off.** If no measured job has s390x, nothing but the
+extra minutes in Settings can say how slow it is.
+
+- **Removing a measured job can change other estimates.** Spare jobs are picked slowest first, by the
+  times shown before any goes. Their note gives the real change in the running time, even when that
+  saves nothing or adds time.
+- **A changed job loses its time.** Changing a cell that isn't blank to anything else drops the job's
+  entered time, with a notice, and one Undo restores both. That includes emptying the cell and
+  correcting a typo. Choosing the same value, filling a blank, and editing settings, values or
+  forbidden pairs all keep it.
+- **Update my jobs' times,** in Import, takes a run's times without adding jobs. The headings must be
+  just the plan's settings, in any order, and then Minutes. Names, shortened versions and minutes are
+  read as in any import of rows, with the same refusals and limit. Rows with blank minutes are
+  skipped. Any other matches every job with the same values, forbidden or not, and one with a blank or
+  unknown value matches none. A matched job's entered time becomes the mean of its rows' minutes,
+  rounded up. The preview lists each change, each unmatched row, each shortened version, and the
+  running time before and after. An update that would change nothing can't be applied.
 
 ## The rules that it keeps
 
