@@ -21,7 +21,7 @@ pub spec fn Job.time_in(self, space: Space) -> Int {
 pub fn Job.minutes(self, space: Space) -> Int {
   claim result == @time_in(space) and result >= 0
 
-  if @timed_minutes is some(timed) { timed } else { space.estimate(@cells) }
+  if @timed_minutes is some(timed) { timed } else { space.formula_time(@cells) }
 }
 
 // This is what "covers" means in every claim: the row is valid, and has both of the pair's values.

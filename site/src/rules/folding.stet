@@ -30,7 +30,7 @@ pub fn folded(space: Space, take rows: List<Row>, untried: Set<Pair>) -> List<Ro
   rows
 }
 
-fn minutes_of(space: Space, rows: [Row]) -> Int { rows.sum(row => space.estimate(row)) }
+fn minutes_of(space: Space, rows: [Row]) -> Int { rows.sum(row => space.formula_time(row)) }
 
 // How many of the rows have each untried pair.
 type Counts = Map<Pair, Int>

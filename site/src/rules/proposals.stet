@@ -73,7 +73,7 @@ pub fn propose(space: Space, jobs: [Job], untried: Set<Pair>) -> Offer {
   proposals = rows.map(cells => Proposal {
     cells,
     gain: gain_of(cells, untried),
-    minutes: space.estimate(cells),
+    minutes: space.formula_time(cells),
   })
 
   sorted = proposals.sorted_by(proposal => proposal.minutes * 1000 / max(proposal.gain, 1))
@@ -220,7 +220,7 @@ fn best_row(space: Space, seeds: [Pair], wanted: Wanted) -> Row? {
     if search.row_with(space, seed, wanted) is :found(row) { rows.push(row) }
   }
 
-  rows.min_by(row => (-gain_of(row, wanted.pairs), space.estimate(row)))
+  rows.min_by(row => (-gain_of(row, wanted.pairs), space.formula_time(row)))
 }
 
 // Later rows can make an earlier one spare. It's dropped here, so that the page doesn't propose a

@@ -185,7 +185,7 @@ pub fn Space.has_pair(self, pair: Pair) -> Bool {
 
 pub fn Space.ban_on(self, pair: Pair) -> read Ban? { @bans.first_where(ban => ban.pair == pair) }
 
-// How long a row should take to run: the base time, plus what each of its values adds.
+// A row's formula time: the base time, plus what each of its values adds.
 pub spec fn Space.time_for(self, row: [Cell]) -> Int {
   @base_minutes + @settings.sum(setting => setting.time_for(row))
 }
@@ -194,7 +194,7 @@ spec fn Setting.time_for(self, row: [Cell]) -> Int {
   @values.sum(value => if row.has(:chosen(value.id)) { Int(value.extra_minutes) } else { 0 })
 }
 
-pub fn Space.estimate(self, row: [Cell]) -> Int {
+pub fn Space.formula_time(self, row: [Cell]) -> Int {
   claim result == @time_for(row) and result >= @base_minutes
 
   var minutes: Int = @base_minutes

@@ -35,6 +35,6 @@ test "pairs join values of different settings" {
   expect space_of([3]).all_pairs().is_empty()
 }
 
-test "an estimate is the base time and what each chosen value adds" {
-  expect space_of([3, 3, 3]).estimate(row([13, 0, 32])) == 5 + 3 + 2
+test "a formula time is the base time and what each chosen value adds" {
+  expect space_of([3, 3, 3]).formula_time(row([13, 0, 32])) == 5 + 3 + 2
 }

@@ -2,7 +2,7 @@
 // so 23 is the third value of the second setting.
 import ./coverage { Job }
 import ./plan { Plan }
-import ./space { Ban, Cell, Pair, Row, Setting, Space, Value }
+import ./space { Ban, Cell, Minutes, Pair, Row, Setting, Space, Value }
 
 pub fn pair(a: Int, b: Int) -> Pair { Pair.between(a, b) else panic("a pair has two values") }
 
@@ -93,6 +93,48 @@ pub fn World.valid_rows(self) -> List<List<Int>> {
   }
 
   rows.filter(ids => @allows(ids))
+}
+
+type Time = Int where 0 <= it <= 60
+
+// A world whose jobs take these entered times in turn. Its formula times are from 5 to 17.
+pub data TimedWorld { world: World, times: [Time?; 7] }
+
+pub fn TimedWorld.jobs(self) -> List<Job> {
+  var jobs = @world.jobs()
+  for i in 0..jobs.size { jobs[i].timed_minutes = @times[i % 7].map(it => Minutes(it)) }
+  jobs
+}
+
+// The plain model of estimates, which gives the positions of a row's nearest jobs.
+pub fn TimedWorld.nearest(self, ids: [Int]) -> List<Int> {
+  rows = @world.typed_rows()
+  for shared in reverse 0..=4 {
+    found = List.filled_by(rows.size, at => at).filter(
+      at => @times[at % 7] is not none
+        and @world.allows(rows[at])
+        and rows[at].count(id => ids.has(id)) == shared
+    )
+    if not found.is_empty() { return found }
+  }
+
+  []
+}
+
+fn formula(ids: [Int]) -> Int { 5 + ids.filter(id => id > 0).sum(id => id % 10) }
+
+pub fn TimedWorld.estimate(self, ids: [Int]) -> Int {
+  (rows, nearest) = (@world.typed_rows(), @nearest(ids))
+  var minutes = formula(ids), differences = 0
+  for at in nearest {
+    entered = @times[at % 7] else panic("it's measured")
+    minutes = min(minutes, Int(entered))
+    differences += entered - formula(rows[at])
+  }
+
+  // It counts up from the least that's allowed, until it has reached the mean.
+  while (minutes - formula(ids)) * nearest.size < differences { minutes += 1 }
+  minutes
 }
 
 // Forbids each value of one setting with each of another's, unless either is exempt. Version limits

@@ -151,7 +151,7 @@ view MinutesField(job: Job, number: Int) {
   <MinutesInput
     class="quiet"
     label="Minutes of job {number}"
-    placeholder="~{state.space.estimate(job.cells)}"
+    placeholder="~{state.space.formula_time(job.cells)}"
     data-tip="Enter the real time, or leave it blank for the estimate"
     minutes={job.timed_minutes}
     on.set={set_minutes(value)}
