@@ -51,9 +51,10 @@ test "a field that refuses some minutes says what it takes" {
 test "each field of minutes takes just the whole ones up to 100,000, and otherwise asks for those" {
   set_time_limit(240s)
 
-  // The minutes that each field stands for in the example, and how many jobs they count for.
+  // The minutes that each field stands for in the example, and how many jobs they count for. Once
+  // job 1 is measured, all the others learn from it.
   (part, field, was, jobs) = each(
-    ("Jobs", "Minutes of job 1", 8, 1),
+    ("Jobs", "Minutes of job 1", 8, 10),
     ("Jobs", "Budget in minutes", 300, 0),
     ("Settings", "Base minutes", 8, 10),
     ("Settings", "Extra minutes for Format HDF5", 2, 3),

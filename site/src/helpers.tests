@@ -1,5 +1,7 @@
 // What the page tests share.
-import test_tabs { BrowserTab, css, open_tab }
+import test_tabs { BrowserTab, css, open_tab, wait }
+import ./rules/exchange { to_file, with_rows }
+import ./rules/worlds { plan_of }
 
 // Opens the page, and imports this plan file.
 pub fn open_file(file: Str) -> BrowserTab {
@@ -8,6 +10,65 @@ pub fn open_file(file: Str) -> BrowserTab {
   tab.paste("Text to import", file)
   tab.click("Replace my plan")
   tab
+}
+
+// Opens a plan with these settings, as `plan_of` takes them, and these rows as its jobs.
+pub fn open_jobs(settings: [Str], rows: Str) -> BrowserTab {
+  open_file(to_file(with_rows(plan_of(settings), rows).plan))
+}
+
+// Two of its five jobs are measured, and the last is unfinished. It takes 3 h 20 min.
+pub fn open_measured_plan() -> BrowserTab {
+  var plan = plan_of(["System Linux Windows", "Python 3.10 3.12", "Format FITS HDF5"])
+  plan.set_extra_minutes(plan.space.settings[2].values[1].id, 2)
+  rows = """
+    System,Python,Format,Minutes
+    Linux,3.10,FITS,20
+    Windows,3.12,HDF5,61
+    Linux,3.12,FITS,
+    Windows,3.12,FITS,
+    Linux,3.12,,
+    """
+  tab = open_file(to_file(with_rows(plan, rows).plan))
+  wait(6s)  // Until the import's toast has gone.
+  tab
+}
+
+// A real package's eight jobs, in seven settings, with a budget of eight hours.
+pub fn open_real_plan() -> BrowserTab {
+  rows = """
+    os,arch,python,numpy,scipy,deps,format,Minutes
+    ubuntu-latest,x86_64,3.11,1.24,1.10,oldest,FITS,22
+    ubuntu-latest,x86_64,3.12,1.26,1.13,alldeps,FITS,41
+    ubuntu-latest,x86_64,3.13,2.2,1.15,alldeps,ASDF,43
+    ubuntu-latest,x86_64,3.13,dev,dev,minimal,HDF5,25
+    ubuntu-latest,aarch64,3.12,2.0,1.13,minimal,FITS,58
+    windows-latest,x86_64,3.12,2.2,1.15,alldeps,VOTable,66
+    macos-latest,arm64,3.13,2.2,1.15,alldeps,Parquet,49
+    macos-latest,x86_64,3.11,1.26,1.13,minimal,ECSV,35
+    """
+  tab = open_tab("/")
+  tab.click("Import")
+  tab.click("Start a new plan from these rows")
+  tab.paste("Text to import", rows)
+  tab.click("Replace my plan")
+  enter(tab, "Budget in minutes", "480")
+  wait(6s)
+  tab
+}
+
+// Each job's minutes as they're shown, with a space between them, as in "20 ~59".
+pub fn job_minutes(tab: BrowserTab) -> Text {
+  shown = tab.texts(css(".typed td.job-number")).map(number => {
+    field = "Minutes of job {number}"
+    if tab.value(field).is_empty() {
+      tab.attribute(field, "placeholder") else ""
+    } else {
+      tab.value(field)
+    }
+  })
+
+  shown.join(" ")
 }
 
 // The jobs, each as its cells with a space between them. A blank cell is "_".

@@ -4,6 +4,7 @@ import extra/undo
 import widgets/toasts
 import ./example { example_plan }
 import ./rules/coverage { Job }
+import ./rules/estimates { Estimator, job_times }
 import ./rules/plan { NameProblem, Plan, from_saved }
 import ./rules/proposals { propose }
 import ./rules/survey { Survey, possible_pairs }
@@ -26,6 +27,10 @@ pub live surveyed = Survey(@space, @possible, @jobs)
 pub live offer = propose(@space, @jobs, @surveyed.untried)
 pub live proposals = @offer.proposals
 pub live spare = @current.spare_jobs()
+pub live estimator = Estimator(@space, @jobs)
+
+// What each job counts for, in the same order.
+pub live times = job_times(@space, @jobs)
 pub live total_minutes = @current.total_minutes()
 
 // The numbers that the page shows for the jobs that pass a test.

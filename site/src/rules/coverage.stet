@@ -13,17 +13,6 @@ pub data Job {
 
 Job is Json
 
-// What a job counts for in the running time. Whether it's valid makes no difference.
-pub spec fn Job.time_in(self, space: Space) -> Int {
-  if @timed_minutes is some(timed) { timed } else { space.time_for(@cells) }
-}
-
-pub fn Job.minutes(self, space: Space) -> Int {
-  claim result == @time_in(space) and result >= 0
-
-  if @timed_minutes is some(timed) { timed } else { space.formula_time(@cells) }
-}
-
 // This is what "covers" means in every claim: the row is valid, and has both of the pair's values.
 pub fn Job.covers(self, space: Space, pair: Pair) -> Bool {
   claim result

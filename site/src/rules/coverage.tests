@@ -19,12 +19,6 @@ test "a job's sole pairs are those that no other valid job has" {
   expect sole_pairs(space, counts, jobs[2]).is_empty()
 }
 
-test "a time that was entered replaces the estimate" {
-  job = jobs_of([[12, 23]])[0]
-  expect job.minutes(space_of([3, 3])) == 10
-  expect Job { ..job, timed_minutes: 0 }.minutes(space_of([3, 3])) == 0
-}
-
 test "the tally and the sole pairs agree with a plain model" (world: World) {
   (space, jobs, rows) = (world.space(), world.jobs(), world.typed_rows())
   counts = tally(space, jobs)

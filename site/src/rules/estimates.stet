@@ -29,6 +29,24 @@ pub spec fn estimate_for(space: Space, measured: [Job], row: [Cell]) -> Int {
   max(formula + mean, min(formula, quickest))
 }
 
+// What a job counts for in the running time. Whether it's valid makes no difference.
+pub spec fn time_of(space: Space, measured: [Job], job: Job) -> Int {
+  if job.timed_minutes is some(timed) { timed } else { estimate_for(space, measured, job.cells) }
+}
+
+// What each of these jobs counts for, if they're all the jobs that there are.
+pub fn job_times(space: Space, jobs: [Job]) -> List<Int> {
+  claim result == jobs.map(job => time_of(space, measured_jobs(space, jobs), job))
+  claim every minutes in result { minutes >= 0 }
+
+  estimator = Estimator(space, jobs)
+  jobs.map(job => if job.timed_minutes is some(timed) {
+    Int(timed)
+  } else {
+    estimator.estimate(job.cells)
+  })
+}
+
 // What a plan's measured jobs teach, worked out once for all the rows that are to be estimated.
 pub type Estimator {
   pub readonly space: Space,

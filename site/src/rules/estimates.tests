@@ -46,6 +46,12 @@ test "an estimate is never less than the smallest of its formula time and its so
   expect learned_from([([19, 29], 0)]).estimate(row([11, 21])) == 0
 }
 
+test "a time that was entered replaces the estimate" {
+  job = jobs_of([[12, 23]])[0]
+  expect job_times(space_of([3, 3]), [job]) == [10]
+  expect job_times(space_of([3, 3]), [Job { ..job, timed_minutes: 0 }]) == [0]
+}
+
 test "by a plain model, each row has the right estimate, from the right jobs" (timed: TimedWorld) {
   estimator = Estimator(timed.world.space(), timed.jobs())
   for ids in timed.world.typed_rows() + timed.world.valid_rows() {

@@ -3,6 +3,7 @@
 import json { Json }
 import unicode
 import ./coverage { Job, pairs_in, tally }
+import ./estimates { estimate_for, job_times, measured_jobs, time_of }
 import ./proposals { Proposal, fitting, propose }
 import ./search
 import ./space { Ban, Cell, Minutes, Pair, Row, Setting, Space, Value, ValueId }
@@ -155,10 +156,11 @@ fn renumbered(take plan: Plan) -> Plan {
 
 // Every job counts, valid or not, so that a typo can't make the plan seem to fit its budget.
 pub fn Plan.total_minutes(self) -> Int {
-  claim result == @jobs.sum(job => job.time_in(@space))
-  claim every job in @jobs { job.time_in(@space) <= result }
+  spec measured = measured_jobs(@space, @jobs)
+  claim result == @jobs.sum(job => time_of(@space, measured, job))
+  claim every job in @jobs { time_of(@space, measured, job) <= result }
 
-  @jobs.sum(job => job.minutes(@space))
+  job_times(@space, @jobs).sum()
 }
 
 // Returns the new job's id. A row that was made for other settings is left blank.
@@ -270,8 +272,17 @@ pub fn Plan.spare_jobs(self) -> List<Job> {
     }
   }
 
-  kept = trimmed(@space, @jobs)
+  kept = trimmed(@space, @jobs, job_times(@space, @jobs))
   @jobs.filter(job => not kept.has(job))
+}
+
+// The running time that's left without some of the jobs. It isn't just less by their times, since
+// other jobs' estimates may have come from them.
+pub fn Plan.minutes_without(self, leaving: [Job]) -> Int {
+  spec kept = @jobs.filter(job => not leaving.has(job))
+  claim result == kept.sum(job => time_of(@space, measured_jobs(@space, kept), job))
+
+  job_times(@space, @jobs.filter(job => not leaving.has(job))).sum()
 }
 
 pub fn Plan.remove_spare_jobs(edit self) {
@@ -284,6 +295,9 @@ pub fn Plan.remove_spare_jobs(edit self) {
   // Just the jobs that were listed go.
   claim every job in old @jobs { @jobs.has(job) != (old self).spare_jobs().has(job) }
   claim @jobs == (old @jobs).filter(job => @jobs.has(job))
+
+  // The running time becomes what the note about them said that it would.
+  claim @total_minutes() == (old self).minutes_without((old self).spare_jobs())
 
   spare = @spare_jobs()
   @jobs.retain(job => not spare.has(job))

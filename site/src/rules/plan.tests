@@ -1,4 +1,4 @@
-import ./worlds { World }
+import ./worlds { TimedWorld, World }
 
 fn small_plan() -> Plan {
   var plan = Plan()
@@ -111,6 +111,10 @@ test "the total has every job's time, valid or not" {
   plan.type_job(["macOS", "FITS"])
   plan.type_job(["macOS", "typo"])
   plan.set_timed_minutes(plan.type_job(["macOS", "HDF5"]), 3)
+  expect plan.total_minutes() == 3 + 3 + 3
+
+  // Once that job is invalid, its time still counts, but teaches nothing.
+  plan.forbid(plan.pair_of("macOS", "HDF5"))
   expect plan.total_minutes() == 17 + 17 + 3
 }
 
@@ -216,4 +220,26 @@ test "by a plain model, just the jobs that some valid row agrees with are finish
       expect endings.has(plan.jobs[i].cells.filter_map(Cell.value_id))
     }
   }
+}
+
+test "by a plain model, the running time changes by just what proposals and removals show" (
+  timed: TimedWorld,
+  budget: u8,
+) {
+  var space = timed.world.space()
+  space.bans = Set.of(space.bans).keys()
+  var plan = Plan { space, jobs: timed.jobs(), budget: Minutes(budget), next_id: 10_000 }
+  (rows, before) = (timed.world.typed_rows(), plan.total_minutes())
+  expect before == plan.jobs.sum(job => job.timed_minutes else timed.estimate(rows[job.id - 1]))
+
+  proposals = plan.proposed()
+  expect proposals.all(it => it.minutes == timed.estimate(it.cells.filter_map(Cell.value_id)))
+  taken = plan.affordable(proposals)
+  _ = plan.accept(taken)
+  expect plan.total_minutes() == before + taken.sum(it => it.minutes)
+  expect taken.is_empty() or plan.total_minutes() <= budget
+
+  promised = plan.minutes_without(plan.spare_jobs())
+  plan.remove_spare_jobs()
+  expect plan.total_minutes() == promised
 }

@@ -61,7 +61,9 @@ pub proof fn proposals_cost_what_they_show(
 
   spec added = after.jobs[before.jobs.size..]
   prove after.jobs == before.jobs + added
-  prove added.map(job => job.time_in(before.space)) == taken.map(it => it.minutes)
+  spec measured = measured_jobs(before.space, before.jobs)
+  prove measured_jobs(after.space, after.jobs) == measured
+  prove added.map(job => time_of(before.space, measured, job)) == taken.map(it => it.minutes)
 }
 
 // "Add what fits" never takes a plan over its budget, and adds nothing to one that's over already.

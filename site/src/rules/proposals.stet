@@ -1,6 +1,7 @@
 // Proposes the jobs that would try the untried pairs. The cheapest such set is too hard to find, so
 // this is greedy: it builds a few rows, takes the best one, and goes on with what is left.
 import ./coverage { Job, pairs_in }
+import ./estimates { Estimator, estimate_for, measured_jobs }
 import ./folding { folded, is_in_any }
 import ./search
 import ./space { Pair, Row, Space }
@@ -27,7 +28,8 @@ spec fn are_untried(space: Space, jobs: [Job], pairs: Set<Pair>) -> Bool {
   }
 }
 
-// Those that cover the most for their time come first.
+// The rows are chosen by their formula times. Those that cover the most for their estimate come
+// first.
 pub fn propose(space: Space, jobs: [Job], untried: Set<Pair>) -> Offer {
   claim every proposal in result.proposals { space.is_valid(proposal.cells) }
 
@@ -40,7 +42,7 @@ pub fn propose(space: Space, jobs: [Job], untried: Set<Pair>) -> Offer {
 
   // The figures beside each one are true.
   claim every proposal in result.proposals {
-    proposal.minutes == space.time_for(proposal.cells)
+    proposal.minutes == estimate_for(space, measured_jobs(space, jobs), proposal.cells)
       and proposal.gain == untried.keys().count(pair => pair.is_in(proposal.cells))
   }
 
@@ -70,10 +72,11 @@ pub fn propose(space: Space, jobs: [Job], untried: Set<Pair>) -> Offer {
   covering = covering_rows(space, untried)
   spec first_rows = covering.rows
   rows = without_spares(space, jobs, folded(space, covering.rows, untried))
+  estimator = Estimator(space, jobs)
   proposals = rows.map(cells => Proposal {
     cells,
     gain: gain_of(cells, untried),
-    minutes: space.formula_time(cells),
+    minutes: estimator.estimate(cells),
   })
 
   sorted = proposals.sorted_by(proposal => proposal.minutes * 1000 / max(proposal.gain, 1))
@@ -235,7 +238,8 @@ fn without_spares(space: Space, jobs: [Job], rows: [Row]) -> List<Row> {
   }
 
   settled = jobs.map(job => Job { ..job, is_pinned: true })
-  kept = trimmed(space, settled + List.filled_by(rows.size, id => Job { id, cells: rows[id] }))
+  all = settled + List.filled_by(rows.size, id => Job { id, cells: rows[id] })
+  kept = trimmed(space, all, all.map(job => space.formula_time(job.cells)))
   rows.filter(row => kept.any(job => not job.is_pinned and job.cells == row))
 }
 

@@ -3,9 +3,12 @@
 import ./coverage { Job, pairs_in }
 import ./space { Pair, Space }
 
-// Returns the jobs that stay. The slowest are offered for removal first, and of two that take as
-// long, the later one. A row that isn't valid stays, since someone may be in the middle of it.
-pub fn trimmed(space: Space, jobs: [Job]) -> List<Job> {
+// Returns the jobs that stay. `minutes` has each job's time before any goes. The slowest are
+// offered for removal first, and of two that take as long, the later one. A row that isn't valid
+// stays, since someone may be in the middle of it.
+pub fn trimmed(space: Space, jobs: [Job], minutes: [Int]) -> List<Job> {
+  require minutes.size == jobs.size
+
   // No covered pair is lost.
   claim every pair: Pair {
     (any job in result { job.covers(space, pair) }) == (any job in jobs { job.covers(space, pair) })
@@ -22,7 +25,7 @@ pub fn trimmed(space: Space, jobs: [Job]) -> List<Job> {
   }
 
   var kept = jobs.list()
-  candidates = jobs.reversed().sorted_by(job => -job.minutes(space))
+  candidates = slowest_first(jobs, minutes)
   for at, candidate in candidates {
     invariant every pair: Pair {
       (any job in kept { job.covers(space, pair) }) == (any job in jobs { job.covers(space, pair) })
@@ -38,6 +41,13 @@ pub fn trimmed(space: Space, jobs: [Job]) -> List<Job> {
   }
 
   kept
+}
+
+fn slowest_first(jobs: [Job], minutes: [Int]) -> List<Job> {
+  require minutes.size == jobs.size
+  claim every job in jobs { result.has(job) }
+
+  List.filled_by(jobs.size, at => at).sorted_by(at => (-minutes[at], -at)).map(at => jobs[at])
 }
 
 // With one setting there are no pairs, and every job would look spare.

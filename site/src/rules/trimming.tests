@@ -1,6 +1,9 @@
+import ./estimates { job_times }
 import ./worlds { World, jobs_of, space_of }
 
-fn kept_ids(space: Space, jobs: [Job]) -> List<Int> { trimmed(space, jobs).map(job => job.id) }
+fn kept_ids(space: Space, jobs: [Job]) -> List<Int> {
+  trimmed(space, jobs, job_times(space, jobs)).map(job => job.id)
+}
 
 test "of two jobs that are the same, only the later one goes" {
   expect kept_ids(space_of([2, 2]), jobs_of([[11, 21], [12, 22], [11, 21]])) == [1, 2]
@@ -8,8 +11,15 @@ test "of two jobs that are the same, only the later one goes" {
 
 test "of two jobs that are the same, the slower one goes" {
   var jobs = jobs_of([[11, 21], [11, 21]])
-  jobs[0].timed_minutes = 60
+  (jobs[0].timed_minutes, jobs[1].timed_minutes) = (60, 7)
   expect kept_ids(space_of([2, 2]), jobs) == [2]
+}
+
+test "an untimed job is as slow as its estimate, though that comes from a job that goes" {
+  // The second is estimated at 35, between the first and the third.
+  var jobs = jobs_of([[11, 21], [11, 21], [11, 21]])
+  (jobs[0].timed_minutes, jobs[2].timed_minutes) = (60, 10)
+  expect kept_ids(space_of([2, 2]), jobs) == [3]
 }
 
 test "a pinned job stays, and makes its twin spare" {
@@ -24,7 +34,10 @@ test "every job of a full grid is spare by itself, but only half of them go" {
     [12, 21, 31], [12, 21, 32], [12, 22, 31], [12, 22, 32],
   ]
   var jobs = jobs_of(rows)
-  for i in [0, 3, 5, 6] { jobs[i].timed_minutes = 30 }
+  for i in 0..8 {
+    jobs[i].timed_minutes = if i is 0 | 3 | 5 | 6 { 30 } else { 10 }
+  }
+
   expect kept_ids(space_of([2, 2, 2]), jobs) == [2, 3, 5, 8]
 }
 

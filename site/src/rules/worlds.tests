@@ -110,11 +110,13 @@ pub fn TimedWorld.jobs(self) -> List<Job> {
 pub fn TimedWorld.nearest(self, ids: [Int]) -> List<Int> {
   rows = @world.typed_rows()
   for shared in reverse 0..=4 {
-    found = List.filled_by(rows.size, at => at).filter(
-      at => @times[at % 7] is not none
-        and @world.allows(rows[at])
-        and rows[at].count(id => ids.has(id)) == shared
-    )
+    found = List
+      .filled_by(rows.size, at => at)
+      .filter(
+        at => @times[at % 7] is not none
+          and @world.allows(rows[at])
+          and rows[at].count(id => ids.has(id)) == shared
+      )
     if not found.is_empty() { return found }
   }
 

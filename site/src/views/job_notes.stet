@@ -90,9 +90,24 @@ view Unfinished() {
   }
 }
 
+// This ends a sentence that begins "Removing it".
+fn effect_of_removal(before: Int, after: Int) -> Text {
+  if after == before {
+    return "saves no time and loses no pair. The running time stays at {duration(before)}."
+  }
+
+  change = if after < before {
+    "saves {duration(before - after)} and loses no pair"
+  } else {
+    "loses no pair, but adds {duration(after - before)}, since other jobs' estimates rise"
+  }
+
+  "{change}. The running time goes from {duration(before)} to {duration(after)}."
+}
+
 view Spare() {
   live numbers = state.numbers_where(job => state.spare.has(job))
-  live saving = duration(state.spare.sum(job => job.minutes(state.space)))
+  live effect = effect_of_removal(state.total_minutes, state.current.minutes_without(state.spare))
 
   fn remove() {
     count = @numbers.size
@@ -104,12 +119,10 @@ view Spare() {
   <div class="note saving">
     <Icon name={icons.scissors}/>
     if @numbers.size == 1 {
-      <p>"{job_list(@numbers)} is spare. Removing it saves {@saving} and loses no pair."</p>
+      <p>"{job_list(@numbers)} is spare. Removing it {@effect}"</p>
       <button class="small" on.click={remove()}>"Remove it"</button>
     } else {
-      <p>
-        "{job_list(@numbers)} are spare. Removing them together saves {@saving} and loses no pair."
-      </p>
+      <p>"{job_list(@numbers)} are spare. Removing them together {@effect}"</p>
       <button class="small" on.click={remove()}>"Remove all {@numbers.size}"</button>
     }
   </div>

@@ -1,5 +1,7 @@
 import test_tabs { BrowserTab, css, open_tab }
-import ../helpers { contributions, covered, enter, job_rows, pairs_tried, running_time }
+import ../helpers {
+  contributions, covered, enter, job_minutes, job_rows, open_jobs, pairs_tried, running_time,
+}
 
 with test_tabs
 
@@ -42,12 +44,20 @@ test "blanks are filled with allowed values, and a dead end is pointed out" {
 
 test "a spare job is removed with no loss, unless it's pinned" {
   tab = open_tab("/")
-  expect notes(tab, "saving") == ["Job 9 is spare. Removing it saves 14 min and loses no pair."]
+  expect notes(tab, "saving") == [
+    "Job 9 is spare. Removing it saves 14 min and loses no pair. "
+      + "The running time goes from 2 h 24 min to 2 h 10 min.",
+  ]
   tab.click("Pin job 9")
   expect notes(tab, "saving").is_empty() and contributions(tab)[8] == "0 pairs"
   tab.click("Pin job 9")
   enter(tab, "Minutes of job 9", "90")
-  expect notes(tab, "saving") == ["Job 9 is spare. Removing it saves 1 h 30 min and loses no pair."]
+
+  // The other nine jobs are each estimated at 76 minutes more for as long as this one is there.
+  expect notes(tab, "saving") == [
+    "Job 9 is spare. Removing it saves 12 h 54 min and loses no pair. "
+      + "The running time goes from 15 h 4 min to 2 h 10 min.",
+  ]
   tab.click("Remove it")
   expect covered(tab) == "64 of 94" and running_time(tab) == "2 h 10 min"
 }
@@ -64,8 +74,40 @@ test "of two jobs that each add nothing, only one is removed if the other is the
   }
 
   expect contributions(tab)[3] == "0 pairs" and contributions(tab)[10] == "Spare"
-  expect notes(tab, "saving")
-    == ["Jobs 9 and 11 are spare. Removing them together saves 44 min and loses no pair."]
+  expect notes(tab, "saving") == [
+    "Jobs 9 and 11 are spare. Removing them together saves 44 min and loses no pair. "
+      + "The running time goes from 2 h 54 min to 2 h 10 min.",
+  ]
   tab.click("Remove all 2")
   expect job_rows(tab) == before[..8] + before[9..] and covered(tab) == "64 of 94"
+}
+
+test "the note on spare jobs gives the real change in the running time, whichever way it goes" {
+  set_time_limit(120s)
+  tab = open_jobs(["A a1 a2", "B b1 b2"], "A,B,Minutes\na1,b1,30\na1,b1,10\na2,b2,")
+  expect job_minutes(tab) == "30 10 ~20"
+  expect notes(tab, "saving") == [
+    "Job 1 is spare. Removing it saves 40 min and loses no pair. "
+      + "The running time goes from 1 h to 20 min.",
+  ]
+  tab.click("Remove it")
+  expect running_time(tab) == "20 min"
+  tab.click("Undo")
+
+  tab.click("Pin job 1")
+  enter(tab, "Minutes of job 1", "50")
+  expect notes(tab, "saving") == [
+    "Job 2 is spare. Removing it loses no pair, but adds 10 min, since other jobs' estimates rise. "
+      + "The running time goes from 1 h 30 min to 1 h 40 min.",
+  ]
+  tab.click("Remove it")
+  expect running_time(tab) == "1 h 40 min"
+  tab.click("Undo")
+
+  enter(tab, "Minutes of job 1", "30")
+  expect notes(tab, "saving") == [
+    "Job 2 is spare. Removing it saves no time and loses no pair. The running time stays at 1 h.",
+  ]
+  tab.click("Remove it")
+  expect running_time(tab) == "1 h"
 }

@@ -43,7 +43,7 @@ pub view JobTable() {
     number: i + 1,
     status: state.space.status(state.jobs[i].cells),
     alone: sole_pairs(state.space, state.surveyed.counts, state.jobs[i]).size,
-    minutes: state.jobs[i].minutes(state.space),
+    minutes: state.times[i],
   })
 
   live columns = [data_table.column("number", "Job", width: 64, cell_class: "job-number")].list()
@@ -118,7 +118,7 @@ view JobCell(line: Line, field: Str) {
   match field {
     "number" => "{line.number}"
     "alone" => <Contribution line={line}/>
-    "minutes" => <MinutesField job={job} number={line.number}/>
+    "minutes" => <MinutesField job={job} line={line}/>
     "actions" => <JobButtons job={job} number={line.number}/>
     else => if column_named(state.space.settings, field) is some(column) {
       <CellField
@@ -142,7 +142,7 @@ view Contribution(line: Line) {
   }
 }
 
-view MinutesField(job: Job, number: Int) {
+view MinutesField(job: Job, line: Line) {
   fn set_minutes(minutes: Minutes?) {
     id = job.id
     state.change(plan => plan.set_timed_minutes(id, minutes))
@@ -150,8 +150,8 @@ view MinutesField(job: Job, number: Int) {
 
   <MinutesInput
     class="quiet"
-    label="Minutes of job {number}"
-    placeholder="~{state.space.formula_time(job.cells)}"
+    label="Minutes of job {line.number}"
+    placeholder="~{state.estimator.estimate(job.cells)}"
     data-tip="Enter the real time, or leave it blank for the estimate"
     minutes={job.timed_minutes}
     on.set={set_minutes(value)}

@@ -1,5 +1,7 @@
 import test_tabs { BrowserTab, css, open_tab, wait }
-import ../helpers { contributions, covered, enter, job_rows, running_time, show_tab }
+import ../helpers {
+  contributions, covered, enter, job_minutes, job_rows, open_measured_plan, running_time, show_tab,
+}
 
 with test_tabs
 
@@ -124,12 +126,33 @@ test "a time that's entered replaces the estimate, and deleting a job takes off 
   tab = open_tab("/")
   expect tab.attribute("Minutes of job 4", "placeholder") == "~30"
   enter(tab, "Minutes of job 4", "45")
-  expect running_time(tab) == "2 h 39 min"
+
+  // It took 15 minutes more than its formula time, and so all ten jobs are taken to.
+  expect running_time(tab) == "4 h 54 min"
   enter(tab, "Minutes of job 4", "-5")
-  expect running_time(tab) == "2 h 39 min"
+  expect running_time(tab) == "4 h 54 min"
   tab.click("Delete job 4")
   expect running_time(tab) == "1 h 54 min" and covered(tab) == "60 of 94"
   expect job_rows(tab)[3] == "macOS arm64 3.12 1.26 ASDF"
+}
+
+test "untimed jobs learn from their nearest measured jobs, and a forbidden one teaches nothing" {
+  tab = open_measured_plan()
+  expect job_minutes(tab) == "20 61 ~20 ~59 ~40" and running_time(tab) == "3 h 20 min"
+  tab.click(css(".typed th button", text: "Minutes"))
+  expect tab.texts(css(".typed td.job-number")) == ["1", "3", "5", "4", "2"]
+  tab.click(css(".typed th button", text: "Job"))
+
+  tab.click("System Windows with Format HDF5: 1 job")
+  tab.click("Forbid this pair")
+  expect job_minutes(tab) == "20 61 ~20 ~20 ~20" and running_time(tab) == "2 h 21 min"
+}
+
+test "a job that's far quicker than its formula time takes no estimate below both" {
+  tab = open_tab("/")
+  enter(tab, "Minutes of job 4", "12")
+  expect job_minutes(tab) == "~8 ~8 ~12 12 ~12 ~12 ~12 ~12 ~12 ~12"
+  expect running_time(tab) == "1 h 52 min"
 }
 
 test "the arrow keys pick a suggestion, and Tab alone changes nothing" {

@@ -1,6 +1,7 @@
 import test_tabs { BrowserTab, css, open_tab }
 import ../helpers {
-  covered, enter, is_allowed, job_rows, open_file, pairs_tried, proposal_rows, running_time,
+  covered, enter, is_allowed, job_minutes, job_rows, open_file, open_jobs, open_real_plan,
+  pairs_tried, proposal_rows, running_time,
 }
 import ../rules/exchange { to_file }
 import ../rules/worlds { grid_plan, puzzle_plan }
@@ -62,6 +63,30 @@ test "there's no warning when the proposals just fit, and nothing to add when no
   expect tab.count(css(".caution")) == 0
   enter(tab, "Budget in minutes", "100")
   expect tab.count(css(".caution")) == 1 and not tab.is_visible("Add what fits")
+}
+
+test "proposals are priced, ordered and held to the budget by what the measured jobs teach" {
+  (first, second, order) = each((10, 40, "a2 b1 a2 b2"), (40, 10, "a2 b2 a2 b1"))
+  tab = open_jobs(["A a1 a2", "B b1 b2"], "A,B,Minutes\na1,b1,{first}\na1,b2,{second}")
+  enter(tab, "Budget in minutes", "70")
+  expect tab.texts(css(".proposed td.setting")).join(" ") == order
+  expect tab.texts(css(".proposed td.minutes")) == ["~10", "~40"]
+  expect tab.has_text(css(".caution p"), "That would be 30 min over budget.")
+  tab.click("Add what fits")
+  expect job_rows(tab)[2..] == [order[..5]] and job_minutes(tab) == "{first} {second} ~10"
+  expect running_time(tab) == "1 h"
+}
+
+test "a real plan's proposals take about as long as its jobs, and what fits keeps the budget" {
+  tab = open_real_plan()
+  expect covered(tab) == "132 of 308" and running_time(tab) == "5 h 39 min"
+  minutes = tab.texts(css(".proposed td.minutes")).map(shown => shown[1..].to_int() else 0)
+  expect minutes.size == 23 and minutes.all(it => 22 <= it <= 66)
+  expect tab.has_text(css(".caution p"), "{duration(339 + minutes.sum() - 480)} over budget")
+
+  tab.click("Add what fits")
+  added = job_minutes(tab).words().list()[8..].sum(shown => shown[1..].to_int() else 0)
+  expect 0 < added <= 480 - 339 and running_time(tab) == duration(339 + added)
 }
 
 fn left_over(tab: BrowserTab) -> List<Text> { tab.texts(css(".left-over p")) }

@@ -70,11 +70,11 @@ view RunningTime() {
       </span>
     </label>
     <div class="bar" aria-hidden="true">
-      for job in state.jobs {
+      for i, job in state.jobs {
         <div
           class="fill"
           class.idle={not state.space.is_valid(job.cells)}
-          style.width="{share(job.minutes(state.space), @scale)}%"
+          style.width="{share(state.times[i], @scale)}%"
         ></div>
       }
       if @is_over {
