@@ -26,12 +26,12 @@ live possible = possible_pairs(@space)
 pub live surveyed = Survey(@space, @possible, @jobs)
 pub live offer = propose(@space, @jobs, @surveyed.untried)
 pub live proposals = @offer.proposals
-pub live spare = @current.spare_jobs()
 pub live estimator = Estimator(@space, @jobs)
 
-// What each job counts for, in the same order.
+// What each job counts for, in the same order. This is slow in a long plan, so the views share it.
 pub live times = job_times(@space, @jobs)
-pub live total_minutes = @current.total_minutes()
+pub live total_minutes = @times.sum()
+pub live spare = @current.spare_jobs(@times)
 
 // The numbers that the page shows for the jobs that pass a test.
 pub fn numbers_where(is_wanted: fn(Job) -> Bool) -> List<Int> {

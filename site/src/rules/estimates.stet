@@ -1,7 +1,7 @@
 // How long a row should take to run. Its formula time is corrected by how far off the formula was
 // for the measured jobs that are most like it.
 import ./coverage { Job }
-import ./space { Cell, Space }
+import ./space { Cell, Space, ValueId }
 
 // The rule, as the claims state it.
 
@@ -11,7 +11,7 @@ pub spec fn measured_jobs(space: Space, jobs: [Job]) -> [Job] {
 
 // How many values two rows have in common. Blank and mistyped cells share nothing.
 spec fn values_shared(row: [Cell], other: [Cell]) -> Int {
-  range_list(0, min(row.size, other.size)).count(i => row[i] is :chosen(_) and row[i] == other[i])
+  row.count(cell => cell is :chosen(_) and other.has(cell))
 }
 
 pub spec fn nearest_jobs(measured: [Job], row: [Cell]) -> [Job] {
@@ -51,17 +51,24 @@ pub fn job_times(space: Space, jobs: [Job]) -> List<Int> {
 pub type Estimator {
   pub readonly space: Space,
   pub readonly measured: List<Job>,
-  // Each measured job's formula time.
-  formulas: List<Int>,
+  // Each measured job's entered time, and how much more that is than its formula time.
+  times: List<Int>,
+  differences: List<Int>,
+  // The positions of the measured jobs that have each value. Comparing each row with each of them
+  // instead would make an edit twice as slow, with 1,000 jobs.
+  holders: Map<ValueId, Set<Int>>,
 }
   claim every job in @measured { job.timed_minutes is not none }
-  claim @formulas == @measured.map(job => @space.time_for(job.cells))
+  claim @times == @measured.map(job => entered(job))
+  claim @differences == @measured.map(job => entered(job) - @space.time_for(job.cells))
 
 pub fn Estimator.new(space: Space, jobs: [Job]) -> Estimator {
   claim result.space == space and result.measured == measured_jobs(space, jobs)
 
   measured = jobs.filter(job => job.timed_minutes is not none and space.is_valid(job.cells))
-  Estimator { space, measured, formulas: measured.map(job => space.formula_time(job.cells)) }
+  times = measured.map(job => entered_time(job))
+  differences = measured.map(job => entered_time(job) - space.formula_time(job.cells))
+  Estimator { space, measured, times, differences, holders: holders_in(measured) }
 }
 
 // The jobs that a row's estimate comes from.
@@ -82,38 +89,45 @@ pub fn Estimator.estimate(self, row: [Cell]) -> Int {
 
   formula = @space.formula_time(row)
   nearest = @nearest(row)
-  quickest = nearest.map(at => @entered_at(at)).min() else return formula
-  excess = nearest.sum(at => @entered_at(at) - @formulas[at])
-  max(formula + excess.ceil_div(nearest.size), min(formula, quickest))
+  if nearest.is_empty() { return formula }
+  var least = formula, difference = 0
+  for at in nearest {
+    least = min(least, @times[at])
+    difference += @differences[at]
+  }
+
+  max(formula + difference.ceil_div(nearest.size), least)
 }
 
-fn Estimator.entered_at(self, at: Int) -> Int {
-  @measured[at].timed_minutes else panic("a measured job has an entered time")
+fn entered_time(job: Job) -> Int {
+  job.timed_minutes else panic("a measured job has an entered time")
 }
 
 // The positions of the measured jobs that share the most values with a row.
 fn Estimator.nearest(self, row: [Cell]) -> List<Int> {
-  var nearest = List<Int>(), most = 0
-  for at, job in @measured {
-    shared = count_shared(row, job.cells)
-    if shared > most {
-      most = shared
-      nearest.clear()
+  var shared = List.filled(@measured.size, 0)
+  for cell in row {
+    if cell is :chosen(id) and @holders.get(id) is some(positions) {
+      for at in positions { shared[at] += 1 }
     }
+  }
 
-    if shared == most { nearest.push(at) }
+  var nearest = List<Int>(), most = 0
+  for at, count in shared {
+    if count > most { (nearest, most) = ([], count) }
+    if count == most { nearest.push(at) }
   }
 
   nearest
 }
 
-fn count_shared(row: [Cell], other: [Cell]) -> Int {
-  claim result == values_shared(row, other)
-
-  var count = 0
-  for i in 0..min(row.size, other.size) {
-    if row[i] is :chosen(id) and other[i] is :chosen(theirs) and id == theirs { count += 1 }
+fn holders_in(jobs: [Job]) -> Map<ValueId, Set<Int>> {
+  var holders = Map<ValueId, Set<Int>>()
+  for at, job in jobs {
+    for cell in job.cells {
+      if cell is :chosen(id) { holders.get_or_insert(id, Set()).add(at) }
+    }
   }
 
-  count
+  holders
 }

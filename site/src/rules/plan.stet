@@ -243,8 +243,10 @@ pub fn Plan.fill_blanks(edit self) {
   }
 }
 
-// The jobs that `remove_spare_jobs` would remove.
-pub fn Plan.spare_jobs(self) -> List<Job> {
+// The jobs that `remove_spare_jobs` would remove. `times` is their `job_times`, which the page has
+// already, and which takes a while in a long plan.
+pub fn Plan.spare_jobs(self, times: [Int]) -> List<Job> {
+  require times.size == @jobs.size
   claim every job in result {
     @jobs.has(job) and not job.is_pinned and @space.is_valid(job.cells)
   }
@@ -272,7 +274,7 @@ pub fn Plan.spare_jobs(self) -> List<Job> {
     }
   }
 
-  kept = trimmed(@space, @jobs, job_times(@space, @jobs))
+  kept = trimmed(@space, @jobs, times)
   @jobs.filter(job => not kept.has(job))
 }
 
@@ -286,6 +288,7 @@ pub fn Plan.minutes_without(self, leaving: [Job]) -> Int {
 }
 
 pub fn Plan.remove_spare_jobs(edit self) {
+  spec listed = (old self).spare_jobs(job_times(old @space, old @jobs))
   claim @space == old @space
   claim every pair: Pair {
     (any job in @jobs { job.covers(@space, pair) })
@@ -293,13 +296,13 @@ pub fn Plan.remove_spare_jobs(edit self) {
   }
 
   // Just the jobs that were listed go.
-  claim every job in old @jobs { @jobs.has(job) != (old self).spare_jobs().has(job) }
+  claim every job in old @jobs { @jobs.has(job) != listed.has(job) }
   claim @jobs == (old @jobs).filter(job => @jobs.has(job))
 
   // The running time becomes what the note about them said that it would.
-  claim @total_minutes() == (old self).minutes_without((old self).spare_jobs())
+  claim @total_minutes() == (old self).minutes_without(listed)
 
-  spare = @spare_jobs()
+  spare = @spare_jobs(job_times(@space, @jobs))
   @jobs.retain(job => not spare.has(job))
 }
 

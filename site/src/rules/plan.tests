@@ -122,7 +122,7 @@ test "the jobs that are removed are those that were listed as spare" {
   var plan = small_plan()
   ids = [0, 1, 2].map(_ => plan.type_job(["Linux", "FITS"]))
   plan.set_pinned(ids[1], true)
-  expect plan.spare_jobs().map(job => job.id) == [ids[0], ids[2]]
+  expect plan.spare_jobs(job_times(plan.space, plan.jobs)).map(job => job.id) == [ids[0], ids[2]]
   plan.remove_spare_jobs()
   expect plan.jobs.map(job => job.id) == [ids[1]]
 }
@@ -239,7 +239,7 @@ test "by a plain model, the running time changes by just what proposals and remo
   expect plan.total_minutes() == before + taken.sum(it => it.minutes)
   expect taken.is_empty() or plan.total_minutes() <= budget
 
-  promised = plan.minutes_without(plan.spare_jobs())
+  promised = plan.minutes_without(plan.spare_jobs(job_times(plan.space, plan.jobs)))
   plan.remove_spare_jobs()
   expect plan.total_minutes() == promised
 }

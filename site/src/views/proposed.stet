@@ -44,7 +44,7 @@ fn left_over_notice(offer: Offer) -> Text {
 
 pub view Proposed() {
   live all = state.proposals
-  live minutes_left = state.current.minutes_left()
+  live minutes_left = state.current.budget.map(budget => budget - state.total_minutes)
   live affordable = state.current.affordable(@all)
 
   if state.surveyed.untried.is_empty() { return }
