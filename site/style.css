@@ -48,12 +48,17 @@ input.quiet[aria-invalid="true"] { color: var(--destructive); background: var(--
 .jobs td { height: 2.4rem; padding-block: 0 }
 .jobs td:has(input, button) { padding-inline: 0.1rem; text-overflow: clip }
 .jobs .job-number { color: var(--muted-foreground) }
-.jobs .minutes input { text-align: end }
+.row-time { display: flex; align-items: center; justify-content: end }
+.row-time > input { text-align: end }
+.row-time > :is(input, span) { padding-inline: 0.2rem }
+.row-time > .source { flex: none; color: var(--muted-foreground) }
+.time-source { text-align: start; white-space: normal }
+.time-source p { margin: 0 }
 .jobs .setting input:placeholder-shown:not(:focus) { border: 1px dashed var(--input) }
 .jobs .pin[aria-pressed="true"] svg { color: var(--primary-text); fill: currentColor }
 .jobs tr.has-pair { --row-background: var(--selected) }
 /* With a width for every column, the spare room is shared among them. */
-.jobs th:nth-last-child(2) { width: 90px }
+.jobs th:nth-last-child(2) { width: 100px }
 .under-table { align-items: center }
 
 /* On a phone each row wraps, with its figures on the first line and its values under them. */

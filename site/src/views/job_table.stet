@@ -8,6 +8,7 @@ import ../rules/space { Minutes, Setting, Status }
 import ../state
 import ./cell_field { CellField, focus_cell }
 import ./minutes_input { MinutesInput }
+import ./time_source { TimeSource }
 
 // A job as the table has it. The settings' columns differ from plan to plan, so they aren't fields.
 data Line { id: Int, number: Int, status: Status, alone: Int, minutes: Int }
@@ -50,7 +51,7 @@ pub view JobTable() {
     + setting_columns(state.space.settings)
     + [
       data_table.column("alone", "Only here", width: 102, cell_class: "alone"),
-      data_table.column("minutes", "Minutes", width: 90, cell_class: "minutes"),
+      data_table.column("minutes", "Minutes", width: 100, cell_class: "minutes"),
       data_table.actions_column("Actions", width: 68),
     ]
 
@@ -118,7 +119,7 @@ view JobCell(line: Line, field: Str) {
   match field {
     "number" => "{line.number}"
     "alone" => <Contribution line={line}/>
-    "minutes" => <MinutesField job={job} line={line}/>
+    "minutes" => <MinutesField job={job} number={line.number} minutes={line.minutes}/>
     "actions" => <JobButtons job={job} number={line.number}/>
     else => if column_named(state.space.settings, field) is some(column) {
       <CellField
@@ -142,20 +143,23 @@ view Contribution(line: Line) {
   }
 }
 
-view MinutesField(job: Job, line: Line) {
-  fn set_minutes(minutes: Minutes?) {
+view MinutesField(job: Job, number: Int, minutes: Int) {
+  fn set_minutes(entered: Minutes?) {
     id = job.id
-    state.change(plan => plan.set_timed_minutes(id, minutes))
+    state.change(plan => plan.set_timed_minutes(id, entered))
   }
 
-  <MinutesInput
-    class="quiet"
-    label="Minutes of job {line.number}"
-    placeholder="~{state.estimator.estimate(job.cells)}"
-    data-tip="Enter the real time, or leave it blank for the estimate"
-    minutes={job.timed_minutes}
-    on.set={set_minutes(value)}
-  />
+  <div class="row-time">
+    <MinutesInput
+      class="quiet"
+      label="Minutes of job {number}"
+      placeholder={if job.timed_minutes is none { "~{minutes}" } else { "" }}
+      data-tip="Enter the real time, or leave it blank for the estimate"
+      minutes={job.timed_minutes}
+      on.set={set_minutes(value)}
+    />
+    <TimeSource title="job {number}" cells={job.cells} entered={job.timed_minutes}/>
+  </div>
 }
 
 view JobButtons(job: Job, number: Int) {

@@ -8,6 +8,7 @@ import ../rules/proposals { Offer, Proposal, covered_by, max_rows }
 import ../state
 import ../words { duration }
 import ./job_table { column_named, setting_columns }
+import ./time_source { TimeSource }
 
 data Line { number: Int, gain: Int, minutes: Int }
 Line is fields.Fields
@@ -99,7 +100,7 @@ view ProposalTable(proposals: List<Proposal>) {
     + setting_columns(state.space.settings)
     + [
       data_table.column("gain", "Would add", width: 102, cell_class: "gain"),
-      data_table.column("minutes", "Minutes", width: 90, cell_class: "minutes"),
+      data_table.column("minutes", "Minutes", width: 100, cell_class: "minutes"),
       data_table.actions_column("Actions", width: 68),
     ]
 
@@ -127,7 +128,10 @@ view ProposalCell(line: Line, field: Str) {
   match field {
     "number" => "{line.number}"
     "gain" => "{proposal.gain.with_noun("pair", "pairs")}"
-    "minutes" => "~{proposal.minutes}"
+    "minutes" => <div class="row-time">
+      <span>"~{proposal.minutes}"</span>
+      <TimeSource title="proposal {line.number}" cells={proposal.cells}/>
+    </div>
     "actions" => <button
       class="small"
       aria-label="Add proposal {line.number}"

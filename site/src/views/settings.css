@@ -1,4 +1,5 @@
-.estimate { margin: 0; color: var(--muted-foreground) }
+.estimate { display: grid; gap: 0.4rem; color: var(--muted-foreground) }
+.estimate p { margin: 0 }
 .estimate :global(input) { display: inline-block; width: 4rem; margin-inline: 0.45rem; text-align: center }
 
 .cards { display: grid; grid-template-columns: repeat(auto-fill, minmax(min(16rem, 100%), 1fr)); gap: 0.75rem }

@@ -10,16 +10,25 @@ import ./minutes_input { MinutesInput }
 pub view Settings() {
   fn set_base(minutes: Minutes) { state.change(plan => plan.set_base_minutes(minutes)) }
 
-  <p class="estimate">
-    "Until you enter its real time, a job is estimated at"
-    <MinutesInput
-      label="Base minutes"
-      minutes={state.space.base_minutes}
-      is_required={true}
-      on.set={if value is some(minutes) { set_base(minutes) }}
-    />
-    "minutes, plus what its values add."
-  </p>
+  <div class="estimate">
+    <p>
+      "A row's formula time is"
+      <MinutesInput
+        label="Base minutes"
+        minutes={state.space.base_minutes}
+        is_required={true}
+        on.set={if value is some(minutes) { set_base(minutes) }}
+      />
+      "minutes, plus what its values add. That's its estimate until some job is measured, which "
+      "means that it's valid and you've entered its time."
+    </p>
+    <p>
+      "Then each row learns from its nearest jobs: all the measured ones that share the most values "
+      "with it. Its estimate is its formula time, plus the mean of how much more or less they took "
+      "than theirs, rounded up. It's never less than the smallest of its formula time and their "
+      "entered times. Estimates for values that no measured job has may be far off."
+    </p>
+  </div>
   <div class="cards">
     for setting in state.space.settings { <SettingCard setting={setting}/> }
     <div class="setting-card new">
@@ -103,7 +112,7 @@ view ValueRow(item: Value, setting_name: Str) {
     <MinutesInput
       class="quiet extra"
       label="Extra minutes for {@title}"
-      data-tip="The minutes that this value adds to a job"
+      data-tip="The minutes that this value adds to a formula time"
       placeholder="0"
       minutes={@extra}
       on.set={set_extra(value)}
