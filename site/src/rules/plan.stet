@@ -185,9 +185,27 @@ pub fn Plan.remove_job(edit self, id: Int) {
   _ = @jobs.remove(@position_of(id) else return)
 }
 
-// Reads what was typed in a cell.
-pub fn Plan.type_cell(edit self, job_id: Int, setting_id: Int, typed: Str) {
-  claim @space == old @space and differ_only_in_cells(@jobs, old @jobs)
+// Reads what was typed in a cell. A job's entered time was measured with the values that it had, so
+// it's dropped if one of them changes. Returns the time that was dropped, if any was.
+pub fn Plan.type_cell(edit self, job_id: Int, setting_id: Int, typed: Str) -> ignorable Minutes? {
+  claim @space == old @space and @jobs.size == old @jobs.size
+  claim every i, job in old @jobs {
+    @jobs[i].is_pinned == job.is_pinned and (job.id == job_id or @jobs[i] == job)
+  }
+
+  claim every i, job in old @jobs {
+    every column, setting in @space.settings {
+      if job.id == job_id and setting.id == setting_id {
+        if is_replaced(job.cells[column], @jobs[i].cells[column]) {
+          @jobs[i].timed_minutes is none and result == job.timed_minutes
+        } else {
+          @jobs[i].timed_minutes == job.timed_minutes and result is none
+        }
+      }
+    }
+  }
+
+  claim if every setting in @space.settings { setting.id != setting_id } { @jobs == old @jobs }
   claim every i, job in old @jobs {
     every column, setting in @space.settings {
       is_target = job.id == job_id and setting.id == setting_id
@@ -195,9 +213,21 @@ pub fn Plan.type_cell(edit self, job_id: Int, setting_id: Int, typed: Str) {
     }
   }
 
-  position = @position_of(job_id) else return
-  column = @column_for(setting_id) else return
-  @jobs[position].cells[column] = cell_for(@space.settings[column], typed)
+  (position, column) = (try @position_of(job_id), try @column_for(setting_id))
+  edit job = @jobs[position]
+  earlier = replace(edit job.cells[column], cell_for(@space.settings[column], typed))
+  if is_replaced(earlier, job.cells[column]) { job.timed_minutes.take() } else { none }
+}
+
+// Whether a cell that wasn't blank now says something else.
+fn is_replaced(earlier: Cell, cell: Cell) -> Bool {
+  claim if earlier == :blank or earlier == cell { not result }
+  claim if earlier != :blank and earlier != cell and not result {
+    earlier is :unknown(was) and cell is :unknown(now) and is_same_name(was, now)
+  }
+
+  if earlier is :unknown(was) and cell is :unknown(now) { return not is_same_name(was, now) }
+  earlier != :blank and earlier != cell
 }
 
 pub fn Plan.set_timed_minutes(edit self, id: Int, minutes: Minutes?) {

@@ -118,6 +118,19 @@ test "the total has every job's time, valid or not" {
   expect plan.total_minutes() == 17 + 17 + 3
 }
 
+test "a job loses its time just when a cell that wasn't blank comes to say something else" {
+  texts = ["", "Linux", " LINUX", "macOS", "typo", "Typo", "other"]
+  (was, now) = (texts[each(0..7)], texts[each(0..7)])
+  var plan = small_plan()
+  ids = [0, 1].map(_ => plan.type_job([was, "FITS"]))
+  for id in ids { plan.set_timed_minutes(id, 9) }
+  dropped = plan.type_cell(ids[1], 1, now)
+  is_kept = was == "" or was.trim().lower_ascii() == now.trim().lower_ascii()
+  expect (plan.jobs[1].timed_minutes, dropped)
+    == if is_kept { (some(9), none) } else { (none, some(9)) }
+  expect plan.jobs[0].timed_minutes == 9
+}
+
 test "the jobs that are removed are those that were listed as spare" {
   var plan = small_plan()
   ids = [0, 1, 2].map(_ => plan.type_job(["Linux", "FITS"]))

@@ -1,6 +1,7 @@
 // One cell of a job: a field to type a value in, with a list of suggestions under it.
 import browser
 import widgets/combobox
+import widgets/toasts
 import ../rules/coverage { Job }
 import ../rules/space { Setting }
 import ../rules/suggestions { Fit, matching, suggest, wanted_from }
@@ -34,7 +35,14 @@ pub view CellField(job: Job, number: Int, column: Int, setting: Setting) {
 
   fn keep(text: Str) {
     (job_id, setting_id) = (job.id, setting.id)
-    state.change(plan => plan.type_cell(job_id, setting_id, text))
+    if state.change(plan => plan.type_cell(job_id, setting_id, text)) is some(some(dropped)) {
+      toasts.show(
+        "Job {number} changed, so its time of {dropped.with_commas()} min was dropped. Undo restores both.",
+        kind: :warning,
+        duration: 10s,
+      )
+    }
+
     @typed = none
   }
 

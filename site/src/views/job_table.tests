@@ -1,6 +1,7 @@
 import test_tabs { BrowserTab, css, open_tab, wait }
 import ../helpers {
-  contributions, covered, enter, job_minutes, job_rows, open_measured_plan, running_time, show_tab,
+  contributions, covered, enter, job_minutes, job_rows, notices, open_measured_plan, running_time,
+  show_tab,
 }
 
 with test_tabs
@@ -153,6 +154,40 @@ test "a job that's far quicker than its formula time takes no estimate below bot
   enter(tab, "Minutes of job 4", "12")
   expect job_minutes(tab) == "~8 ~8 ~12 12 ~12 ~12 ~12 ~12 ~12 ~12"
   expect running_time(tab) == "1 h 52 min"
+}
+
+test "a changed job loses its time, with a notice, and one Undo restores both" {
+  set_time_limit(120s)
+  tab = open_measured_plan()
+  if each(true, false) {
+    enter(tab, "Python of job 2", "3.10")
+  } else {
+    tab.click("Python of job 2")
+    tab.click(css(".suggestions .name", text: "3.10"))
+  }
+
+  expect notices(tab) == ["Job 2 changed, so its time of 61 min was dropped. Undo restores both."]
+  expect job_minutes(tab) == "20 ~22 ~20 ~20 ~20" and running_time(tab) == "1 h 42 min"
+  tab.click("Undo")
+  expect tab.value("Python of job 2") == "3.12" and job_minutes(tab) == "20 61 ~20 ~59 ~40"
+}
+
+test "a job keeps its time through the same value, a renaming, a new setting and filled blanks" {
+  set_time_limit(120s)
+  tab = open_measured_plan()
+  enter(tab, "System of job 2", "windows")
+  tab.type("System of job 2", "win")
+  tab.click(css(".suggestions .name", text: "Windows"))
+  enter(tab, "System of job 3", "Windows")  // This job has no time to lose.
+  show_tab(tab, "Settings")
+  enter(tab, "Name of Format HDF5", "H5")
+  enter(tab, "New setting", "Compiler")
+  enter(tab, "New values of Compiler", "gcc")
+  show_tab(tab, "Jobs")
+  enter(tab, "Compiler of job 1", "gcc")
+  tab.click("Fill in the blanks")
+  expect job_rows(tab)[..2] == ["Linux 3.10 FITS gcc", "Windows 3.12 H5 gcc"]
+  expect job_minutes(tab).starts_with("20 61 ~") and notices(tab).is_empty()
 }
 
 test "the arrow keys pick a suggestion, and Tab alone changes nothing" {
