@@ -2,8 +2,12 @@
 import csv
 import json
 import unicode
-import ./plan { NameProblem, Plan, is_same_name, keeps_cells, max_values, mended }
+import ./plan {
+  NameProblem, Plan, TimeChange, Timing, cell_for, is_same_name, keeps_cells, max_values, mended,
+}
 import ./space { Minutes, Setting }
+
+part exchange_times
 
 const minutes_heading = "Minutes"
 
@@ -117,20 +121,9 @@ pub fn with_rows(earlier: Plan, text: Str) -> Imported fails ImportProblem {
   }
 
   rows = read_rows(text)
-  if rows.size < 2 {
-    fail ImportProblem {
-      message: "There has to be a row of headings, and then a row for each job.",
-    }
-  }
-
-  if rows.size - 1 > max_imported_jobs {
-    fail ImportProblem { message: "Up to {max_imported_jobs} jobs can be imported at once." }
-  }
-
-  has_minutes = rows[0].last() is some(last) and is_same_name(last, minutes_heading)
-  headings = rows[0].first_items(if has_minutes { rows[0].size - 1 } else { rows[0].size })
+  check_row_count(rows)
   var plan = copy earlier, readings = Set<Reading>()
-  setting_ids = setting_ids_for(edit plan, headings)
+  setting_ids = setting_ids_for(edit plan, setting_headings(rows[0]))
 
   for index, cells in rows[1..] {
     invariant only_adds_to(plan, earlier) and plan.jobs.size == earlier.jobs.size + index
@@ -240,6 +233,24 @@ fn read_rows(text: Str) -> List<List<Text>> {
   rows
     .map(cells => cells.map(cell => Text(unicode.trim(csv.unescape_formula(cell)))))
     .filter(cells => cells.any(cell => not cell.is_empty()))
+}
+
+fn check_row_count(rows: [List<Text>]) {
+  if rows.size < 2 {
+    fail ImportProblem {
+      message: "There has to be a row of headings, and then a row for each job.",
+    }
+  }
+
+  if rows.size - 1 > max_imported_jobs {
+    fail ImportProblem { message: "Up to {max_imported_jobs} jobs can be imported at once." }
+  }
+}
+
+// All of the first row, apart from a last heading that's for the minutes.
+fn setting_headings(row: [Text]) -> [Text] {
+  has_minutes = row.last() is some(last) and is_same_name(last, minutes_heading)
+  row.first_items(if has_minutes { row.size - 1 } else { row.size })
 }
 
 fn setting_ids_for(edit plan: Plan, headings: [Text]) -> List<Int> {

@@ -13,6 +13,7 @@ import ./wanted { Wanted }
 
 part plan_proposals
 part plan_settings
+part plan_times
 
 pub type Plan {
   pub readonly space: Space = Space {},
