@@ -142,6 +142,7 @@ type Deed =
   | redo
   | start_over
   | import_rows
+  | update_times
   | add_proposal
   | add_what_fits
   | add_job_for_pair
@@ -161,6 +162,13 @@ fn prepare(tab: BrowserTab, deed: Deed) -> Text {
       tab.click("Import")
       tab.paste("Text to import", "System\nLinux")
     }
+    :update_times => {
+      for step in ["Import", "Update my jobs' times"] { tab.click(step) }
+      tab.paste(
+        "Text to import",
+        "System,Processor,Python,NumPy,Format,Minutes\nLinux,s390x,3.11,2.2,FITS,9",
+      )
+    }
     :add_job_for_pair => tab.click("Processor s390x with Format ASDF")
     :type_cell => tab.click("Format of job 9")
     :add_value => {
@@ -175,6 +183,7 @@ fn prepare(tab: BrowserTab, deed: Deed) -> Text {
     :redo => "Redo"
     :start_over => "Replace"
     :import_rows => "Add to my plan"
+    :update_times => "Update the times"
     :add_proposal => "Add proposal 1"
     :add_what_fits => "Add what fits"
     :add_job_for_pair => "Add a job that does"

@@ -1,26 +1,38 @@
-// Takes jobs that are pasted or in a file, and says what they'd change before it changes anything.
+// Takes jobs or their times, pasted or in a file, and says what they'd change before it changes
+// anything.
 import uploads
 import widgets/dialog
 import widgets/toasts
-import ../rules/exchange { Imported }
-import ../rules/plan { Plan }
+import ../rules/exchange { Imported, Reading, Retimed }
+import ../rules/plan { Plan, TimeChange }
 import ../state
+import ../words { duration }
 
 const sample = "System,Python,Minutes\nLinux,3.12,9\nmacOS,3.13,14"
 
-type Preview = nothing | refused(Text) | ready(Imported)
+table Purpose  | label: Str                         | button: Str {
+  add_jobs     | "Add these rows as jobs"           | "Add to my plan"
+  start_afresh | "Start a new plan from these rows" | "Replace my plan"
+  update_times | "Update my jobs' times"            | "Update the times"
+}
 
-fn preview_of(text: Str, base: Plan) -> Preview {
+type Preview = nothing | refused(Text) | ready(Imported) | retimed(Retimed)
+
+fn preview_of(text: Str, base: Plan, purpose: Purpose) -> Preview {
   if text.is_blank() { return :nothing }
-  imported = (if exchange.is_plan_file(text) {
-    Imported { plan: exchange.from_file(text) }
+  (if purpose == :update_times {
+    Preview.retimed(exchange.with_times(base, text))
+  } else if exchange.is_plan_file(text) {
+    Preview.ready(Imported { plan: exchange.from_file(text) })
   } else {
-    exchange.with_rows(base, text)
+    Preview.ready(exchange.with_rows(base, text))
   }) catch problem {
-    return :refused(problem.message)
+    :refused(problem.message)
   }
+}
 
-  :ready(imported)
+fn Preview.can_be_taken(self) -> Bool {
+  self is :ready(_) or (self is :retimed(retimed) and not retimed.changes.is_empty())
 }
 
 // As in "3 jobs, 1 setting and 4 values".
@@ -34,11 +46,17 @@ fn growth(before: Plan, after: Plan) -> Text {
 
 pub view ImportDialog(on.close) {
   var text = ""
-  var starts_afresh = false
+  var choice = Purpose.add_jobs
 
-  live replaces = @starts_afresh or exchange.is_plan_file(@text)
-  live base = if @replaces { Plan() } else { state.current }
-  live preview = preview_of(@text, @base)
+  // A plan file replaces the plan, but never for someone who asked only to update its times.
+  live purpose: Purpose = if @choice == :add_jobs and exchange.is_plan_file(@text) {
+    :start_afresh
+  } else {
+    @choice
+  }
+
+  live base = if @purpose == :start_afresh { Plan() } else { state.current }
+  live preview = preview_of(@text, @base, @purpose)
 
   action read(files: List<File>) {
     restart if running
@@ -51,10 +69,14 @@ pub view ImportDialog(on.close) {
   }
 
   fn submit() {
-    :ready(imported) = copy @preview else return
-    added = growth(@base, imported.plan)
-    if not state.replace_plan(imported.plan) { return }
-    toasts.show("Imported {added}.", kind: :success)
+    (next, notice) = match copy @preview {
+      :ready(imported) => (imported.plan, "Imported {growth(@base, imported.plan)}.")
+      :retimed(retimed) if @preview.can_be_taken() => (retimed.plan, "Updated {times_of(retimed)}.")
+      else => return
+    }
+
+    if not state.replace_plan(next) { return }
+    toasts.show(notice, kind: :success)
     on.close()
   }
 
@@ -78,10 +100,20 @@ pub view ImportDialog(on.close) {
         <uploads.FileButton accept=".csv,.tsv,.txt,.json" multiple={false} on.files={read(value)}>
           "Choose a file"
         </uploads.FileButton>
-        if not exchange.is_plan_file(@text) {
-          <label>
-            <input type="checkbox" checked={edit @starts_afresh}/>"Start a new plan from these rows"
-          </label>
+        if @purpose == :update_times or not exchange.is_plan_file(@text) {
+          <div class="row" role="radiogroup" aria-label="What to do with the rows">
+            for option in Purpose.all {
+              <label>
+                <input
+                  type="radio"
+                  name="purpose"
+                  checked={@choice == option}
+                  on.change={@choice = option}
+                />
+                {option.label}
+              </label>
+            }
+          </div>
         }
       </div>
       <div class="preview" role="status">
@@ -90,33 +122,64 @@ pub view ImportDialog(on.close) {
           :refused(message) => <p class="danger">{message}</p>
           :ready(imported) => {
             <p>
-              if @replaces {
+              if @purpose == :start_afresh {
                 "This replaces your plan with one of {growth(@base, imported.plan)}."
               } else {
                 "This adds {growth(@base, imported.plan)} to your plan."
               }
             </p>
-            <Named
-              title="Shortened versions"
-              items={imported.readings.keys()
-                .map(it => "{it.written} is read as {it.setting} {it.value}")}
-            />
+            <Readings readings={imported.readings}/>
             <Named title="New settings" items={imported.new_settings}/>
             <Named
               title="New values"
               items={imported.new_values.map(it => "{it.setting} {it.name}")}
             />
           }
+          :retimed(retimed) => <TimesPreview retimed={retimed}/>
         }
       </div>
       <footer class="row">
         <button type="button" class="end" on.click={on.close()}>"Cancel"</button>
-        <button class="primary" disabled={@preview is not :ready(_)}>
-          if @replaces { "Replace my plan" } else { "Add to my plan" }
-        </button>
+        <button class="primary" disabled={not @preview.can_be_taken()}>{@purpose.button}</button>
       </footer>
     </form>
   </dialog.Dialog>
+}
+
+fn times_of(retimed: Retimed) -> Text {
+  retimed.changes.size.with_noun("job's time", "jobs' times")
+}
+
+fn describe(change: TimeChange) -> Text {
+  from = change.from.map(minutes => minutes.with_commas()) else "no entered time"
+  "Job {change.position + 1} from {from} to {change.to.with_commas()} min"
+}
+
+view TimesPreview(retimed: Retimed) {
+  (before, after) = (duration(retimed.minutes_before), duration(retimed.minutes_after))
+
+  <p>
+    if retimed.changes.is_empty() {
+      "Nothing would change. The running time stays at {before}."
+    } else if before == after {
+      "This changes {times_of(retimed)}. The running time stays at {before}."
+    } else {
+      "This changes {times_of(retimed)}. The running time goes from {before} to {after}."
+    }
+  </p>
+  <Named title="Changed times" items={retimed.changes.map(describe)}/>
+  <Named
+    title="Rows that match no job"
+    items={retimed.unmatched.map(row => "Row {row.number}: {row.cells.join(", ")}")}
+  />
+  <Readings readings={retimed.readings}/>
+}
+
+view Readings(readings: Set<Reading>) {
+  <Named
+    title="Shortened versions"
+    items={readings.keys().map(it => "{it.written} is read as {it.setting} {it.value}")}
+  />
 }
 
 view Named(title: Str, items: List<Text>) {

@@ -1,6 +1,9 @@
 import json
 import test_tabs { BrowserTab, css, open_tab, wait }
-import ../helpers { contributions, covered, enter, job_rows, open_file, show_tab }
+import ../helpers {
+  contributions, covered, enter, job_minutes, job_rows, open_file, open_jobs, open_measured_plan,
+  running_time, show_tab,
+}
 import ../rules/plan { from_saved }
 import ../rules/worlds { pair, plan_of }
 
@@ -141,4 +144,84 @@ test "whatever is clicked or typed in an oddly written plan file, the page doesn
   expect covered(tab) == "3 of 3"
   for part in ["Forbidden pairs", "Settings"] { show_tab(tab, part) }
   tab.run_random_steps(25)
+}
+
+fn paste_times(tab: BrowserTab, rows: Str) {
+  for step in ["Import", "Update my jobs' times"] { tab.click(step) }
+  tab.paste("Text to import", rows)
+}
+
+test "an update of the times lists what it would change, changes just that, and is one step" {
+  set_time_limit(120s)
+  rows = """
+    Python,System,Format,Minutes
+    3.1,linux,FITS,24
+    3.10,Linux,FITS,27
+    3.12,Windows,FITS,50
+    3.12,Windows,HDF5,
+    3.12,Linx,FITS,9
+    3.10,Windows,FITS,44
+    """
+  tab = open_measured_plan()
+  (jobs, names) = (job_rows(tab), saved_names(tab))
+  paste_times(tab, rows)
+  expect tab.texts(css(".preview p"))
+    == ["This changes 2 jobs' times. The running time goes from 3 h 20 min to 3 h 40 min."]
+  expect listed(tab, "Changed times")
+    == ["Job 1 from 20 to 26 min", "Job 4 from no entered time to 50 min"]
+  expect listed(tab, "Rows that match no job")
+    == ["Row 5: 3.12, Linx, FITS, 9", "Row 6: 3.10, Windows, FITS, 44"]
+  expect listed(tab, "Shortened versions") == ["3.1 is read as Python 3.10"]
+  tab.click("Update the times")
+  expect job_minutes(tab) == "26 61 ~38 50 ~45" and running_time(tab) == "3 h 40 min"
+  expect job_rows(tab) == jobs and saved_names(tab) == names
+
+  paste_times(tab, rows)
+  expect tab.texts(css(".preview p"))
+    == ["Nothing would change. The running time stays at 3 h 40 min."]
+  expect tab.is_disabled("Update the times") and listed(tab, "Rows that match no job").size == 2
+  tab.click("Cancel")
+  tab.click("Undo")
+  expect job_minutes(tab) == "20 61 ~20 ~59 ~40" and running_time(tab) == "3 h 20 min"
+}
+
+test "an update with the wrong headings or minutes, or from a plan file, is refused" {
+  set_time_limit(120s)
+  tab = open_measured_plan()
+  for (rows, reason) in [
+    ("System,Python,Format\nLinux,3.10,FITS", "“Minutes” is missing."),
+    ("System,Python,Minutes\nLinux,3.10,24", "“Format” is missing."),
+    ("System,Python,Format,Runner,Minutes\nLinux,3.10,FITS,a,24", "“Runner” is unknown."),
+    ("System,Python,Format,Minutes\nLinux,3.10,FITS,24\nLinux,3.12,FITS,12.5", "“12.5” isn't"),
+    (exchange.to_file(plan_of(["A a1"])), "That's a plan file"),
+  ] {
+    paste_times(tab, rows)
+    expect tab.texts(css(".preview p.danger"))[0].starts_with(reason)
+    expect tab.is_disabled("Update the times")
+    tab.click("Cancel")
+    expect job_minutes(tab) == "20 61 ~20 ~59 ~40"
+  }
+}
+
+test "an update can change a job's time and leave the running time as it was" {
+  tab = open_jobs(["A a1"], "A\na1")
+  paste_times(tab, "A,Minutes\na1,5")
+  expect tab.texts(css(".preview p"))
+    == ["This changes 1 job's time. The running time stays at 5 min."]
+  tab.click("Update the times")
+  expect job_minutes(tab) == "5"
+}
+
+test "the most rows can update half of 1,000 jobs, and the other half learn from them" {
+  set_time_limit(180s)
+  rows = List.filled_by(1000, n => "{n / 100},{n / 10 % 10},{n % 10}")
+  settings = ["A", "B", "C"].map(name => "{name} 0 1 2 3 4 5 6 7 8 9")
+  tab = open_jobs(settings.map(it => it[..]), "A,B,C\n{rows.join("\n")}")
+  wait(6s)
+  times = List.filled_by(1000, n => "{rows[n / 2 * 2]},{10 + n % 2}")
+  paste_times(tab, "A,B,C,Minutes\n{times.join("\n")}")
+  expect listed(tab, "Changed times").size == 500
+  expect tab.has_text(css(".preview p"), "from 83 h 20 min to 183 h 20 min")
+  tab.click("Update the times")
+  expect running_time(tab) == "183 h 20 min"
 }
