@@ -42,7 +42,7 @@ input.quiet:not(:hover, :focus, [aria-invalid="true"]) { border-color: transpare
 input.quiet[aria-invalid="true"] { color: var(--destructive); background: var(--destructive-soft) }
 
 /* The tables of jobs. */
-.jobs { --row-background: var(--card); margin-inline: 0 }
+.jobs { --row-background: var(--card); margin-inline: 0; padding-inline: 0 }
 .jobs table { width: 100%; margin-inline: 0 }
 .jobs :is(td, th) { padding-inline: 0.6rem }
 .jobs td { height: 2.4rem; padding-block: 0 }
@@ -60,14 +60,28 @@ input.quiet[aria-invalid="true"] { color: var(--destructive); background: var(--
 /* With a width for every column, the spare room is shared among them. */
 .jobs th:nth-last-child(2) { width: 100px }
 .under-table { align-items: center }
+.cell-label { display: none }
+.scroll-hint { display: flex; align-items: center; gap: 0.35rem }
+.scroll-hint svg { flex: none }
 
-/* On a phone each row wraps, with its figures on the first line and its values under them. */
+/* A row's pairs, minutes and buttons stay in view, and its settings scroll under them. */
+@media screen and (width > 40rem) {
+  .jobs .setting input { scroll-margin-inline: 64px 280px }
+  .jobs tr[aria-rowindex] > td:nth-last-child(-n + 3) { position: sticky; z-index: 1; background-color: var(--row-background) }
+  .jobs tr[aria-rowindex] > th:nth-last-child(-n + 3) { position: sticky; z-index: 3 }
+  .jobs tr[aria-rowindex] > :nth-last-child(1) { inset-inline-end: 0 }
+  .jobs tr[aria-rowindex] > :nth-last-child(2) { inset-inline-end: 68px }
+  .jobs tr[aria-rowindex] > :nth-last-child(3) { inset-inline-end: 168px }
+  .scroll-hint + .jobs tr[aria-rowindex] > :nth-last-child(3) { border-inline-start: 1px solid var(--border) }
+}
+
+/* On a phone each row wraps, with its figures on the first line and its labeled values under them. */
 @media screen and (max-width: 40rem) {
   .jobs :is(table, thead, tbody) { display: block; min-width: 0 }
 
   .jobs tr[aria-rowindex] {
     display: grid;
-    grid-template-columns: repeat(12, minmax(0, 1fr));
+    grid-template-columns: repeat(24, minmax(0, 1fr));
     align-items: center;
     height: auto;
     padding-block: 0.3rem;
@@ -76,7 +90,7 @@ input.quiet[aria-invalid="true"] { color: var(--destructive); background: var(--
 
   .jobs tr[aria-rowindex] > * {
     position: static;
-    grid-column: span 4;
+    grid-column: span 8;
     width: auto;
     max-width: none;
     height: auto;
@@ -85,9 +99,13 @@ input.quiet[aria-invalid="true"] { color: var(--destructive); background: var(--
     box-shadow: none;
   }
 
-  .jobs tr[aria-rowindex] > :first-child { grid-column: span 2; order: -1; text-align: start }
+  .jobs tr[aria-rowindex] > :first-child { grid-column: span 3; order: -1; text-align: start }
   .jobs tr[aria-rowindex] > :nth-last-child(-n + 3) { order: -1 }
-  .jobs tr[aria-rowindex] > :nth-last-child(-n + 2) { grid-column: span 3 }
+  .jobs tr[aria-rowindex] > :nth-last-child(3) { grid-column: span 7; padding-inline: 0 }
+  .jobs tr[aria-rowindex] > :last-child { grid-column: span 6 }
+  .jobs th:not(:first-child, :nth-last-child(-n + 3)) { display: none }
+  .cell-label { display: block; margin-top: 0.25rem; overflow: hidden; text-overflow: ellipsis; font-size: 0.75rem; color: var(--muted-foreground) }
+  .typed .cell-label { padding-inline: 0.5rem }
   .jobs th button { padding-inline: 0 }
   .jobs th:first-child svg { display: none }
 }

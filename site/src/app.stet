@@ -1,8 +1,10 @@
+import browser
 import widgets/shortcuts
 import widgets/toasts
 import widgets/tooltips
 import ./state
 import ./views/sky { Sky }
+import ./views/steady_clicks { steady_clicks }
 import ./views/summary { Summary }
 import ./views/top_bar { TopBar }
 import ./views/workbench { Workbench }
@@ -29,7 +31,7 @@ view Page() {
     on.keydown={if @listener.press(event, commands) is some(command) { run(command) }}
   >
     <TopBar/>
-    <main class="workspace">
+    <main class="workspace" on.mount={steady_clicks(element)}>
       <div class="stack">
         if state.is_unreadable {
           <p class="alert warning" role="alert">

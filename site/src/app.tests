@@ -1,5 +1,5 @@
 import test_tabs { BrowserTab, becomes_true, css, open_tab, wait }
-import ./helpers { covered, enter, job_rows, notices, show_tab }
+import ./helpers { covered, enter, job_rows, notices, open_real_plan, show_tab }
 import ./words { duration }
 
 with test_tabs
@@ -254,6 +254,109 @@ test "every tab fits a phone, and the map can take a wide window's whole width" 
   expect tab.bounding_box(css(".sky")).width < 600.0
   tab.click("Enlarge the map")
   expect tab.bounding_box(css(".sky")).width > 1300.0
+}
+
+// Whether each of these elements is within the left and right edges of another.
+fn are_within(tab: BrowserTab, selector: Str, frame: Str) -> Bool {
+  (boxes, edges) = (tab.bounding_boxes(css(selector)), tab.bounding_box(css(frame)))
+  not boxes.is_empty()
+    and boxes.all(box => edges.x <= box.x and box.x + box.width <= edges.x + edges.width + 0.5)
+}
+
+test "in a wide table, each row's pairs, minutes and buttons are in view, and the settings scroll" {
+  set_time_limit(120s)
+  tab = open_real_plan()
+  tab.resize(1280, 1800)
+  expect tab.count(css("td.minutes")) == 8 + 23 and not tab.overflows_horizontally(css("html"))
+  for table in [".jobs.typed", ".proposed .jobs"] {
+    expect are_within(tab, "{table} tr[aria-rowindex] > :nth-last-child(-n + 3)", table)
+    expect are_within(tab, "{table} button", table)
+  }
+
+  expect tab.texts(css(".panel .scroll-hint"))
+    == List.filled(2, "Scroll the table sideways for the other settings.")
+
+  // A cell that gets the focus comes out from under the columns that stay.
+  (numbers, pairs) = (css(".typed th:first-child"), css(".typed th:nth-last-child(3)"))
+  tab.focus("os of job 1")
+  for key in List.filled(6, "tab") + List.filled(6, "shift+tab") {
+    tab.press(key)
+    (cell, left) = (tab.bounding_box(css("input:focus")), tab.bounding_box(numbers))
+    expect left.x + left.width <= cell.x + 1.0
+    expect cell.x + cell.width <= tab.bounding_box(pairs).x + 1.0
+  }
+}
+
+test "the example's headings are whole at 1280 wide, and nothing is said to scroll" {
+  tab = open_tab("/")
+  tab.resize(1280, 800)
+  expect tab.is_visible("Would add") and tab.count(css(".scroll-hint")) == 0
+  for part in ["", " button", " button span"] {
+    expect not tab.overflows_horizontally(css(".proposed th:nth-last-child(3){part}"))
+  }
+}
+
+test "the map says which ways it scrolls, for as long as it does" {
+  set_time_limit(120s)
+  tab = open_real_plan()
+  for (width, height, hint) in [
+    (1280, 800, "Scroll down and sideways for more pairs."),
+    (1280, 1200, "Scroll sideways for more pairs."),
+    (1600, 800, "Scroll down for more pairs."),
+    (1600, 1200, ""),
+  ] {
+    tab.resize(width, height)
+    expect becomes_true(2s, () => tab.texts(css(".sky .scroll-hint")).join("") == hint)
+  }
+}
+
+test "on a phone, each wrapped cell is labeled with its setting" {
+  tab = open_tab("/")
+  tab.resize(1280, 800)
+  expect tab.texts(css(".cell-label")).is_empty()
+  tab.resize(360, 4000)
+  settings = ["System", "Processor", "Python", "NumPy", "Format"]
+  for (table, rows) in [(".typed", 10), (".proposed", 9)] {
+    expect tab.texts(css("{table} td.setting .cell-label")).chunks(5).map(it => it.join(" "))
+      == List.filled(rows, settings.join(" "))
+  }
+}
+
+test "a click straight after typing isn't missed, and comes after the edit" {
+  set_time_limit(120s)
+  tab = open_tab("/")
+  tab.resize(1280, 1600)
+
+  // Each of these typos gets a note, which moves the proposals down.
+  tab.type("NumPy of job 3", "7")
+  tab.click("Where the time of proposal 4 comes from")
+  expect tab.has_text(css(".time-source"), "formula time") and tab.count(css(".mistake")) == 2
+  tab.press("escape")
+  tab.type("Python of job 9", "0.5")
+  tab.click("No.")
+  expect tab.count(css(".proposed th[aria-sort]")) == 1 and tab.count(css(".mistake")) == 3
+
+  for (field, typed) in [("Minutes of job 1", "9"), ("Format of job 1", "ASDF")] {
+    tab.type(field, typed)
+    tab.click("Delete job 1")
+    tab.click("Undo")
+    expect tab.value(field) == typed
+  }
+
+  tab.type("Format of job 2", "ASDF")
+  show_tab(tab, "Settings")
+  show_tab(tab, "Jobs")
+  expect tab.value("Format of job 2") == "ASDF"
+}
+
+test "a button that promises a time shows what an edit makes of it, before it acts" {
+  tab = open_tab("/")
+  tab.resize(1280, 1600)
+  tab.type("Minutes of job 9", "15")
+  tab.hover("Remove it")
+  tab.pointer_down()
+  expect tab.has_text(css(".saving"), "from 2 h 34 min to 2 h 10 min")
+  tab.pointer_up()
 }
 
 test "whatever is clicked or typed, the page doesn't panic or hang" {

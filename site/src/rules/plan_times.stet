@@ -40,7 +40,8 @@ pub spec fn Plan.differs_just_by(self, earlier: Plan, changes: [TimeChange]) -> 
       0 <= change.position < @jobs.size
         and change.from != change.to
         and earlier.jobs[change.position].timed_minutes == change.from
-        and @jobs[change.position] == Job { ..earlier.jobs[change.position], timed_minutes: change.to }
+        and @jobs[change.position]
+          == Job { ..earlier.jobs[change.position], timed_minutes: change.to }
     }
 }
 

@@ -120,10 +120,10 @@ view Spare() {
     <Icon name={icons.scissors}/>
     if @numbers.size == 1 {
       <p>"{job_list(@numbers)} is spare. Removing it {@effect}"</p>
-      <button class="small" on.click={remove()}>"Remove it"</button>
+      <button class="small priced" on.click={remove()}>"Remove it"</button>
     } else {
       <p>"{job_list(@numbers)} are spare. Removing them together {@effect}"</p>
-      <button class="small" on.click={remove()}>"Remove all {@numbers.size}"</button>
+      <button class="small priced" on.click={remove()}>"Remove all {@numbers.size}"</button>
     }
   </div>
 }

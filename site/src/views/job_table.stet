@@ -1,4 +1,5 @@
 // The jobs, a row each, with what each one alone contributes.
+import browser
 import fields
 import icons { Icon }
 import extra/data_table
@@ -8,6 +9,7 @@ import ../rules/space { Minutes, Setting, Status }
 import ../state
 import ./cell_field { CellField, focus_cell }
 import ./minutes_input { MinutesInput }
+import ./overflow { overflow }
 import ./time_source { TimeSource }
 
 // A job as the table has it. The settings' columns differ from plan to plan, so they aren't fields.
@@ -30,7 +32,27 @@ pub fn setting_columns(settings: [Setting]) -> List<data_table.Column> {
 // Roughly enough pixels for the longest of a setting's names.
 fn width_for(setting: Setting) -> data_table.Width {
   longest = setting.values.map(value => value.name.char_count()).max() else 0
-  max(longest * 8 + 36, setting.name.char_count() * 8 + 22).clamp(76, 260)
+  max(longest * 8 + 32, setting.name.char_count() * 8 + 22).clamp(76, 260)
+}
+
+// The style sheet keeps these three in view, by their widths, while the settings scroll.
+pub fn last_columns(field: Str, label: Str, class: HtmlName) -> List<data_table.Column> {
+  [
+    data_table.column(field, label, width: 112, cell_class: class),
+    data_table.column("minutes", "Minutes", width: 100, cell_class: "minutes"),
+    data_table.actions_column("Actions", width: 68),
+  ]
+}
+
+// Only a phone shows this, where a row wraps and its cells aren't under their headings.
+pub view CellLabel(setting: Setting) {
+  <small class="cell-label">{setting.name}</small>
+}
+
+pub view SidewaysHint() {
+  <small class="scroll-hint muted">
+    <Icon name={icons.move_horizontal}/>"Scroll the table sideways for the other settings."
+  </small>
 }
 
 // The position of the setting that one of those columns shows.
@@ -49,13 +71,10 @@ pub view JobTable() {
 
   live columns = [data_table.column("number", "Job", width: 64, cell_class: "job-number")].list()
     + setting_columns(state.space.settings)
-    + [
-      data_table.column("alone", "Only here", width: 102, cell_class: "alone"),
-      data_table.column("minutes", "Minutes", width: 100, cell_class: "minutes"),
-      data_table.actions_column("Actions", width: 68),
-    ]
+    + last_columns("alone", "Only here", "alone")
 
   live table = data_table.table(@lines, line => "{line.id}", @columns, is_paged: false)
+  live size = overflow()
 
   action add_job() {
     queue if running
@@ -75,11 +94,13 @@ pub view JobTable() {
     focus_cell(id, 0)
   }
 
+  if @size.is_wider { <SidewaysHint/> }
   <data_table.Table
     table={@table}
     label="Jobs"
     class="jobs typed pin-first"
     cards={false}
+    on.mount={@size.watch(element)}
     empty={
       if state.proposals.is_empty() {
         "There are no jobs yet. Type the first one."
@@ -122,6 +143,7 @@ view JobCell(line: Line, field: Str) {
     "minutes" => <MinutesField job={job} number={line.number} minutes={line.minutes}/>
     "actions" => <JobButtons job={job} number={line.number}/>
     else => if column_named(state.space.settings, field) is some(column) {
+      <CellLabel setting={state.space.settings[column]}/>
       <CellField
         job={job}
         number={line.number}

@@ -76,5 +76,7 @@ button.mark[aria-pressed="true"] { background: rgb(255 255 255 / 0.14); box-shad
 .impossible { --span: 0.40 }
 .impossible::before { height: 2px; aspect-ratio: auto; background: #f2738c }
 
+.key { display: grid; gap: 0.4rem }
+.scroll-hint { padding: 0.2rem 0.5rem; border-radius: var(--radius); background: rgb(255 255 255 / 0.12) }
 .legend { --cell: 1.3rem; display: flex; flex-wrap: wrap; gap: 0 0.4rem; margin: 0; padding: 0; font-size: 0.78rem; color: #c9cdf0 }
 .legend li { display: flex; align-items: center; gap: 0.1rem; margin: 0 }

@@ -1,10 +1,13 @@
 // Every pair on one chart, laid out as a corner plot: a block for each two settings, with a mark
 // for each pair of their values. A covered pair is a star, and is brighter the more jobs try it.
+import browser
+import icons { Icon }
 import ../attention
 import ../rules/space { Pair, Setting, Value }
 import ../rules/survey { Standing }
 import ../state
 import ./names { pair_label }
+import ./overflow { overflow }
 
 // A mark's place: which of the values down the side, and which of those along the bottom.
 data Spot { row: Int, column: Int }
@@ -53,8 +56,17 @@ live tab_stop: Pair? = if attention.pair is some(pair) {
   state.space.all_pairs().first().map(it => it)
 }
 
+table scroll_directions(is_taller: Bool, is_wider: Bool) -> Text? {
+  true  | true  => "down and sideways"
+  true  | false => "down"
+  false | true  => "sideways"
+  false | false => none
+}
+
 pub view PairMap() {
-  <div class="scroller">
+  live size = overflow()
+
+  <div class="scroller" on.mount={@size.watch(element)}>
     <div
       class="chart"
       role="group"
@@ -86,7 +98,14 @@ pub view PairMap() {
       </div>
     </div>
   </div>
-  <Legend/>
+  <div class="key">
+    if scroll_directions(@size.is_taller, @size.is_wider) is some(directions) {
+      <small class="scroll-hint">
+        <Icon name={icons.move}/>"Scroll {directions} for more pairs."
+      </small>
+    }
+    <Legend/>
+  </div>
 }
 
 view Label(value: Value, is_row: Bool) {

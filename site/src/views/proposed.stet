@@ -1,4 +1,5 @@
 // The extra jobs that would try the untried pairs.
+import browser
 import fields
 import icons { Icon }
 import extra/data_table
@@ -7,7 +8,8 @@ import ../attention
 import ../rules/proposals { Offer, Proposal, covered_by, max_rows }
 import ../state
 import ../words { duration }
-import ./job_table { column_named, setting_columns }
+import ./job_table { CellLabel, SidewaysHint, column_named, last_columns, setting_columns }
+import ./overflow { overflow }
 import ./time_source { TimeSource }
 
 data Line { number: Int, gain: Int, minutes: Int }
@@ -60,7 +62,7 @@ pub view Proposed() {
         }
       </hgroup>
       if not @all.is_empty() {
-        <button class="primary" on.click={accept(@all)}>
+        <button class="primary priced" on.click={accept(@all)}>
           if @all.size == 1 { "Add it" } else { "Add all {@all.size}" }
         </button>
       }
@@ -81,7 +83,7 @@ pub view Proposed() {
           }
         </p>
         if not @affordable.is_empty() {
-          <button class="small" on.click={accept(@affordable)}>"Add what fits"</button>
+          <button class="small priced" on.click={accept(@affordable)}>"Add what fits"</button>
         }
       </div>
     }
@@ -98,15 +100,19 @@ view ProposalTable(proposals: List<Proposal>) {
 
   live columns = [data_table.column("number", "No.", width: 64, cell_class: "job-number")].list()
     + setting_columns(state.space.settings)
-    + [
-      data_table.column("gain", "Would add", width: 102, cell_class: "gain"),
-      data_table.column("minutes", "Minutes", width: 100, cell_class: "minutes"),
-      data_table.actions_column("Actions", width: 68),
-    ]
+    + last_columns("gain", "Would add", "gain")
 
   live table = data_table.table(@lines, line => "{line.number}", @columns, is_paged: false)
+  live size = overflow()
 
-  <data_table.Table table={@table} label="Proposals" class="jobs pin-first" cards={false}>
+  if @size.is_wider { <SidewaysHint/> }
+  <data_table.Table
+    table={@table}
+    label="Proposals"
+    class="jobs pin-first"
+    cards={false}
+    on.mount={@size.watch(element)}
+  >
     view row(index, row) {
       <data_table.TableRow
         table={@table}
@@ -133,13 +139,14 @@ view ProposalCell(line: Line, field: Str) {
       <TimeSource title="proposal {line.number}" cells={proposal.cells}/>
     </div>
     "actions" => <button
-      class="small"
+      class="small priced"
       aria-label="Add proposal {line.number}"
       on.click={accept([proposal])}
     >
       "Add"
     </button>
     else => if column_named(state.space.settings, field) is some(column) {
+      <CellLabel setting={state.space.settings[column]}/>
       {state.space.text_of(proposal.cells.get(column) else :blank)}
     }
   }
