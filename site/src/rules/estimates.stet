@@ -61,6 +61,19 @@ pub type Estimator {
   claim every job in @measured { job.timed_minutes is not none }
   claim @times == @measured.map(job => entered(job))
   claim @differences == @measured.map(job => entered(job) - @space.time_for(job.cells))
+  claim is_index(@holders, @measured)
+
+spec fn holds(holders: Map<ValueId, Set<Int>>, id: ValueId, at: Int) -> Bool {
+  holders.get(id) is some(positions) and positions.has(at)
+}
+
+spec fn is_index(holders: Map<ValueId, Set<Int>>, jobs: [Job]) -> Bool {
+  every id: ValueId {
+    every at: Int {
+      holds(holders, id, at) == (0 <= at < jobs.size and jobs[at].cells.has(:chosen(id)))
+    }
+  }
+}
 
 pub fn Estimator.new(space: Space, jobs: [Job]) -> Estimator {
   claim result.space == space and result.measured == measured_jobs(space, jobs)
@@ -91,7 +104,12 @@ pub fn Estimator.estimate(self, row: [Cell]) -> Int {
   nearest = @nearest(row)
   if nearest.is_empty() { return formula }
   var least = formula, difference = 0
-  for at in nearest {
+  spec sources = nearest.map(at => @measured[at])
+  for done, at in nearest {
+    invariant difference == sources[..done].sum(job => entered(job) - @space.time_for(job.cells))
+    invariant least <= formula and every job in sources[..done] { least <= entered(job) }
+    invariant least == formula or any job in sources[..done] { least == entered(job) }
+
     least = min(least, @times[at])
     difference += @differences[at]
   }
@@ -105,15 +123,18 @@ fn entered_time(job: Job) -> Int {
 
 // The positions of the measured jobs that share the most values with a row.
 fn Estimator.nearest(self, row: [Cell]) -> List<Int> {
-  var shared = List.filled(@measured.size, 0)
-  for cell in row {
-    if cell is :chosen(id) and @holders.get(id) is some(positions) {
-      for at in positions { shared[at] += 1 }
-    }
-  }
+  claim every at in result { 0 <= at < @measured.size }
+  claim result.map(at => @measured[at]) == nearest_jobs(@measured, row)
 
+  shared = @shared_with(row)
   var nearest = List<Int>(), most = 0
   for at, count in shared {
+    invariant every earlier in 0..at { shared[earlier] <= most }
+    invariant (at == 0 and most == 0) or any earlier in 0..at { shared[earlier] == most }
+    invariant every it in nearest { 0 <= it < at }
+    invariant nearest.map(it => @measured[it])
+      == @measured[..at].filter(job => values_shared(row, job.cells) == most)
+
     if count > most { (nearest, most) = ([], count) }
     if count == most { nearest.push(at) }
   }
@@ -121,10 +142,48 @@ fn Estimator.nearest(self, row: [Cell]) -> List<Int> {
   nearest
 }
 
+// How many values each measured job shares with a row.
+fn Estimator.shared_with(self, row: [Cell]) -> List<Int> {
+  claim result.size == @measured.size
+  claim every at, job in @measured { result[at] == values_shared(row, job.cells) }
+
+  var shared = List.filled(@measured.size, 0)
+  for column, cell in row {
+    invariant shared.size == @measured.size
+    invariant every at, job in @measured { shared[at] == values_shared(row[..column], job.cells) }
+
+    if cell is :chosen(id) and @holders.get(id) is some(positions) {
+      spec earlier = shared
+      for at in positions {
+        invariant shared.size == earlier.size
+        invariant every it, count in earlier {
+          shared[it] == count + if positions.has(it) and not _rest.has(it) { 1 } else { 0 }
+        }
+
+        shared[at] += 1
+      }
+    }
+  }
+
+  shared
+}
+
 fn holders_in(jobs: [Job]) -> Map<ValueId, Set<Int>> {
+  claim is_index(result, jobs)
+
   var holders = Map<ValueId, Set<Int>>()
   for at, job in jobs {
-    for cell in job.cells {
+    invariant is_index(holders, jobs[..at])
+
+    spec earlier = holders
+    for column, cell in job.cells {
+      invariant every id: ValueId {
+        every it: Int {
+          holds(holders, id, it)
+            == (holds(earlier, id, it) or (it == at and job.cells[..column].has(:chosen(id))))
+        }
+      }
+
       if cell is :chosen(id) { holders.get_or_insert(id, Set()).add(at) }
     }
   }
