@@ -149,13 +149,11 @@ fn Estimator.shared_with(self, row: [Cell]) -> List<Int> {
 
   var shared = List.filled(@measured.size, 0)
   for column, cell in row {
-    invariant shared.size == @measured.size
     invariant every at, job in @measured { shared[at] == values_shared(row[..column], job.cells) }
 
     if cell is :chosen(id) and @holders.get(id) is some(positions) {
       spec earlier = shared
       for at in positions {
-        invariant shared.size == earlier.size
         invariant every it, count in earlier {
           shared[it] == count + if positions.has(it) and not _rest.has(it) { 1 } else { 0 }
         }

@@ -126,6 +126,7 @@ pub fn with_rows(earlier: Plan, text: Str) -> Imported fails ImportProblem {
   setting_ids = setting_ids_for(edit plan, setting_headings(rows[0]))
 
   for index, cells in rows[1..] {
+    // Each row so far has added one job, and taken nothing away.
     invariant only_adds_to(plan, earlier) and plan.jobs.size == earlier.jobs.size + index
 
     if cells.size > rows[0].size {

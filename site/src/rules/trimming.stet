@@ -27,6 +27,7 @@ pub fn trimmed(space: Space, jobs: [Job], minutes: [Int]) -> List<Job> {
   var kept = jobs.list()
   candidates = slowest_first(jobs, minutes)
   for at, candidate in candidates {
+    // No removal so far has lost a pair.
     invariant every pair: Pair {
       (any job in kept { job.covers(space, pair) }) == (any job in jobs { job.covers(space, pair) })
     }
