@@ -20,7 +20,8 @@ A first visit shows an example from an astronomy package. Change it, or use **Ne
   pairs once the job is valid, and warn of forbidden values and dead ends. Enter or Tab takes the
   best match for what you typed and goes to the next cell, and Escape drops it. The whole name is
   the best match, then names that begin with the text, and then those that only contain it. Pin a job
-  that has to run whatever it covers.
+  that has to run whatever it covers. In a wide table the settings scroll, and each row's pairs,
+  minutes and buttons stay in view.
 - **The map** has a mark for each pair: a star if it's covered, and a ring if it isn't. Point at a
   job to see what it alone covers. Pick a mark to give its pair a job, or to forbid it.
 - **Proposed jobs** can be added one at a time, all at once, or as far as the budget goes.
@@ -28,7 +29,7 @@ A first visit shows an example from an astronomy package. Change it, or use **Ne
   pairs** has what can't coexist, and why.
 - **Export** writes a GitHub Actions matrix, CSV, or the whole plan as a file. **Import** reads the
   last two, and rows pasted from a spreadsheet. Its preview of rows names each setting and value that
-  they would add, whether to this plan or to a new one.
+  they would add, whether to this plan or to a new one. It can also update your jobs' times (below).
 - **Undo** takes back the last 200 changes, until the page is reloaded or another tab changes the plan.
 
 ## Times
@@ -87,7 +88,9 @@ These hold for every plan, of the functions in site/src/rules/.
 | If the search can find a job for each untried pair, the proposals cover them all, unless they reach the limit of 200 jobs, and then they cover at least 200 pairs. A job that could be finished is, unless its search gives up. | `propose`, `Plan.fill_blanks` |
 | Each untried pair is covered by a proposal or counted among those that are left, and if any is left there's a reason. The limit is given only if it was reached, and giving up only if the search can fail to find a job for some untried pair. | `propose` |
 | No search gives up if each setting has a value that's in no forbidden pair, and there are at most 500 settings. The total then has no impossible pair either. | `search.finish`, `easy_holes_can_be_filled`, `possible_pairs` |
-| The running time is the sum over all the jobs of the time that was entered, or else the base time plus what the job's values add. | `Plan.total_minutes`, `Job.minutes`, `Space.estimate` |
+| An estimate is just what the rule under Times gives, and its sources are just its nearest jobs. It's never negative, and it's 0 only if the base time or a measured job's time is. | `Estimator.estimate`, `Estimator.sources`, `Space.formula_time` |
+| The running time is the sum over all the jobs of the time that was entered, or else the estimate. A proposal's minutes are its estimate. | `Plan.total_minutes`, `job_times`, `propose` |
+| Removing the spare jobs leaves just the running time that was worked out for their note. | `Plan.remove_spare_jobs`, `Plan.minutes_without` |
 | Adding proposals raises the running time by just the minutes that they show. Adding one raises the count by just the pairs that it shows. | `proposals_cost_what_they_show`, `a_proposal_gains_what_it_shows` |
 | Adding what fits never takes a plan over its budget, and leaves out no proposal that there's still time for. | `what_fits_keeps_the_budget`, `Plan.affordable`, `fitting` |
 | A cell's suggestions list each of its setting's values once, with those that fit first, by the gain that they show. A value is marked as clashing just when it does, and as a dead end only if it is one. | `suggest` |
@@ -97,6 +100,9 @@ These hold for every plan, of the functions in site/src/rules/.
 | A chosen cell holds one of its own setting's values. A forbidden pair names values of two different settings, and is listed once. | `Plan` |
 | No edit loses a forbidden pair, except by allowing it, or deleting one of its values or their setting. None loses a job, except by deleting it or removing the spare ones. | `Plan`, and those edits |
 | Adding, renaming, moving or deleting a value or a setting leaves the other values, forbidden pairs and cells as they were. The one exception is that mistyped text may become the value of that name. An edit to one job leaves the other jobs alone. | plan.stet, plan_settings.stet |
+| Typing in a cell drops its job's entered time just when the cell wasn't blank and now says something else, and returns that time for the notice. Filling in the blanks, and editing settings, values or forbidden pairs, keep every entered time. | `Plan.type_cell`, `Plan.fill_blanks`, plan_settings.stet |
+| Updating times changes nothing in the plan but the entered times that it lists for the preview, each from what to what. The running times that it gives are those of the plan before and after. | `with_times` |
+| A job that has the same values as some of the rows that were read gets their mean, rounded up, and any other keeps its time. Reading the rows is only tested. | `Plan.update_times`, `Timing.matches` |
 | Importing rows adds one job for each. It keeps the settings, values, forbidden pairs, budget and jobs that the plan had, with that same exception. Each setting and value that it adds is in the lists that it returns for the preview. | `with_rows` |
 | In a plan that's read from a file or from the browser, no cell that's called mistyped names one of its setting's values. | `from_file`, `from_saved` |
 
@@ -107,7 +113,8 @@ These hold for every plan, of the functions in site/src/rules/.
   a search give up. Only tests say that such a plan gets all its proposals, on generated plans of up
   to sixteen settings.
 - The proposals' figures, the budget and the spare jobs are proved for the plan that they were worked
-  out for. That the page changes no other plan is only tested.
+  out for. That the page changes no other plan is only tested, and so is its passing the jobs' own
+  times to `Plan.spare_jobs`.
 - They take as given how two names are compared, and how text is split into rows.
 - Undo, New and importing a plan file replace the whole plan, so they aren't edits in this sense.
 
@@ -122,8 +129,10 @@ checked again.
 - That no proposal is spare, that a valid job's suggestions give the true change in coverage, and,
   where searches meet dead ends, that they still fill every hole and blank and leave impossible pairs
   out of the total. Each is compared with a slow, plain model on generated plans.
-- That the proposals are few, and their order. That the limit isn't given as a reason when the last
-  of the 200 jobs covered all that was left.
+- That the proposals are few, and their order. That the slowest jobs are offered for removal first.
+  That the limit isn't given as a reason when the last of the 200 jobs covered all that was left.
+- How an update of times reads its headings and rows, what it refuses, and that it lists each
+  unmatched row and shortened version.
 - The order of the matches for typed text.
 - That imported names land in the right cells, that shortened versions are read as they should be,
   and that the preview lists nothing that isn't added. That mistyped text does become a value that's
@@ -132,7 +141,7 @@ checked again.
   nothing else. Both are tried with ids at each end of their range, and generated edits.
 - All that the page draws and does: that it passes the plan to those functions and shows their
   answers, its notices, and Undo. Page tests read back the figures, the lists and every mark of the
-  example's map.
+  example's map. They check the layout at 1280 wide and on a phone.
 
 ## Where the brief was silent
 
@@ -141,6 +150,14 @@ checked again.
   has only the valid jobs.
 - **Minutes are whole numbers from 0 to 100,000,** in a job, the budget, the base time and a value's
   extra time. Anything else is refused, with a notice that says so. Only the base time can't be blank.
+- **An update reads every row before it skips any.** So a row with blank minutes still has its
+  shortened versions listed, and an ambiguous one is still refused. Unmatched rows are numbered from
+  the first after the headings, without the empty ones. A plan file is refused, and doesn't replace the
+  plan, while Update my jobs' times is chosen.
+- **Retyping a mistyped cell in another case** isn't a change, so its job keeps its time.
+- **What's typed in a field is kept before a click takes effect.** If that click is on a button that
+  adds proposals or removes spare jobs, the figures are brought up to date at the press. If that moves
+  the button, it has to be clicked again.
 - **A pair can be impossible without being forbidden,** as when its two values leave a third setting
   with nothing. It's shown as a dash, and isn't counted.
 - **Proposals and removals are good, but not always the best.** Both are greedy. The slowest jobs
@@ -167,8 +184,10 @@ checked again.
   read as if its text had been typed, and the pair is dropped.
 - **Limits.** A plan has up to 120 values, an import of rows up to 1,000, and up to 200 jobs are
   proposed at a time. An edit took about a tenth of a second with 48 values. With 120 it took up to
-  a second in twelve settings, or three in sixty, and the page took three to five to load. If the
-  forbidden pairs make a puzzle too hard to search, the pairs in doubt count as untried.
+  a second in twelve settings, or three in sixty, and the page took three to five to load. With
+  1,000 jobs, half of them measured, an edit took up to an eighth of a second with 28 values, and a
+  third with 120. If the forbidden pairs make a puzzle too hard to search, the pairs in doubt count
+  as untried.
 - **Pairs that no proposal covers** are counted on the Jobs tab, even if nothing is proposed. The
   page says why they're left: the limit of 200 jobs was reached, or the search gave up, so that some
   may be impossible, or both. Needless proposals are dropped after the limit is reached, so fewer than
@@ -185,6 +204,9 @@ leaves out these parts:
 
 - data_table's `grid` edits a record's fixed fields, and here the columns differ from plan to plan.
   The table's cards didn't suit rows of fields either, so on a phone the style sheet wraps each row.
+- data_table pins only a first column, so the style sheet pins the last three.
+- Tooltips and hover cards follow the pointer and the focus. An estimate's sources have to be
+  reached by touch too, so they're in a popover.
 - The map isn't a data_table, since it's a triangular chart with no rows to sort or filter.
 - `panes` fill a parent of a fixed size, and this page scrolls and has one column on a phone. A
   button widens the map instead.
