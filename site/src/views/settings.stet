@@ -24,9 +24,10 @@ pub view Settings() {
     </p>
     <p>
       "Then each row learns from its nearest jobs: all the measured ones that share the most values "
-      "with it. Its estimate is its formula time, plus the mean of how much more or less they took "
-      "than theirs, rounded up. It's never less than the smallest of its formula time and their "
-      "entered times. Estimates for values that no measured job has may be far off."
+      "with it. Take each one's entered time minus its formula time. The row's estimate is its own "
+      "formula time plus the mean of those differences, rounded up. It's never less than the "
+      "smallest of its formula time and their entered times. Estimates for values that no measured "
+      "job has may be far off."
     </p>
   </div>
   <div class="cards">
