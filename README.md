@@ -25,12 +25,32 @@ A first visit shows an example from an astronomy package. Change it, or use **Ne
 - **The map** has a mark for each pair: a star if it's covered, and a ring if it isn't. Point at a
   job to see what it alone covers. Pick a mark to give its pair a job, or to forbid it.
 - **Proposed jobs** can be added one at a time, all at once, or as far as the budget goes.
-- **Settings** has the values, and the minutes that each adds to a job's formula time. **Forbidden
-  pairs** has what can't coexist, and why.
+- **Settings** has the values, and the minutes that each adds to a job's formula time. Two values can
+  be merged there (below). **Forbidden pairs** has what can't coexist, and why.
 - **Export** writes a GitHub Actions matrix, CSV, or the whole plan as a file. **Import** reads the
   last two, and rows pasted from a spreadsheet. Its preview of rows names each setting and value that
   they would add, whether to this plan or to a new one. It can also update your jobs' times (below).
 - **Undo** takes back the last 200 changes, until the page is reloaded or another tab changes the plan.
+
+## Merging two values
+
+Rename a value to the name of another of the same setting, and the page asks whether to merge it into
+that one. The question says how many jobs have it. Nothing changes until you confirm, and one Undo
+gives back just the plan that you had.
+
+- Every job that had the renamed value, valid or not, has the other instead. No job or entered time
+  is lost. Jobs keep their order, pins and other cells, and those that become alike all stay.
+- The renamed value goes, with its extra minutes. The other keeps its spelling, minutes and order.
+- **What was forbidden with either value is forbidden with the one that stays.** That can make a job
+  invalid, so the question says how many forbidden pairs carry over, and which jobs would become
+  invalid. A pair that both values had is listed once, with both reasons if they differ.
+- The old name isn't remembered, so importing it adds it as a new value. The exception is a shortened
+  version: once 3.1 is merged into 3.10, an imported 3.1 is read as 3.10, as in any plan without 3.1.
+- If the plan changes while the question is open, as it may in another tab, nothing is merged, and a
+  notice asks you to try again.
+
+Changing only a name's case, or taking a name from another setting, is a plain rename. Adding a value
+under a taken name is refused, and so is giving a setting another's name.
 
 ## Times
 
