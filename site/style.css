@@ -20,6 +20,14 @@ html, body { background: var(--sidebar) }
 .top h1 { margin: 0; font-size: 1.25rem; white-space: nowrap }
 .top p { margin: 0; color: var(--muted-foreground) }
 
+/* On a phone the buttons keep their size, and the title makes room for them. */
+@media screen and (max-width: 27rem) {
+  .top { gap: 0 }
+  .top > svg { display: none }
+  .top hgroup { margin-inline-start: 0 }
+  .top h1 { font-size: 1rem; white-space: normal }
+}
+
 .workspace { display: grid; grid-template-columns: minmax(0, 1fr); align-items: start; gap: 1rem }
 .workspace > .stack { --gap: 1rem; min-width: 0 }
 

@@ -1,4 +1,4 @@
-import test_tabs { BrowserTab, css, open_tab }
+import test_tabs { BrowserTab, css, open_blank_tab, open_tab }
 import ../helpers { covered, enter, job_rows, running_time, show_tab }
 
 with test_tabs
@@ -111,4 +111,25 @@ test "a plan that was saved with a job's cells swapped still opens, and says wha
     "Job 1 has “FITS”, which isn't a value of OS.",
     "Job 1 has “Linux”, which isn't a value of Format.",
   ]
+}
+
+test "the title stays clear of the buttons, and on a phone a tap on Undo takes back a change" {
+  set_time_limit(120s)
+
+  // The buttons are larger on a touch screen.
+  tab = open_blank_tab()
+  if each(true, false) { tab.add_touch_screen() }
+  tab.visit("/")
+  for width in [320, 360, 390, 412, 432, 433, 640, 641, 768, 1280] {
+    tab.resize(width, 740)
+    (title, buttons) = (tab.bounding_box(css("h1")), tab.bounding_boxes(css(".top > button")))
+    expect buttons.size == 5 and not buttons.any(button => button.overlaps(title))
+    expect not tab.overflows_horizontally(css("h1")) and not tab.overflows_horizontally(css(".top"))
+  }
+
+  tab.resize(360, 740)
+  tab.tap("Delete job 3")
+  expect covered(tab) == "54 of 94"
+  tab.tap("Undo")
+  expect covered(tab) == "64 of 94"
 }
