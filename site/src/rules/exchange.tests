@@ -227,6 +227,7 @@ type Edit =
   | remove_setting(Id)
   | add_value(Id, Name)
   | rename_value(Id, Name)
+  | merge_value(Id, Id)
   | remove_value(Id)
   | move_value(Id, Int)
   | forbid(Id, Id)
@@ -241,6 +242,7 @@ fn apply(edit plan: Plan, change: Edit) {
     :remove_setting(id) => plan.remove_setting(id)
     :add_value(id, name) => plan.add_value(id, name.text)
     :rename_value(id, name) => plan.rename_value(id, name.text)
+    :merge_value(id, into) => plan.merge_value(id, into)
     :remove_value(id) => plan.remove_value(id)
     :move_value(id, place) => plan.move_value(id, place)
     :forbid(a, b) => if space.Pair.between(a, b) is some(pair) { plan.forbid(pair) }

@@ -11,6 +11,7 @@ import ./survey { Survey, possible_pairs }
 import ./trimming { trimmed }
 import ./wanted { Wanted }
 
+part plan_merging
 part plan_proposals
 part plan_settings
 part plan_times
@@ -45,7 +46,7 @@ pub type Plan {
   }
 
   // These cover any method that's added later, too. Each one that's excepted has its own claims.
-  claim every method except [allow, remove_value, remove_setting] {
+  claim every method except [allow, merge_value, remove_value, remove_setting] {
     every ban in old @space.bans { @space.bans.any(kept => kept.pair == ban.pair) }
   }
   claim every method except [remove_job, remove_spare_jobs] {

@@ -1,4 +1,4 @@
-import ./worlds { TimedWorld, World }
+import ./worlds { TimedWorld, World, row }
 
 fn small_plan() -> Plan {
   var plan = Plan()
@@ -75,6 +75,42 @@ test "removing a value leaves its name in the jobs, and drops its forbidden pair
   expect plan.space.bans.map(ban => ban.pair) == [plan.pair_of("macOS", "FITS")]
 }
 
+test "a merge gives every job the value that stays, and jobs that become alike all stay" {
+  var plan = small_plan()
+  for texts in [["Linux", "FITS"], ["macOS", "FITS"], ["macOS", ""], ["macOS", "macOS"]] {
+    plan.set_timed_minutes(plan.type_job(texts), 7)
+  }
+
+  plan.merge_value(plan.id_of("macOS"), plan.id_of("Linux"))
+  expect plan.shown()
+    == ["Linux/FITS valid", "Linux/FITS valid", "Linux/ unfinished", "Linux/macOS invalid"]
+  expect plan.jobs.all(job => job.timed_minutes == 7)
+}
+
+test "a value isn't merged into itself, or into another setting's" {
+  var plan = small_plan()
+  plan.merge_value(plan.id_of("Linux"), plan.id_of(each("Linux", "FITS")))
+  expect plan == small_plan()
+}
+
+test "a merged value's forbidden pairs carry over, and one that both values had keeps each reason" {
+  (staying, leaving, both) = each(
+    ("Slow", "No wheels", "Slow; No wheels"),
+    ("", "No wheels", "No wheels"),
+    ("Slow", "", "Slow"),
+    ("Slow", "Slow", "Slow"),
+  )
+  var plan = small_plan()
+  plan.forbid(plan.pair_of("macOS", "FITS"), leaving)
+  plan.forbid(plan.pair_of("macOS", "HDF5"), "No runners")
+  plan.forbid(plan.pair_of("Linux", "FITS"), staying)
+  plan.merge_value(plan.id_of("macOS"), plan.id_of("Linux"))
+  expect plan.space.bans == [
+    Ban { pair: plan.pair_of("Linux", "FITS"), reason: both },
+    Ban { pair: plan.pair_of("Linux", "HDF5"), reason: "No runners" },
+  ]
+}
+
 test "jobs gain and lose a cell with each setting" {
   var plan = small_plan()
   plan.type_job(["Linux", "HDF5"])
@@ -146,6 +182,8 @@ test "a change to something that has gone does nothing" {
   plan.type_cell(99, 1, "Linux")
   plan.remove_setting(99)
   plan.remove_value(99)
+  plan.merge_value(99, 2)
+  plan.merge_value(2, 99)
   plan.forbid(Pair { low: 2, high: 99 })
   expect plan == small_plan()
 }
@@ -255,4 +293,35 @@ test "by a plain model, the running time changes by just what proposals and remo
   promised = plan.minutes_without(plan.spare_jobs(job_times(plan.space, plan.jobs)))
   plan.remove_spare_jobs()
   expect plan.total_minutes() == promised
+}
+
+test "by a plain model, a merge is the same world with one value written for the other" (
+  timed: TimedWorld,
+) {
+  var space = timed.world.space()
+  space.bans = Set.of(space.bans).keys()
+  before = Plan { space, jobs: timed.jobs(), next_id: 10_000 }
+  for setting in before.space.settings {
+    for leaving in setting.values {
+      for staying in setting.values.filter(value => value != leaving) {
+        var plan = copy before
+        plan.merge_value(leaving.id, staying.id)
+        expect plan.space.settings.flat_map(it => it.values)
+          == before.space.settings.flat_map(it => it.values).filter(value => value != leaving)
+
+        rows = timed.world.typed_rows().map(ids => rewritten(ids, leaving.id, staying.id))
+        expect plan.jobs == before.jobs.map(job => Job { ..job, cells: row(rows[job.id - 1]) })
+
+        banned = before.space.bans.map(
+          ban => rewritten([ban.pair.low, ban.pair.high], leaving.id, staying.id)
+        )
+        expect plan.space.bans.map(ban => [ban.pair.low, ban.pair.high].list()).sorted()
+          == Set.of(banned).keys().sorted()
+      }
+    }
+  }
+}
+
+fn rewritten(ids: [Int], from: Int, to: Int) -> List<Int> {
+  ids.map(id => if id == from { to } else { id })
 }
