@@ -151,6 +151,7 @@ type Deed =
   | delete_job
   | type_cell
   | add_value
+  | merge_values
 
 // Takes all of a deed's steps but the last, and returns what's still to be clicked.
 fn prepare(tab: BrowserTab, deed: Deed) -> Text {
@@ -175,6 +176,10 @@ fn prepare(tab: BrowserTab, deed: Deed) -> Text {
       show_tab(tab, "Settings")
       tab.type("New values of Format", "Zarr")
     }
+    :merge_values => {
+      show_tab(tab, "Settings")
+      enter(tab, "Name of Format HDF5", "FITS")
+    }
     else => {}
   }
 
@@ -192,6 +197,7 @@ fn prepare(tab: BrowserTab, deed: Deed) -> Text {
     :delete_job => "Delete job 2"
     :type_cell => css(".suggestions .name", text: "ASDF")
     :add_value => "Add: New values of Format"
+    :merge_values => "Merge"
   }
 }
 

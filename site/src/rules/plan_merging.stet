@@ -1,6 +1,24 @@
 // Merging two values of a setting that mean the same thing.
 part of plan
 
+// The other value of the same setting that already has the name typed for this one.
+pub fn Plan.namesake(self, id: ValueId, typed: Str) -> ValueId? {
+  spec name = unicode.trim(typed)
+  claim every setting in @space.settings {
+    if setting.offers(:chosen(id)) {
+      namesakes = setting.values.filter(value => value.id != id and is_same_name(value.name, name))
+      if result is some(other) {
+        namesakes.any(value => value.id == other)
+      } else {
+        namesakes.is_empty()
+      }
+    }
+  }
+
+  values = @space.settings[try @space.column_of(id)].values
+  values.first_where(value => value.id != id and is_same_name(value.name, unicode.trim(typed)))?.id
+}
+
 // `into` takes the place of the value `id`, in the jobs and in the forbidden pairs, and that value
 // goes. Nothing changes unless they're two values of one setting.
 pub fn Plan.merge_value(edit self, id: ValueId, into: ValueId) {

@@ -2,7 +2,7 @@
 import ../rules/space { Pair, ValueId }
 import ../state
 
-fn setting_name(id: ValueId) -> Text {
+pub fn setting_name(id: ValueId) -> Text {
   if state.space.column_of(id) is some(column) { state.space.settings[column].name } else { "" }
 }
 

@@ -5,6 +5,7 @@ import widgets/toasts
 import ../rules/plan { NameProblem, Plan }
 import ../rules/space { Minutes, Setting, Value }
 import ../state
+import ./merging { rename_or_merge }
 import ./minutes_input { MinutesInput }
 
 pub view Settings() {
@@ -108,7 +109,7 @@ view ValueRow(item: Value, setting_name: Str) {
       class="quiet"
       aria-label="Name of {@title}"
       value={item.name}
-      on.change={state.change_or_explain(plan => plan.rename_value(item.id, value))}
+      on.change={rename_or_merge(item.id, value)}
     />
     <MinutesInput
       class="quiet extra"

@@ -37,9 +37,9 @@ test "a name that's taken is refused, along with those typed beside it" {
 test "renaming reaches the jobs, and a refused name goes back" {
   tab = open_settings()
   enter(tab, "Name of System Linux", "Ubuntu")
-  enter(tab, "Name of System macOS", "ubuntu")
+  enter(tab, "Name of System macOS", " ")
   expect tab.value("Name of System macOS") == "macOS"
-  expect tab.has_text(css(".toast"), "There's already one called “Ubuntu”.")
+  expect notices(tab) == ["A name can't be blank."]
   enter(tab, "Name of setting System", "OS")
   show_tab(tab, "Jobs")
   expect tab.value("OS of job 1") == "Ubuntu" and covered(tab) == "64 of 94"

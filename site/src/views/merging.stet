@@ -1,0 +1,46 @@
+// Renaming a value to the name of another, which asks whether to merge the two.
+import widgets/dialog
+import widgets/toasts
+import ../rules/space { ValueId }
+import ../state
+import ./names { setting_name }
+
+pub fn rename_or_merge(id: ValueId, typed: Str) {
+  _ = state.change(plan => plan.rename_value(id, typed)) catch problem {
+    if state.current.namesake(id, typed) is some(into) {
+      ask_to_merge(id, into)
+    } else {
+      toasts.show(problem.message(), kind: :error)
+    }
+  }
+}
+
+action ask_to_merge(id: ValueId, into: ValueId) {
+  skip if running
+
+  asked_about = copy state.current
+  names = "“{state.space.name_of(id)}” into “{state.space.name_of(into)}” in {setting_name(id)}"
+  is_confirmed = await dialog.confirm(
+    "Merge {names}?",
+    detail: effect_on_jobs(id, into),
+    accept: "Merge",
+    is_destructive: true,
+  )
+  if not is_confirmed { return }
+
+  // The answer was about the plan as it was. In another, these ids may even be other values'.
+  if state.current != asked_about {
+    toasts.show("The plan has changed, so nothing was merged. Try again.", kind: :warning)
+    return
+  }
+
+  if state.change(plan => plan.merge_value(id, into)) is none { return }
+  toasts.show("Merged {names}.", kind: :success)
+}
+
+fn effect_on_jobs(id: ValueId, into: ValueId) -> Text {
+  (leaving, staying) = (state.space.name_of(id), state.space.name_of(into))
+  count = state.jobs.count(job => job.cells.has(:chosen(id)))
+  if count == 0 { return "No job has “{leaving}”." }
+  "{count.with_noun("job has", "jobs have")} “{leaving}”, and will have “{staying}” instead."
+}
