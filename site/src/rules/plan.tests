@@ -111,6 +111,20 @@ test "a merged value's forbidden pairs carry over, and one that both values had 
   ]
 }
 
+test "a merge spoils the jobs that it gives a forbidden pair, unless they're invalid already" {
+  var plan = small_plan()
+  plan.add_setting("Python")
+  plan.add_value(7, "3.12")
+  plan.forbid(plan.pair_of("macOS", "FITS"))
+  plan.forbid(plan.pair_of("Linux", "HDF5"))
+  spoiled = [["Linux", "FITS", "3.12"], ["macOS", "HDF5", ""]].map(texts => plan.type_job(texts))
+  for texts in [["Linux", "FITS", "typo"], ["macOS", "FITS", "3.12"], ["macOS", "", "3.12"]] {
+    plan.type_job(texts)
+  }
+
+  expect plan.spoiled_by_merging(plan.id_of("macOS"), plan.id_of("Linux")) == Set.of(spoiled)
+}
+
 test "jobs gain and lose a cell with each setting" {
   var plan = small_plan()
   plan.type_job(["Linux", "HDF5"])

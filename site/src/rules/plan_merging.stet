@@ -72,6 +72,20 @@ pub fn Plan.merge_value(edit self, id: ValueId, into: ValueId) {
   @remove_value(id)
 }
 
+// The ids of the jobs that aren't invalid, but that this merge would give a forbidden pair.
+pub fn Plan.spoiled_by_merging(self, id: ValueId, into: ValueId) -> Set<Int> {
+  var merged = copy self
+  merged.merge_value(id, into)
+  var spoiled = Set<Int>()
+  for i, job in merged.jobs {
+    if merged.space.status(job.cells) == :invalid and @space.status(@jobs[i].cells) != :invalid {
+      spoiled.add(job.id)
+    }
+  }
+
+  spoiled
+}
+
 fn both_reasons(first: Str, second: Str) -> Text {
   if second.is_empty() or second == first { return first }
   if first.is_empty() { second } else { "{first}; {second}" }

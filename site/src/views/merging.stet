@@ -3,6 +3,7 @@ import widgets/dialog
 import widgets/toasts
 import ../rules/space { ValueId }
 import ../state
+import ../words { job_list }
 import ./names { setting_name }
 
 pub fn rename_or_merge(id: ValueId, typed: Str) {
@@ -22,7 +23,7 @@ action ask_to_merge(id: ValueId, into: ValueId) {
   names = "“{state.space.name_of(id)}” into “{state.space.name_of(into)}” in {setting_name(id)}"
   is_confirmed = await dialog.confirm(
     "Merge {names}?",
-    detail: effect_on_jobs(id, into),
+    detail: effect_on_jobs(id, into) + effect_of_bans(id, into),
     accept: "Merge",
     is_destructive: true,
   )
@@ -43,4 +44,22 @@ fn effect_on_jobs(id: ValueId, into: ValueId) -> Text {
   count = state.jobs.count(job => job.cells.has(:chosen(id)))
   if count == 0 { return "No job has “{leaving}”." }
   "{count.with_noun("job has", "jobs have")} “{leaving}”, and will have “{staying}” instead."
+}
+
+// The forbidden pairs aren't in sight in Settings, and either value's can make a job invalid.
+fn effect_of_bans(id: ValueId, into: ValueId) -> Text {
+  var effect = ""
+  carried = state.space.bans.count(ban => ban.pair.has(id))
+  if carried > 0 {
+    pairs = carried.with_noun("forbidden pair", "forbidden pairs")
+    effect += " Its {pairs} will carry over to “{state.space.name_of(into)}”."
+  }
+
+  spoiled = state.current.spoiled_by_merging(id, into)
+  numbers = state.numbers_where(job => spoiled.has(job.id))
+  if not numbers.is_empty() {
+    effect += " {job_list(numbers)} will then have a forbidden pair, and be invalid."
+  }
+
+  effect
 }

@@ -1,7 +1,9 @@
 import test_tabs { BrowserTab, becomes_true, css, open_tab, wait }
 import ../helpers {
-  contributions, covered, enter, job_minutes, job_rows, notices, running_time, show_tab,
+  contributions, covered, enter, job_minutes, job_rows, notices, proposal_rows, running_time,
+  show_tab,
 }
+import ../words { job_list }
 
 with test_tabs
 
@@ -144,6 +146,31 @@ test "a new case or another setting's name is a plain rename, and other taken na
   expect notices(tab) == ["There's already one called “Python”."]
   expect tab.value("Name of setting Format") == "Format" and question(tab) == ""
   expect figures(tab) == "64 of 94, 2 h 24 min"
+}
+
+test "forbidden pairs carry over, and the question says which jobs that makes invalid" {
+  // Windows can't run with s390x or arm64, and macOS can't with s390x. Job 10 is invalid already.
+  (leaving, staying, carried, spoiled) = each(
+    ("Windows", "macOS", " Its 2 forbidden pairs will carry over to “macOS”.", "Job 5"),
+    ("macOS", "Windows", " Its 1 forbidden pair will carry over to “Windows”.", "Job 5"),
+    ("Linux", "Windows", "", "Jobs 3 and 4"),
+  )
+  tab = open_tab("/")
+  tab.click("Pin job 1")
+  before = tab.stored(:local, "plan")
+  rename(tab, "System {leaving}", staying)
+  expect question(tab)
+    .ends_with("instead.{carried} {spoiled} will then have a forbidden pair, and be invalid.")
+  tab.click("Merge")
+  show_tab(tab, "Jobs")
+  results = contributions(tab)
+  invalid = List.filled_by(9, i => i + 1).filter(number => results[number - 1] == "Invalid")
+  expect job_list(invalid) == spoiled
+
+  proposals = proposal_rows(tab).filter(row => row.starts_with(staying))
+  expect not proposals.is_empty() and proposals.all(row => row.contains("x86-64"))
+  tab.click("Undo")
+  expect tab.stored(:local, "plan") == before
 }
 
 test "importing the old name adds it as a new value" {
