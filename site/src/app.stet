@@ -1,13 +1,20 @@
 import browser
+import widgets/dialog
 import widgets/shortcuts
 import widgets/toasts
 import widgets/tooltips
+import ./rules/plan { Plan }
 import ./state
+import ./views/merging { merge }
 import ./views/sky { Sky }
 import ./views/steady_clicks { steady_clicks }
 import ./views/summary { Summary }
 import ./views/top_bar { TopBar }
 import ./views/workbench { Workbench }
+
+// Nothing is merged until the person confirms it. The question tries its merge on a copy.
+claim before merge(_, _) { dialog.confirm returned true }
+claim never uses Plan.merge_value except [merge, Plan.spoiled_by_merging]
 
 type Command = undo | redo
 

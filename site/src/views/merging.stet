@@ -35,8 +35,12 @@ action ask_to_merge(id: ValueId, into: ValueId) {
     return
   }
 
-  if state.change(plan => plan.merge_value(id, into)) is none { return }
-  toasts.show("Merged {names}.", kind: :success)
+  if merge(id, into) { toasts.show("Merged {names}.", kind: :success) }
+}
+
+// Returns false if the tab was behind. app.stet claims that every merge goes through here.
+pub fn merge(id: ValueId, into: ValueId) -> Bool {
+  state.change(plan => plan.merge_value(id, into)) is not none
 }
 
 fn effect_on_jobs(id: ValueId, into: ValueId) -> Text {
