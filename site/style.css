@@ -155,6 +155,9 @@ input.quiet[aria-invalid="true"] { color: var(--destructive); background: var(--
 .note:is(.caution, .left-over) { background: var(--warning-soft) }
 .note:is(.caution, .left-over) > svg { color: var(--warning) }
 
+/* A question or a notice may quote a long name. */
+[role="alertdialog"] :is(h2, p), .toast { overflow-wrap: anywhere }
+
 /* The dialogs that import and export. */
 dialog.exchange { width: min(60rem, 100vw - 1.5rem); max-width: none; --code-max-height: min(20rem, 45dvh) }
 .exchange .stack { --gap: 0.8rem; min-width: 0; max-width: none }

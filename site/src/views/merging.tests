@@ -213,3 +213,33 @@ test "a name that's entered by leaving its field is asked about too" {
   tab.press("ctrl+z")
   expect figures(tab) == "4 of 6, 2 h 14 min"
 }
+
+test "the question and its notice fit a phone, however long the names are" {
+  name = "ubuntu_24_04_x86_64_".repeat(4)
+  tab = open_tab("/")
+  import_new_plan(tab, "System,Python\n{name}a,3.11\n{name}b,3.11")
+  tab.resize(360, 740)
+  rename(tab, "System {name}b", "{name}a")
+  expect question(tab).contains("? 1 job has") and not tab.overflows_horizontally(css("dialog"))
+  tab.click("Merge")
+  wait(1s)
+  box = tab.bounding_box(css(".toast"))
+  expect 0.0 <= box.x
+    and box.x + box.width <= 360.0
+    and not tab.overflows_horizontally(css(".toast"))
+}
+
+test "the largest plan keeps its 1,000 jobs and their times through a merge" {
+  set_time_limit(240s)
+  headings = List.filled_by(12, i => "S{i}").join(",")
+  rows = List.filled_by(1000, n => "{List.filled(12, "v{n % 10}").join(",")},{n % 10}")
+  tab = open_tab("/")
+  import_new_plan(tab, "{headings},Minutes\n{rows.join("\n")}")
+  expect figures(tab) == "660 of 6,600, 75 h"
+  rename(tab, "S0 v9", "v0")
+  expect question(tab).contains("? 100 jobs have “v9”")
+  tab.click("Merge")
+
+  // The value had ten pairs with each of the other eleven settings.
+  expect figures(tab) == "660 of 6,490, 75 h"
+}
