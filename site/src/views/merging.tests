@@ -243,3 +243,13 @@ test "the largest plan keeps its 1,000 jobs and their times through a merge" {
   // The value had ten pairs with each of the other eleven settings.
   expect figures(tab) == "660 of 6,490, 75 h"
 }
+
+test "a click that enters the name and deletes the other value leaves nothing to merge" {
+  tab = open_misspelled_plan()
+  show_tab(tab, "Settings")
+  tab.type("Name of System Linx", "Linux")
+  tab.click("Delete System Linux")
+  tab.click("Merge")
+  expect notices(tab) == ["The plan has changed, so nothing was merged. Try again."]
+  expect values_of(tab, "System") == ["Linx", "Windows"]
+}
