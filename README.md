@@ -118,13 +118,19 @@ These hold for every plan, of the functions in site/src/rules/.
 | Editing | Where |
 |-|-|
 | A chosen cell holds one of its own setting's values. A forbidden pair names values of two different settings, and is listed once. | `Plan` |
-| No edit loses a forbidden pair, except by allowing it, or deleting one of its values or their setting. None loses a job, except by deleting it or removing the spare ones. | `Plan`, and those edits |
+| No edit loses a forbidden pair, except by allowing it, or deleting one of its values or their setting. A merge keeps it, with the value that stays. None loses a job, except by deleting it or removing the spare ones. | `Plan`, and those edits |
 | Adding, renaming, moving or deleting a value or a setting leaves the other values, forbidden pairs and cells as they were. The one exception is that mistyped text may become the value of that name. An edit to one job leaves the other jobs alone. | plan.stet, plan_settings.stet |
+| A merge gives the value that stays to just the jobs that had the other, and loses no job, entered time or pin. The other cells, values and minutes are as they were. | `Plan.merge_value` |
+| After a merge, a pair is forbidden just if it was, with either of the two values. No invalid or unfinished job becomes valid. | `Plan.merge_value`, `merging_allows_nothing_new` |
+| The value that a rename offers to merge into is another of the same setting with the typed name, and one is found if there is any. | `Plan.namesake` |
 | Typing in a cell drops its job's entered time just when the cell wasn't blank and now says something else, and returns that time for the notice. Filling in the blanks, and editing settings, values or forbidden pairs, keep every entered time. | `Plan.type_cell`, `Plan.fill_blanks`, plan_settings.stet |
 | Updating times changes nothing in the plan but the entered times that it lists for the preview, each from what to what. The running times that it gives are those of the plan before and after. | `with_times` |
 | A job that has the same values as some of the rows that were read gets their mean, rounded up, and any other keeps its time. Reading the rows is only tested. | `Plan.update_times`, `Timing.matches` |
 | Importing rows adds one job for each. It keeps the settings, values, forbidden pairs, budget and jobs that the plan had, with that same exception. Each setting and value that it adds is in the lists that it returns for the preview. | `with_rows` |
 | In a plan that's read from a file or from the browser, no cell that's called mistyped names one of its setting's values. | `from_file`, `from_saved` |
+
+One rule is proved of the page itself, in app.stet, by Stet's experimental model of pages: it merges
+values only after a question has been confirmed. That the question was about those values is only tested.
 
 ### Where the proofs stop
 
@@ -154,6 +160,8 @@ checked again.
 - How an update of times reads its headings and rows, what it refuses, and that it lists each
   unmatched row and shortened version.
 - The order of the matches for typed text.
+- What a merge's question says, including the jobs that would become invalid. That forbidden pairs
+  keep their reasons through a merge, and that one Undo gives back the plan from before it.
 - That imported names land in the right cells, that shortened versions are read as they should be,
   and that the preview lists nothing that isn't added. That mistyped text does become a value that's
   given its name. Exporting, reading a file back, and mending a saved plan.
@@ -192,6 +200,8 @@ checked again.
 - **Deleting a value or a setting** drops its forbidden pairs. If any go, a notice says how many, and
   that Undo brings them back. Making the value again doesn't. The jobs that had a deleted value are
   invalid, and a new setting leaves every job unfinished. Names are compared without regard to case.
+- **A name that's entered by clicking a button** opens a merge's question, and the click still takes
+  effect. If it changes the plan, the merge has to be asked for again.
 - **Tabs share the plan.** One that has missed another's change, as it may while asleep, catches up
   at the next edit, Undo or import. It doesn't carry that out, and asks you to try again. Two tabs
   that save within a few milliseconds can still lose one of the changes.
@@ -207,7 +217,8 @@ checked again.
   a second in twelve settings, or three in sixty, and the page took three to five to load. With
   1,000 jobs, half of them measured, an edit took up to an eighth of a second with 28 values, and a
   third with 120. If the forbidden pairs make a puzzle too hard to search, the pairs in doubt count
-  as untried.
+  as untried. A merge in a plan of 120 values and 1,000 jobs took about three seconds in a test,
+  half of that for the question.
 - **Pairs that no proposal covers** are counted on the Jobs tab, even if nothing is proposed. The
   page says why they're left: the limit of 200 jobs was reached, or the search gave up, so that some
   may be impossible, or both. Needless proposals are dropped after the limit is reached, so fewer than
