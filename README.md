@@ -104,9 +104,9 @@ These hold for every plan, of the functions in site/src/rules/.
 
 | Proposals and time | Where |
 |-|-|
-| A proposed job is valid, so it never has a forbidden pair, and it's added only if it's still valid. So is a job whose blanks were filled in, and it keeps the values that it had. | `propose`, `Plan.accept`, `Plan.fill_blanks` |
-| If the search can find a job for each untried pair, the proposals cover them all, unless they reach the limit of 200 jobs, and then they cover at least 200 pairs. A job that could be finished is, unless its search gives up. | `propose`, `Plan.fill_blanks` |
-| Each untried pair is covered by a proposal or counted among those that are left, and if any is left there's a reason. The limit is given only if it was reached, and giving up only if the search can fail to find a job for some untried pair. | `propose` |
+| A proposed job is valid, so it never has a forbidden pair. It's added only if it's still valid. A job whose blanks were filled in is valid too, and keeps the values that it had. | `propose`, `Plan.accept`, `Plan.fill_blanks` |
+| If the search can find a job for each untried pair, the proposals cover them all, or at least 200 of them if the limit of 200 jobs is reached. Filling in the blanks finishes each job that can be finished, unless the search can give up on it. | `propose`, `Plan.fill_blanks` |
+| The untried pairs that no proposal covers are counted, and a reason is given. The limit is blamed only if it was reached. The search is blamed only if it can fail to find a job for some untried pair. | `propose` |
 | No search gives up if each setting has a value that's in no forbidden pair, and there are at most 500 settings. The total then has no impossible pair either. | `search.finish`, `easy_holes_can_be_filled`, `possible_pairs` |
 | An estimate is just what the rule under Times gives, and its sources are just its nearest jobs. It's never negative, and it's 0 only if the base time or a measured job's time is. | `Estimator.estimate`, `Estimator.sources`, `Space.formula_time` |
 | The running time is the sum over all the jobs of the time that was entered, or else the estimate. A proposal's minutes are its estimate. | `Plan.total_minutes`, `job_times`, `propose` |
@@ -126,7 +126,7 @@ These hold for every plan, of the functions in site/src/rules/.
 | Typing in a cell drops its job's entered time just when the cell wasn't blank and now says something else, and returns that time for the notice. Filling in the blanks, and editing settings, values or forbidden pairs, keep every entered time. | `Plan.type_cell`, `Plan.fill_blanks`, plan_settings.stet |
 | Updating times changes nothing in the plan but the entered times that it lists for the preview, each from what to what. The running times that it gives are those of the plan before and after. | `with_times` |
 | A job that has the same values as some of the rows that were read gets their mean, rounded up, and any other keeps its time. Reading the rows is only tested. | `Plan.update_times`, `Timing.matches` |
-| Importing rows adds one job for each. It keeps the settings, values, forbidden pairs, budget and jobs that the plan had, with that same exception. Each setting and value that it adds is in the lists that it returns for the preview. | `with_rows` |
+| "Add these rows as jobs" adds one job for each row. It keeps the settings, values, forbidden pairs, budget and jobs that the plan had, though mistyped text may become a new value of that name. Each setting and value that it adds is listed for the preview. What the new jobs hold is only tested. | `with_rows` |
 | In a plan that's read from a file or from the browser, no cell that's called mistyped names one of its setting's values. | `from_file`, `from_saved` |
 
 One rule is proved of the page itself, in app.stet, by Stet's experimental model of pages: it merges
@@ -140,9 +140,12 @@ values only after a question has been confirmed. That the question was about tho
   to sixteen settings.
 - The proposals' figures, the budget and the spare jobs are proved for the plan that they were worked
   out for. That the page changes no other plan is only tested, and so is its passing the jobs' own
-  times to `Plan.spare_jobs`.
+  times to `Plan.spare_jobs`. A click straight after typing acts on the plan with that edit in it, so
+  it may add or remove a different job from the one that you saw.
 - They take as given how two names are compared, and how text is split into rows.
-- Undo, New and importing a plan file replace the whole plan, so they aren't edits in this sense.
+- Undo, Redo, New, importing a plan file and "Start a new plan from these rows" replace the whole
+  plan, forbidden pairs included. The rules under Editing don't say that they keep anything.
+- They're about the plan, and not what the table shows of it. REVIEWS.md has a case where those differ.
 
 ### Checked as it runs
 
@@ -162,9 +165,10 @@ checked again.
 - The order of the matches for typed text.
 - What a merge's question says, including the jobs that would become invalid. That forbidden pairs
   keep their reasons through a merge, and that one Undo gives back the plan from before it.
-- That imported names land in the right cells, that shortened versions are read as they should be,
-  and that the preview lists nothing that isn't added. That mistyped text does become a value that's
-  given its name. Exporting, reading a file back, and mending a saved plan.
+- Which imports are accepted. That imported names and minutes land in the right cells, that shortened
+  versions are read as they should be, and that the preview lists nothing that isn't added. That
+  mistyped text does become a value that's given its name. Exporting, reading a file back, and mending
+  a saved plan.
 - That no plan file that's accepted makes a later edit panic, and that numbering a plan afresh changes
   nothing else. Both are tried with ids at each end of their range, and generated edits.
 - All that the page draws and does: that it passes the plan to those functions and shows their
