@@ -1,5 +1,5 @@
 import test_tabs { BrowserTab, css, open_tab }
-import ../helpers { covered, enter, job_minutes, running_time }
+import ../helpers { covered, enter, job_minutes, open_jobs, running_time, show_tab }
 
 with test_tabs
 
@@ -45,4 +45,163 @@ test "Ctrl+Z takes back typing that isn't yet kept, and nothing else" {
   tab.press("ctrl+z")
   click_elsewhere(tab)
   expect tab.value("System of job 3") == "Linux" and tab.value("Minutes of job 2") == "25"
+}
+
+// One tab's fields. Between them, the tabs have each kind that shows a part of the plan. Any of
+// these takes a digit, and none changes what another shows.
+fn fields_in(part: Str) -> List<Text> {
+  match part {
+    "Jobs" => ["OS of job 1", "Minutes of job 2", "OS of job 3"]
+    "Settings" => [
+      css(".setting-card:first-child header input"),
+      css("[aria-label='Values of Format'] li:first-child input:not(.extra)"),
+      "Extra minutes for Format ASDF",
+      "Base minutes",
+    ]
+    else => [css(".bans input"), "Budget in minutes"]
+  }
+}
+
+// A plan with those fields, and nothing to undo.
+fn open_fields(part: Str) -> BrowserTab {
+  tab = open_jobs(
+    ["OS Linux macOS", "Format FITS ASDF"],
+    "OS,Format,Minutes\nLinux,FITS,\nLinux,ASDF,20\nmacOS,FITS,",
+  )
+  for step in ["OS macOS with Format ASDF", "Forbid this pair"] { tab.click(step) }
+  tab.reload()
+  show_tab(tab, part)
+  tab
+}
+
+type Digit = Int where 0 <= it <= 3
+
+type Step =
+  | write(field: Digit, number: Digit)
+  | write_and_enter(field: Digit, number: Digit)
+  | go_to(field: Digit)
+  | leave
+  | undo_key
+  | redo_key
+  | browsers_redo_key
+  | undo_key_in_dialog
+
+// A plain model. Each version of the plan is what the fields show for it.
+data Model { versions: List<List<Text>>, current: Int = 0, typing: (Int, Text)? = none }
+
+fn Model.shown(self) -> List<Text> {
+  var texts = copy @versions[@current]
+  if @typing is some((field, text)) { texts[field] = text }
+  texts
+}
+
+fn Model.keep(edit self) {
+  next = @shown()
+  @typing = none
+  if next == @versions[@current] { return }
+  @versions = @versions[..@current + 1] + [next]
+  @current += 1
+}
+
+fn Model.go_to(edit self, field: Int) {
+  if @typing is some((other, _)) and other != field { @keep() }
+}
+
+fn take_step(tab: BrowserTab, fields: [Text], edit model: Model, step: Step) {
+  match step {
+    :write(field, number) | :write_and_enter(field, number) => {
+      (at, text) = (field % fields.size, "{number + 1}")
+      tab.type(fields[at], text)
+      model.go_to(at)
+      model.typing = (at, text)
+      if step is :write_and_enter(_, _) {
+        tab.press("enter")
+        model.keep()
+      }
+    }
+    :go_to(field) => {
+      tab.focus(fields[field % fields.size])
+      model.go_to(field % fields.size)
+    }
+    :leave => {
+      click_elsewhere(tab)
+      model.keep()
+    }
+    :undo_key => {
+      tab.press("ctrl+z")
+      if model.typing.take() is none and model.current > 0 { model.current -= 1 }
+    }
+    :redo_key => {
+      tab.press("ctrl+shift+z")
+      if model.typing is none and model.current + 1 < model.versions.size { model.current += 1 }
+    }
+    :browsers_redo_key => tab.press("ctrl+y")
+    :undo_key_in_dialog => {
+      tab.click("Import")
+      tab.press_in("Text to import", "ctrl+z")
+      tab.click("Cancel")
+      model.keep()
+    }
+  }
+}
+
+fn follow_model(part: Str, steps: [Step]) {
+  (tab, fields) = (open_fields(part), fields_in(part))
+  var model = Model { versions: [fields.map(field => tab.value(field))] }
+  for step in steps {
+    take_step(tab, fields, edit model, step)
+    expect fields.map(field => tab.value(field)) == model.shown()
+    expect tab.is_disabled("Undo") == (model.current == 0)
+  }
+
+  // What they show is what was saved.
+  take_step(tab, fields, edit model, :leave)
+  tab.reload()
+  show_tab(tab, part)
+  expect fields.map(field => tab.value(field)) == model.shown()
+}
+
+test "in each field, Ctrl+Z takes back its own typing first, and then the plan's changes" {
+  set_time_limit(240s)
+  (part, field) = each(
+    ("Jobs", 0),
+    ("Jobs", 1),
+    ("Settings", 0),
+    ("Settings", 1),
+    ("Settings", 2),
+    ("Settings", 3),
+    ("Forbidden pairs", 0),
+    ("Forbidden pairs", 1),
+  )
+  (here, there) = (Digit(field), Digit((field + 1) % 4))
+  follow_model(part, [
+    :write_and_enter(there, 0), :write_and_enter(here, 1), :write(here, 2), :redo_key, :undo_key,
+    :undo_key, :undo_key, :browsers_redo_key, :redo_key, :write(here, 3), :redo_key, :undo_key,
+    :redo_key, :undo_key_in_dialog,
+  ])
+}
+
+test "by a plain model, each field shows the plan, apart from what's being typed in it" (
+  steps: [Step; 16],
+) {
+  set_time_limit(240s)
+  follow_model(each("Jobs", "Settings", "Forbidden pairs"), steps)
+}
+
+test "in a form, Ctrl+Z takes back what hasn't been sent, and then the plan's last change" {
+  set_time_limit(120s)
+  (part, field) = each(
+    ("Settings", "New setting"),
+    ("Settings", "New values of OS"),
+    ("Forbidden pairs", "Reason"),
+  )
+  tab = open_fields(part)
+  enter(tab, "Budget in minutes", "90")
+  tab.type(field, "BSD")
+  tab.press("ctrl+z")
+  expect tab.value(field) == "" and tab.value("Budget in minutes") == "90"
+  tab.press("ctrl+z")
+  expect tab.value("Budget in minutes") == "" and tab.is_disabled("Undo")
+  tab.press("ctrl+shift+z")
+  expect tab.value(field) == "" and tab.value("Budget in minutes") == "90"
 }
