@@ -31,6 +31,9 @@ A first visit shows an example from an astronomy package. Change it, or use **Ne
   last two, and rows pasted from a spreadsheet. Its preview of rows names each setting and value that
   they would add, whether to this plan or to a new one. It can also update your jobs' times (below).
 - **Undo** takes back the last 200 changes, until the page is reloaded or another tab changes the plan.
+  Ctrl+Z is Undo and Ctrl+Shift+Z is Redo, in a field too. But if that field has typing that isn't
+  yet kept, Ctrl+Z takes back all of that and nothing else, and Ctrl+Shift+Z does nothing. The
+  browser's own Undo and Redo, as by its menu or Ctrl+Y, work only in the text to import.
 
 ## Merging two values
 
@@ -145,7 +148,7 @@ values only after a question has been confirmed. That the question was about tho
 - They take as given how two names are compared, and how text is split into rows.
 - Undo, Redo, New, importing a plan file and "Start a new plan from these rows" replace the whole
   plan, forbidden pairs included. The rules under Editing don't say that they keep anything.
-- They're about the plan, and not what the table shows of it. REVIEWS.md has a case where those differ.
+- They're about the plan, and not what the table shows of it.
 
 ### Checked as it runs
 
@@ -171,6 +174,8 @@ checked again.
   a saved plan.
 - That no plan file that's accepted makes a later edit panic, and that numbering a plan afresh changes
   nothing else. Both are tried with ids at each end of their range, and generated edits.
+- That a field which you aren't typing in shows what the plan has, and what Ctrl+Z takes back. Each
+  kind of field is compared with a plain model in Chromium, on drawn steps.
 - All that the page draws and does: that it passes the plan to those functions and shows their
   answers, its notices, and Undo. Page tests read back the figures, the lists and every mark of the
   example's map. They check the layout at 1280 wide and on a phone.

@@ -3,6 +3,8 @@ import icons { Icon }
 import ../rules/space { Ban, Pair, ValueId }
 import ../state
 import ./names { PairName, pair_label }
+import ./text_input { TextInput }
+import ./undo_keys { takes_back_typing }
 
 pub view Bans() {
   live impossible = state.space.all_pairs()
@@ -31,12 +33,12 @@ pub view Bans() {
 view BanRow(ban: Ban) {
   <li>
     <PairName pair={ban.pair}/>
-    <input
+    <TextInput
       class="quiet"
       aria-label="Reason for {pair_label(ban.pair)}"
       placeholder="Add a reason"
-      value={ban.reason}
-      on.change={state.change(plan => plan.forbid(ban.pair, value))}
+      text={ban.reason}
+      on.set={state.change(plan => plan.forbid(ban.pair, value))}
     />
     <button
       class="ghost small"
@@ -85,7 +87,15 @@ view BanForm() {
   <form on.submit={submit()} on.input={@refusal = none}>
     <ValueSelect label="This value" chosen={edit @first}/>
     <ValueSelect label="Can't run with" chosen={edit @second}/>
-    <label>"Reason" <input placeholder="Optional" autocomplete="off" value={edit @reason}/></label>
+    <label>
+      "Reason"
+      <input
+        placeholder="Optional"
+        autocomplete="off"
+        value={edit @reason}
+        on.keydown={if not @reason.is_empty() and takes_back_typing(event) { @reason = "" }}
+      />
+    </label>
     <button class="primary">"Forbid"</button>
     if @refusal is some(problem) {
       <small class="danger" role="alert">{problem.message}</small>

@@ -6,6 +6,7 @@ import ../rules/coverage { Job }
 import ../rules/space { Setting }
 import ../rules/suggestions { Fit, matching, suggest, wanted_from }
 import ../state
+import ./undo_keys { takes_back_typing }
 
 pub fn focus_cell(job_id: Int, column: Int) { Window.focus("cell-{job_id}-{column}") }
 
@@ -52,7 +53,7 @@ pub view CellField(job: Job, number: Int, column: Int, setting: Setting) {
 
   fn press(event: KeyEvent) {
     _ = @list.press(event)
-    if event.key == "Escape" { @typed = none }
+    if event.key == "Escape" or (@typed is not none and takes_back_typing(event)) { @typed = none }
 
     // The list's own `:in_text` mode would pick on Tab too, but it keeps the focus in the cell.
     if event.key == "Tab" and @is_searching and @list.active is some(index) { @list.pick(index) }

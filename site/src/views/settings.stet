@@ -7,6 +7,8 @@ import ../rules/space { Minutes, Setting, Value }
 import ../state
 import ./merging { rename_or_merge }
 import ./minutes_input { MinutesInput }
+import ./text_input { TextInput }
+import ./undo_keys { takes_back_typing }
 
 pub view Settings() {
   fn set_base(minutes: Minutes) { state.change(plan => plan.set_base_minutes(minutes)) }
@@ -57,11 +59,11 @@ fn delete(title: Str, remove: pure fn(edit Plan)) {
 view SettingCard(setting: Setting) {
   <section class="setting-card" aria-label={setting.name}>
     <header>
-      <input
+      <TextInput
         class="quiet"
         aria-label="Name of setting {setting.name}"
-        value={setting.name}
-        on.change={state.change_or_explain(plan => plan.rename_setting(setting.id, value))}
+        text={setting.name}
+        on.set={state.change_or_explain(plan => plan.rename_setting(setting.id, value))}
       />
       <button
         class="ghost icon small"
@@ -105,11 +107,11 @@ view ValueRow(item: Value, setting_name: Str) {
   }
 
   <div class="value-row">
-    <input
+    <TextInput
       class="quiet"
       aria-label="Name of {@title}"
-      value={item.name}
-      on.change={rename_or_merge(item.id, value)}
+      text={item.name}
+      on.set={rename_or_merge(item.id, value)}
     />
     <MinutesInput
       class="quiet extra"
@@ -169,6 +171,9 @@ view NameForm(id: HtmlName, label: Str, placeholder: Str, setting_id: Int?) {
       autocomplete="off"
       value={edit @typed}
       on.input={@refusal = ""}
+      on.keydown={
+        if not @typed.is_empty() and takes_back_typing(event) { (@typed, @refusal) = ("", "") }
+      }
     />
     <button class="icon" aria-label="Add: {label}"><Icon name={icons.plus}/></button>
     if not @refusal.is_empty() { <small class="danger" role="alert">{@refusal}</small> }

@@ -1,3 +1,4 @@
+import random
 import test_tabs { BrowserTab, css, open_tab }
 import ../helpers { covered, enter, job_minutes, open_jobs, running_time, show_tab }
 
@@ -177,15 +178,27 @@ test "in each field, Ctrl+Z takes back its own typing first, and then the plan's
   follow_model(part, [
     :write_and_enter(there, 0), :write_and_enter(here, 1), :write(here, 2), :redo_key, :undo_key,
     :undo_key, :undo_key, :browsers_redo_key, :redo_key, :write(here, 3), :redo_key, :undo_key,
-    :redo_key, :undo_key_in_dialog,
+    :redo_key, :undo_key_in_dialog, :browsers_redo_key,
   ])
 }
 
-test "by a plain model, each field shows the plan, apart from what's being typed in it" (
-  steps: [Step; 16],
-) {
+fn drawn_step(edit rng: random.Rng) -> Step {
+  (field, number) = (Digit(rng.below(4)), Digit(rng.below(4)))
+  steps: List<Step> = [
+    :write(field, number), :write_and_enter(field, number), :go_to(field), :leave, :undo_key,
+    :undo_key, :redo_key, :browsers_redo_key, :undo_key_in_dialog,
+  ]
+
+  steps[rng.below(steps.size)]
+}
+
+// Each run opens a page in Chromium, so this takes a few long ones, where a parameter would give
+// hundreds.
+test "by a plain model, each field shows the plan, apart from what's being typed in it" {
   set_time_limit(240s)
-  follow_model(each("Jobs", "Settings", "Forbidden pairs"), steps)
+  (part, seed) = each(("Jobs", 1), ("Jobs", 2), ("Settings", 3), ("Forbidden pairs", 4))
+  var rng = random.new(seed)
+  follow_model(part, List.filled_by(60, _ => drawn_step(edit rng)))
 }
 
 test "in a form, Ctrl+Z takes back what hasn't been sent, and then the plan's last change" {
@@ -204,4 +217,22 @@ test "in a form, Ctrl+Z takes back what hasn't been sent, and then the plan's la
   expect tab.value("Budget in minutes") == "" and tab.is_disabled("Undo")
   tab.press("ctrl+shift+z")
   expect tab.value(field) == "" and tab.value("Budget in minutes") == "90"
+}
+
+test "Ctrl+Z takes back minutes that were refused, and not the change before them" {
+  tab = open_tab("/")
+  for typed in ["25", "soon"] { enter(tab, "Minutes of job 2", typed) }
+  tab.press("ctrl+z")
+  expect tab.value("Minutes of job 2") == "25" and running_time(tab) == "5 h 14 min"
+}
+
+test "in the text to import, Ctrl+Z takes back just its own typing" {
+  tab = open_tab("/")
+  enter(tab, "Minutes of job 2", "25")
+  tab.click("Import")
+  tab.type("Text to import", "x")
+  for _ in 0..3 { tab.press("ctrl+z") }
+  expect tab.value("Text to import") == ""
+  tab.click("Cancel")
+  expect tab.value("Minutes of job 2") == "25" and running_time(tab) == "5 h 14 min"
 }
