@@ -17,6 +17,17 @@ pub fn open_jobs(settings: [Str], rows: Str) -> BrowserTab {
   open_file(to_file(with_rows(plan_of(settings), rows).plan))
 }
 
+// Starts a new plan from these rows.
+pub fn open_rows(rows: Str) -> BrowserTab {
+  tab = open_tab("/")
+  tab.click("Import")
+  tab.click("Start a new plan from these rows")
+  tab.paste("Text to import", rows)
+  tab.click("Replace my plan")
+  wait(6s)  // Until the import's toast has gone.
+  tab
+}
+
 // Two of its five jobs are measured, and the last is unfinished. It takes 3 h 20 min.
 pub fn open_measured_plan() -> BrowserTab {
   var plan = plan_of(["System Linux Windows", "Python 3.10 3.12", "Format FITS HDF5"])
@@ -47,13 +58,8 @@ pub fn open_real_plan() -> BrowserTab {
     macos-latest,arm64,3.13,2.2,1.15,alldeps,Parquet,49
     macos-latest,x86_64,3.11,1.26,1.13,minimal,ECSV,35
     """
-  tab = open_tab("/")
-  tab.click("Import")
-  tab.click("Start a new plan from these rows")
-  tab.paste("Text to import", rows)
-  tab.click("Replace my plan")
+  tab = open_rows(rows)
   enter(tab, "Budget in minutes", "480")
-  wait(6s)
   tab
 }
 
