@@ -1,5 +1,5 @@
-import test_tabs { BrowserTab, css }
-import ../helpers { covered, job_minutes, job_rows, notices, open_rows, running_time }
+import test_tabs { BrowserTab, becomes_true, css, wait }
+import ../helpers { covered, enter, job_minutes, job_rows, notices, open_rows, running_time }
 
 with test_tabs
 
@@ -37,4 +37,111 @@ test "if typing puts another proposal in the row, the click adds nothing" {
   tab.click("Add proposal 1")
   expect job_rows(tab).size == 3 and covered(tab) == "3 of 9" and running_time(tab) == "2 h 20 min"
   expect notices(tab) == [look_again] and first_proposal(tab) == "macOS 3.13 ~25"
+}
+
+// Jobs 1 and 2 are alike, and the budget has room for just some of the six proposals.
+fn open_crowded_plan() -> BrowserTab {
+  tab = open_rows("OS,Py,Minutes\nLinux,3.11,10\nLinux,3.11,12\nmacOS,3.12,20\nWindows,3.13,30")
+  enter(tab, "Budget in minutes", "110")
+  tab.reload()  // So that there's nothing to undo.
+  tab.resize(1280, 1600)
+  tab
+}
+
+// Each job as its cells and its time, so that jobs which are alike can be told apart.
+fn timed_rows(tab: BrowserTab) -> List<Text> {
+  List.filled_by(tab.count(css(".typed td.job-number")), i => {
+    ["OS", "Py", "Minutes"].map(column => tab.value("{column} of job {i + 1}")).join(" ")
+  })
+}
+
+// What a plain click on a button does, which is then undone: the numbers of the jobs that it
+// removes, or the rows that it adds, in any order.
+fn effect_of(tab: BrowserTab, button: Str) -> List<Text> {
+  if tab.count(button) == 0 { return [] }
+  before = timed_rows(tab)
+  tab.click(button)
+  after = timed_rows(tab)
+  tab.click("Undo")
+  wait(6s)
+  difference(before, after)
+}
+
+fn difference(before: [Text], after: [Text]) -> List<Text> {
+  if after.size > before.size { return after[before.size..].sorted() }
+  List.filled_by(before.size, i => i).filter(i => not after.has(before[i])).map(i => "job {i + 1}")
+}
+
+test "whatever is typed first, a button removes or adds the jobs that it stood for, or none" {
+  set_time_limit(240s)
+  button = each(
+    css(".saving button"),
+    css(".proposed > header button"),
+    css(".caution button"),
+    css("[aria-label='Add proposal 1']"),
+    css("[aria-label='Delete job 3']"),
+  )
+  tab = open_crowded_plan()
+
+  // In this order, typing a time moves the rows too.
+  tab.click(css(".typed th button", text: "Minutes"))
+  shown = effect_of(tab, button)
+  expect not shown.is_empty()
+
+  // Between them, these leave each button as it is, give it other jobs, move it and take it away.
+  for (field, typed) in [
+    ("Minutes of job 1", "11"), ("Minutes of job 1", "90"), ("Py of job 2", "3.12"),
+    ("OS of job 4", "BSD"), ("Budget in minutes", "130"), ("Budget in minutes", ""),
+  ] {
+    enter(tab, field, typed)
+    wait(11s)
+    (edited, then) = (timed_rows(tab), effect_of(tab, button))
+    tab.click("Undo")
+
+    tab.type(field, typed)
+    tab.hover(button)
+    place = tab.bounding_box(button)
+    tab.pointer_down()
+    is_in_place = tab.count(button) == 1 and tab.bounding_box(button) == place
+    tab.pointer_up()
+    wait(100ms)
+
+    done = difference(edited, timed_rows(tab))
+    expect notices(tab).has(look_again) == (then != shown)
+    if then != shown {
+      expect timed_rows(tab) == edited
+    } else {
+      expect done == shown or (timed_rows(tab) == edited and not is_in_place)
+    }
+
+    while tab.is_enabled("Undo") { tab.click("Undo") }
+    wait(11s)
+  }
+}
+
+test "a button does nothing if another tab changes its jobs while it's held down" {
+  tab = open_rows(plan_a)
+  by_key = each(false, true)
+  if by_key {
+    tab.focus("Remove it")
+    tab.key_down("space")
+  } else {
+    tab.hover("Remove it")
+    tab.pointer_down()
+  }
+
+  saved = tab.stored(:local, "plan") else panic("the tab has saved its plan")
+  tab.store(:local, "plan", saved.replace(`"timed_minutes":20`, `"timed_minutes":45`))
+  expect becomes_true(5s, () => tab.has_text(css(".saving"), "Job 1 is spare"))
+  if by_key { tab.key_up("space") } else { tab.pointer_up() }
+  expect job_minutes(tab) == "45 30 10" and notices(tab) == [look_again]
+}
+
+test "on a phone, a tap straight after typing is held to the same rule" {
+  (typed, left) = each(("45", "45 30 10"), ("25", "25 10"))
+  tab = open_rows(plan_a)
+  tab.resize(360, 1600)
+  tab.type("Minutes of job 1", typed)
+  tab.tap("Remove it")
+  expect job_minutes(tab) == left and notices(tab).has(look_again) == (typed == "45")
 }
