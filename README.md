@@ -143,8 +143,7 @@ values only after a question has been confirmed. That the question was about tho
   to sixteen settings.
 - The proposals' figures, the budget and the spare jobs are proved for the plan that they were worked
   out for. That the page changes no other plan is only tested, and so is its passing the jobs' own
-  times to `Plan.spare_jobs`. A click straight after typing acts on the plan with that edit in it, so
-  it may add or remove a different job from the one that you saw.
+  times to `Plan.spare_jobs`.
 - They take as given how two names are compared, and how text is split into rows.
 - Undo, Redo, New, importing a plan file and "Start a new plan from these rows" replace the whole
   plan, forbidden pairs included. The rules under Editing don't say that they keep anything.
@@ -176,6 +175,7 @@ checked again.
   nothing else. Both are tried with ids at each end of their range, and generated edits.
 - That a field which you aren't typing in shows what the plan has, and what Ctrl+Z takes back. Each
   kind of field is compared with a plain model in Chromium, on drawn steps.
+- That a button removes or adds just the jobs that the page showed for it when it was pressed, or none.
 - All that the page draws and does: that it passes the plan to those functions and shows their
   answers, its notices, and Undo. Page tests read back the figures, the lists and every mark of the
   example's map. They check the layout at 1280 wide and on a phone.
@@ -193,8 +193,11 @@ checked again.
   plan, while Update my jobs' times is chosen.
 - **Retyping a mistyped cell in another case** isn't a change, so its job keeps its time.
 - **What's typed in a field is kept before a click takes effect.** If that click is on a button that
-  adds proposals or removes spare jobs, the figures are brought up to date at the press. If that moves
-  the button, it has to be clicked again.
+  adds proposals or removes spare jobs, the figures are brought up to date at the press. If that changes
+  which jobs the button stands for, or another tab does, none is added or removed, and a notice asks you
+  to look again. New minutes or a new order don't make them other jobs. If the edit only moves the
+  button, it has to be clicked again. "Add a job that does" shows a pair and not a job, so it adds one
+  with that pair whatever was typed.
 - **A pair can be impossible without being forbidden,** as when its two values leave a third setting
   with nothing. It's shown as a dash, and isn't counted.
 - **Proposals and removals are good, but not always the best.** Both are greedy. The slowest jobs

@@ -8,6 +8,7 @@ import ../rules/space { Setting }
 import ../rules/wanted { Wanted }
 import ../state
 import ../words { duration, job_list, jobs_that }
+import ./jobs_button { JobsButton }
 import ./names { PairName }
 
 pub view JobNotes() {
@@ -120,10 +121,11 @@ view Spare() {
     <Icon name={icons.scissors}/>
     if @numbers.size == 1 {
       <p>"{job_list(@numbers)} is spare. Removing it {@effect}"</p>
-      <button class="small priced" on.click={remove()}>"Remove it"</button>
     } else {
       <p>"{job_list(@numbers)} are spare. Removing them together {@effect}"</p>
-      <button class="small priced" on.click={remove()}>"Remove all {@numbers.size}"</button>
     }
+    <JobsButton class="small" jobs={() => Set.of(state.spare.map(job => job.id))} on.act={remove()}>
+      if @numbers.size == 1 { "Remove it" } else { "Remove all {@numbers.size}" }
+    </JobsButton>
   </div>
 }

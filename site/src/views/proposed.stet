@@ -6,9 +6,11 @@ import extra/data_table
 import widgets/toasts
 import ../attention
 import ../rules/proposals { Offer, Proposal, covered_by, max_rows }
+import ../rules/space { Row }
 import ../state
 import ../words { duration }
 import ./job_table { CellLabel, SidewaysHint, column_named, last_columns, setting_columns }
+import ./jobs_button { JobsButton }
 import ./overflow { overflow }
 import ./time_source { TimeSource }
 
@@ -19,6 +21,10 @@ fn accept(proposals: List<Proposal>) {
   added = state.change(plan => plan.accept(proposals)) else return
   toasts.show("Added {added.with_noun("job", "jobs")}.", kind: :success)
 }
+
+// A time that's typed may change only their order or their estimates, and they're still the same
+// jobs.
+fn rows_of(proposals: [Proposal]) -> Set<Row> { Set.of(proposals.map(proposal => proposal.cells)) }
 
 fn minutes_of(proposals: [Proposal]) -> Int { proposals.sum(proposal => proposal.minutes) }
 
@@ -62,9 +68,9 @@ pub view Proposed() {
         }
       </hgroup>
       if not @all.is_empty() {
-        <button class="primary priced" on.click={accept(@all)}>
+        <JobsButton class="primary" jobs={() => rows_of(@all)} on.act={accept(@all)}>
           if @all.size == 1 { "Add it" } else { "Add all {@all.size}" }
-        </button>
+        </JobsButton>
       }
     </header>
     if state.offer.left_over > 0 {
@@ -83,7 +89,9 @@ pub view Proposed() {
           }
         </p>
         if not @affordable.is_empty() {
-          <button class="small priced" on.click={accept(@affordable)}>"Add what fits"</button>
+          <JobsButton class="small" jobs={() => rows_of(@affordable)} on.act={accept(@affordable)}>
+            "Add what fits"
+          </JobsButton>
         }
       </div>
     }
@@ -128,6 +136,11 @@ view ProposalTable(proposals: List<Proposal>) {
   </data_table.Table>
 }
 
+// It's empty if there's no longer one with that number.
+fn proposal_numbered(number: Int) -> List<Proposal> {
+  if state.proposals.get(number - 1) is some(proposal) { [proposal] } else { [] }
+}
+
 view ProposalCell(line: Line, field: Str) {
   proposal = state.proposals.get(line.number - 1) else return
 
@@ -138,13 +151,14 @@ view ProposalCell(line: Line, field: Str) {
       <span>"~{proposal.minutes}"</span>
       <TimeSource title="proposal {line.number}" cells={proposal.cells}/>
     </div>
-    "actions" => <button
-      class="small priced"
+    "actions" => <JobsButton
+      class="small"
       aria-label="Add proposal {line.number}"
-      on.click={accept([proposal])}
+      jobs={() => rows_of(proposal_numbered(line.number))}
+      on.act={accept(proposal_numbered(line.number))}
     >
       "Add"
-    </button>
+    </JobsButton>
     else => if column_named(state.space.settings, field) is some(column) {
       <CellLabel setting={state.space.settings[column]}/>
       {state.space.text_of(proposal.cells.get(column) else :blank)}
