@@ -176,6 +176,7 @@ checked again.
 - That a field which you aren't typing in shows what the plan has, and what Ctrl+Z takes back. Each
   kind of field is compared with a plain model in Chromium, on drawn steps.
 - That a button removes or adds just the jobs that the page showed for it when it was pressed, or none.
+  site/test/ has a script for a press that comes during a slow edit.
 - All that the page draws and does: that it passes the plan to those functions and shows their
   answers, its notices, and Undo. Page tests read back the figures, the lists and every mark of the
   example's map. They check the layout at 1280 wide and on a phone.
@@ -195,9 +196,10 @@ checked again.
 - **What's typed in a field is kept before a click takes effect.** If that click is on a button that
   adds proposals or removes spare jobs, the figures are brought up to date at the press. If that changes
   which jobs the button stands for, or another tab does, none is added or removed, and a notice asks you
-  to look again. New minutes or a new order don't make them other jobs. If the edit only moves the
-  button, it has to be clicked again. "Add a job that does" shows a pair and not a job, so it adds one
-  with that pair whatever was typed.
+  to look again. So it does if you pressed during a slow edit, before the button's new jobs were drawn.
+  New minutes or a new order don't make them other jobs. If the edit only moves the button, it has to
+  be clicked again. "Add a job that does" shows a pair and not a job, so it adds one with that pair
+  whatever was typed.
 - **A pair can be impossible without being forbidden,** as when its two values leave a third setting
   with nothing. It's shown as a dash, and isn't counted.
 - **Proposals and removals are good, but not always the best.** Both are greedy. The slowest jobs

@@ -4,6 +4,10 @@
 import browser
 import widgets/toasts
 
+// A press that's made during a slow edit is only heard afterward, when the button may have jobs
+// that the person hasn't seen.
+data Press<T: Key> { jobs: Set<T>, were_drawn: Bool }
+
 // `jobs` says which jobs it stands for in the plan as it is now, even if the button has gone.
 pub view JobsButton<T: Copy + Key + Owned>(
   jobs: fn() -> Set<T>,
@@ -11,8 +15,22 @@ pub view JobsButton<T: Copy + Key + Owned>(
   children: view(),
   ...button,
 ) {
-  var jobs_at_press: Set<T>? = none
-  live has_changed = @jobs_at_press is some(shown) and shown != jobs()
+  var drawn_at = 0.0
+  var press: Press<T>? = none
+
+  live current = jobs()
+  live has_changed = @press is some(it) and (it.jobs != @current or not it.were_drawn)
+
+  task note_when_drawn {
+    restart on @current
+
+    await next_draw()
+    @drawn_at = window.performance.now()
+  }
+
+  fn note_press(time_stamp: F64) {
+    @press = Press { jobs: @current, were_drawn: @drawn_at <= time_stamp }
+  }
 
   // A button that moves or goes while it's held down gets no click.
   action watch_for_lost_click() {
@@ -26,17 +44,19 @@ pub view JobsButton<T: Copy + Key + Owned>(
   fn click() {
     watch_for_lost_click.stop()
     if @has_changed { ask_to_look_again() } else { on.act() }
-    @jobs_at_press = none
+    @press = none
   }
 
   <button
     class="priced"
     on.mousedown={
       if event.button != 0 { return }
-      @jobs_at_press = jobs()
+      note_press(event.time_stamp)
       watch_for_lost_click()
     }
-    on.keydown={if event.key is ("Enter" | " ") and not event.repeat { @jobs_at_press = jobs() }}
+    on.keydown={
+      if event.key is ("Enter" | " ") and not event.repeat { note_press(event.time_stamp) }
+    }
     on.click={click()}
     ...
   >
