@@ -1,6 +1,7 @@
 import test_tabs { BrowserTab, css, open_tab }
 import ../helpers {
-  contributions, covered, enter, job_minutes, job_rows, open_jobs, pairs_tried, running_time,
+  contributions, covered, enter, job_minutes, job_rows, notices, open_jobs, open_rows, pairs_tried,
+  running_time, show_tab,
 }
 
 with test_tabs
@@ -40,6 +41,55 @@ test "blanks are filled with allowed values, and a dead end is pointed out" {
   expect notes(tab, "mistake")[1..] == ["Job 12 has blanks that no allowed values were found for."]
   tab.click("Fill in the blanks")
   expect job_rows(tab)[10..] == ["Linux s390x 3.11 1.26 VOTable", "_ s390x _ nightly _"]
+}
+
+test "a job that's filled in loses its time, with a notice, and one Undo restores both" {
+  tab = open_tab("/")
+  enter(tab, "Budget in minutes", "120")
+  tab.click("Add a job")
+  for (column, typed) in [
+    ("System", "Linux"), ("Python", "3.11"), ("NumPy", "1.26"), ("Format", "ASDF"),
+    ("Minutes", "9"),
+  ] {
+    enter(tab, "{column} of job 11", typed)
+  }
+
+  expect running_time(tab) == "2 h 33 min"
+  tab.click("Fill in the blanks")
+  expect job_rows(tab)[10] == "Linux s390x 3.11 1.26 ASDF"
+  expect job_minutes(tab) == "~8 ~8 ~13 ~30 ~12 ~12 ~16 ~17 ~14 ~14 ~30"
+  expect notices(tab) == [
+    "1 time was dropped, since the page chose its job's values. Undo restores the blanks and the time.",
+  ]
+  expect covered(tab) == "68 of 94" and running_time(tab) == "2 h 54 min"
+  expect tab.texts(css(".time .verdict")) == ["54 min over budget"]
+
+  tab.click("Undo")
+  expect job_rows(tab)[10] == "Linux _ 3.11 1.26 ASDF" and tab.value("Minutes of job 11") == "9"
+  enter(tab, "Processor of job 11", "x86-64")
+  expect tab.value("Minutes of job 11") == "9"
+  expect covered(tab) == "67 of 94" and running_time(tab) == "2 h 43 min"
+}
+
+test "jobs that are filled in keep their times only if the setting has just one value" {
+  tab = open_rows("OS,Py,Minutes\nLinux,3.11,20\nLinux,3.11,30\nmacOS,3.12,10")
+  show_tab(tab, "Settings")
+  enter(tab, "New setting", "Deps")
+  enter(tab, "New values of Deps", "all")
+  show_tab(tab, "Jobs")
+  tab.click("Fill in the blanks")
+  expect job_minutes(tab) == "20 30 10" and covered(tab) == "6 of 8" and notices(tab).is_empty()
+
+  tab.click("Undo")
+  show_tab(tab, "Settings")
+  enter(tab, "New values of Deps", "minimal")
+  show_tab(tab, "Jobs")
+  enter(tab, "Deps of job 1", "all")
+  tab.click("Fill in the blanks")
+  expect job_minutes(tab) == "20 ~20 ~20"
+  expect notices(tab) == [
+    "2 times were dropped, since the page chose their jobs' values. Undo restores the blanks and the times.",
+  ]
 }
 
 test "a spare job is removed with no loss, unless it's pinned" {
