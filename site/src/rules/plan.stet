@@ -52,6 +52,24 @@ pub type Plan {
   claim every method except [remove_job, remove_spare_jobs] {
     @jobs.size >= old @jobs.size and every i, job in old @jobs { @jobs[i].id == job.id }
   }
+  // No entered time is kept for a value that the page chose among several. In `type_cell` the
+  // person chooses, and `remove_setting` moves the cells to other columns.
+  claim every method except [type_cell, remove_setting] {
+    every job in @jobs {
+      every earlier in old @jobs {
+        if job.id == earlier.id and job.timed_minutes is not none {
+          not has_guess(old @space, job.cells, earlier.cells)
+        }
+      }
+    }
+  }
+
+// Some cell that was blank isn't now, and its setting had several values to choose from.
+spec fn has_guess(space: Space, row: [Cell], earlier: [Cell]) -> Bool {
+  any column, setting in space.settings {
+    setting.values.size > 1 and earlier.get(column) == :blank and row.get(column) != :blank
+  }
+}
 
 pub Plan is Json
 
