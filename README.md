@@ -78,8 +78,11 @@ extra minutes in Settings can say how slow it is.
   saves nothing or adds time.
 - **A changed job loses its time.** Changing a cell that isn't blank to anything else drops the job's
   entered time, with a notice, and one Undo restores both. That includes emptying the cell and
-  correcting a typo. Choosing the same value, filling a blank, and editing settings, values or
-  forbidden pairs all keep it.
+  correcting a typo. Choosing the same value, filling a blank yourself, and editing settings, values
+  or forbidden pairs all keep it.
+- **A job that "Fill in the blanks" fills loses its time,** unless the setting of each of its blanks
+  has just one value. Values that a forbidden pair rules out count too. A notice says how many times
+  were dropped, and one Undo restores the blanks and the times.
 - **Update my jobs' times,** in Import, takes a run's times without adding jobs. The headings must be
   just the plan's settings, in any order, and then Minutes. Names, shortened versions and minutes are
   read as in any import of rows, with the same refusals and limit. Rows with blank minutes are
@@ -126,7 +129,8 @@ These hold for every plan, of the functions in site/src/rules/.
 | A merge gives the value that stays to just the jobs that had the other, and loses no job, entered time or pin. The other cells, values and minutes are as they were. | `Plan.merge_value` |
 | After a merge, a pair is forbidden just if it was, with either of the two values. No invalid or unfinished job becomes valid. | `Plan.merge_value`, `merging_allows_nothing_new` |
 | The value that a rename offers to merge into is another of the same setting with the typed name, and one is found if there is any. | `Plan.namesake` |
-| Typing in a cell drops its job's entered time just when the cell wasn't blank and now says something else, and returns that time for the notice. Filling in the blanks, and editing settings, values or forbidden pairs, keep every entered time. | `Plan.type_cell`, `Plan.fill_blanks`, plan_settings.stet |
+| Typing in a cell drops its job's entered time just when the cell wasn't blank and now says something else, and returns that time for the notice. Editing settings, values or forbidden pairs keeps every entered time. | `Plan.type_cell`, plan_settings.stet |
+| Filling in the blanks drops the times of just the jobs that it fills which had a blank in a setting of several values, and returns how many for the notice. No edit but your typing fills such a blank and keeps the job's time. | `Plan.fill_blanks`, `Plan` |
 | Updating times changes nothing in the plan but the entered times that it lists for the preview, each from what to what. The running times that it gives are those of the plan before and after. | `with_times` |
 | A job that has the same values as some of the rows that were read gets their mean, rounded up, and any other keeps its time. Reading the rows is only tested. | `Plan.update_times`, `Timing.matches` |
 | "Add these rows as jobs" adds one job for each row. It keeps the settings, values, forbidden pairs, budget and jobs that the plan had, though mistyped text may become a new value of that name. Each setting and value that it adds is listed for the preview. What the new jobs hold is only tested. | `with_rows` |

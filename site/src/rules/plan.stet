@@ -268,9 +268,23 @@ pub fn Plan.set_pinned(edit self, id: Int, is_pinned: Bool) {
   @jobs[@position_of(id) else return].is_pinned = is_pinned
 }
 
-// Finishes each job that can be finished, with the values that add the most coverage.
-pub fn Plan.fill_blanks(edit self) {
-  claim @space == old @space and differ_only_in_cells(@jobs, old @jobs)
+// Finishes each job that can be finished, with the values that add the most coverage. Its entered
+// time may have been measured with other values, so that's dropped, unless there was nothing to
+// choose from. Returns how many times were dropped.
+pub fn Plan.fill_blanks(edit self) -> ignorable Int {
+  claim @space == old @space and @jobs.size == old @jobs.size
+  claim every i, job in old @jobs {
+    keeps_time = @jobs[i].cells == job.cells or every column, setting in @space.settings {
+      job.cells[column] != :blank or setting.values.size == 1
+    }
+
+    timed_minutes = if keeps_time { job.timed_minutes } else { none }
+    @jobs[i] == Job { ..job, cells: @jobs[i].cells, timed_minutes }
+  }
+
+  claim result
+    == (old @jobs).count(job => job.timed_minutes is not none)
+      - @jobs.count(job => job.timed_minutes is not none)
   claim every i, job in old @jobs {
     @jobs[i] == job or search.finishes(@space, @jobs[i].cells, job.cells)
   }
@@ -283,14 +297,23 @@ pub fn Plan.fill_blanks(edit self) {
     }
   }
 
+  timed_before = @jobs.count(job => job.timed_minutes is not none)
   counts = tally(@space, @jobs)
   var untried = Set.of(@space.all_pairs().filter(pair => not counts.has(pair)))
   for edit job in @jobs {
     if not job.cells.has(:blank) { continue }
     :found(cells) = search.finish(@space, job.cells, Wanted(copy untried)) else continue
     untried.remove_all(pairs_in(cells))
+    if leaves_a_choice(@space, job.cells) { job.timed_minutes = none }
     job.cells = cells
   }
+
+  timed_before - @jobs.count(job => job.timed_minutes is not none)
+}
+
+// A value counts even if a forbidden pair rules it out, since the job may have run with it anyway.
+fn leaves_a_choice(space: Space, row: [Cell]) -> Bool {
+  any column, setting in space.settings { row[column] == :blank and setting.values.size > 1 }
 }
 
 // The jobs that `remove_spare_jobs` would remove. `times` is their `job_times`, which the page has

@@ -154,6 +154,25 @@ test "blanks are filled with what's untried, and a job that can't be finished is
     == ["Linux/FITS valid", "macOS/FITS valid", "Linux/HDF5 valid", "typo/ invalid"]
 }
 
+test "a job that's filled loses its time, unless each of its blanks has just one value" {
+  var plan = small_plan()
+  plan.add_value(plan.add_setting("Deps"), "all")
+
+  // With HDF5, only Linux is allowed, but the setting still has two values.
+  plan.forbid(plan.pair_of("macOS", "HDF5"))
+  for texts in [
+    ["Linux", "FITS", ""], ["Linux", "", "all"], ["", "FITS", ""], ["", "HDF5", "all"],
+    ["Linux", "FITS", "all"], ["typo", "", ""], ["macOS", "HDF5", ""],
+  ] {
+    plan.set_timed_minutes(plan.type_job(texts), 0)
+  }
+
+  plan.type_job(["", "", ""])
+  expect plan.fill_blanks() == 3
+  expect plan.jobs.map(job => job.timed_minutes is not none)
+    == [true, false, false, false, true, true, true, false]
+}
+
 test "the total has every job's time, valid or not" {
   var plan = small_plan()
   plan.set_base_minutes(10)

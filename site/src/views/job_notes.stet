@@ -68,6 +68,18 @@ fn can_finish(job: Job) -> Bool {
   search.finish(state.space, job.cells, Wanted(Set())) is :found(_)
 }
 
+fn fill_blanks() {
+  dropped = state.change(plan => plan.fill_blanks()) else return
+  if dropped == 0 { return }
+  notice = if dropped == 1 {
+    "1 time was dropped, since the page chose its job's values. Undo restores the blanks and the time."
+  } else {
+    "{dropped.with_commas()} times were dropped, since the page chose their jobs' values. Undo restores the blanks and the times."
+  }
+
+  toasts.show(notice, kind: :warning, duration: 10s)
+}
+
 view Unfinished() {
   live open = state.numbers_where(job => is_unfinished(job) and can_finish(job))
   live stuck = state.numbers_where(job => is_unfinished(job) and not can_finish(job))
@@ -78,9 +90,7 @@ view Unfinished() {
       <p>
         "{jobs_that(@open, "is unfinished, and earns", "are unfinished, and earn")} no coverage yet."
       </p>
-      <button class="small" on.click={state.change(plan => plan.fill_blanks())}>
-        "Fill in the blanks"
-      </button>
+      <button class="small" on.click={fill_blanks()}>"Fill in the blanks"</button>
     </div>
   }
   if not @stuck.is_empty() {

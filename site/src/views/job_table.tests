@@ -172,7 +172,7 @@ test "a changed job loses its time, with a notice, and one Undo restores both" {
   expect tab.value("Python of job 2") == "3.12" and job_minutes(tab) == "20 61 ~20 ~59 ~40"
 }
 
-test "a job keeps its time through the same value, a renaming, a new setting and filled blanks" {
+test "a job keeps its time through the same value, a renaming, a new setting and its only value" {
   set_time_limit(120s)
   tab = open_measured_plan()
   enter(tab, "System of job 2", "windows")
