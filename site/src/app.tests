@@ -1,5 +1,5 @@
 import test_tabs { BrowserTab, becomes_true, css, open_tab, wait }
-import ./helpers { covered, enter, job_rows, notices, open_real_plan, show_tab }
+import ./helpers { covered, enter, job_rows, notices, open_real_plan, open_rows, show_tab }
 import ./words { duration }
 
 with test_tabs
@@ -326,6 +326,22 @@ test "on a phone, each wrapped cell is labeled with its setting" {
     expect tab.texts(css("{table} td.setting .cell-label")).chunks(5).map(it => it.join(" "))
       == List.filled(rows, settings.join(" "))
   }
+}
+
+// No cell of a job or a proposal is cut short or sticks out, and the page doesn't scroll sideways.
+fn are_names_whole(tab: BrowserTab) -> Bool {
+  ["td.setting", "td.setting > *", ".jobs", "html"].all(
+    it => not tab.overflows_horizontally(css(it))
+  ) and are_within(tab, "td.setting", ".workspace")
+}
+
+test "on a phone, names that differ only at the end can be told apart" {
+  tab = open_rows(
+    "Runner,Python\nubuntu-22.04,3.11\nubuntu-24.04,3.12\nwindows-2022,3.11\nwindows-2025,3.12"
+  )
+  tab.resize(360, 2400)
+  expect job_rows(tab).size == 4 and tab.count(css(".proposed td.setting")) == 8
+  expect are_names_whole(tab)
 }
 
 test "a click straight after typing isn't missed, and comes after the edit" {
