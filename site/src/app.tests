@@ -1,4 +1,4 @@
-import test_tabs { BrowserTab, becomes_true, css, open_tab, wait }
+import test_tabs { BrowserTab, becomes_true, css, open_blank_tab, open_tab, wait }
 import ./helpers { covered, enter, job_rows, notices, open_real_plan, open_rows, show_tab }
 import ./words { duration }
 
@@ -342,6 +342,37 @@ test "on a phone, names that differ only at the end can be told apart" {
   tab.resize(360, 2400)
   expect job_rows(tab).size == 4 and tab.count(css(".proposed td.setting")) == 8
   expect are_names_whole(tab)
+}
+
+test "on a phone, a name of any length that fits the row is whole, in any column" {
+  set_time_limit(180s)
+
+  // A field's letters are larger on a touch screen, and the tabs share their plan.
+  tab = open_blank_tab()
+  if each(true, false) { tab.add_touch_screen() }
+  (letter, longest) = each(("i", 48), ("0", 24), ("W", 15))
+  lengths = [1, longest / 3, longest / 2, longest * 3 / 4, longest]
+  rows = List.filled_by(
+    5,
+    n => List.filled_by(3, i => letter.repeat(lengths[(n + 2 * i) % 5])).join(","),
+  )
+  _ = open_rows("A,{letter.repeat(longest)},C\n{rows.join("\n")}")
+  tab.visit("/")
+
+  // Mistyped text has to be read too.
+  enter(tab, "A of job 1", "{letter.repeat(longest - 1)}x")
+  for width in [360, 412, 640] {
+    tab.resize(width, 6000)
+    expect tab.count(css(".proposed td.setting")) > 0 and are_names_whole(tab)
+  }
+}
+
+test "on a phone, a name that's wider than the row doesn't make anything scroll sideways" {
+  tab = open_rows("Runner,Python\n{"W".repeat(80)},3.11\nLinux,3.12")
+  tab.resize(360, 2400)
+  expect not tab.overflows_horizontally(css("html"))
+    and not tab.overflows_horizontally(css(".jobs"))
+  expect are_within(tab, "td.setting", ".workspace")
 }
 
 test "a click straight after typing isn't missed, and comes after the edit" {
