@@ -21,7 +21,8 @@ A first visit shows an example from an astronomy package. Change it, or use **Ne
   best match for what you typed and goes to the next cell, and Escape drops it. The whole name is
   the best match, then names that begin with the text, and then those that only contain it. Pin a job
   that has to run whatever it covers. In a wide table the settings scroll, and each row's pairs,
-  minutes and buttons stay in view.
+  minutes and buttons stay in view. On a phone each row wraps, and any name that fits its width is
+  shown whole, in proposals too. In a job that takes a browser with CSS's `field-sizing`.
 - **The map** has a mark for each pair: a star if it's covered, and a ring if it isn't. Point at a
   job to see what it alone covers. Pick a mark to give its pair a job, or to forbid it.
 - **Proposed jobs** can be added one at a time, all at once, or as far as the budget goes.

@@ -88,8 +88,8 @@ input.quiet[aria-invalid="true"] { color: var(--destructive); background: var(--
   .jobs :is(table, thead, tbody) { display: block; min-width: 0 }
 
   .jobs tr[aria-rowindex] {
-    display: grid;
-    grid-template-columns: repeat(24, minmax(0, 1fr));
+    display: flex;
+    flex-wrap: wrap;
     align-items: center;
     height: auto;
     padding-block: 0.3rem;
@@ -98,19 +98,24 @@ input.quiet[aria-invalid="true"] { color: var(--destructive); background: var(--
 
   .jobs tr[aria-rowindex] > * {
     position: static;
-    grid-column: span 8;
-    width: auto;
-    max-width: none;
+    flex: none;
+    width: calc(100% * 8 / 24);
+    min-width: 0;
+    max-width: 100%;
     height: auto;
     border: 0;
     background: none;
     box-shadow: none;
   }
 
-  .jobs tr[aria-rowindex] > :first-child { grid-column: span 3; order: -1; text-align: start }
+  .jobs tr[aria-rowindex] > :first-child { width: calc(100% * 3 / 24); order: -1; text-align: start }
   .jobs tr[aria-rowindex] > :nth-last-child(-n + 3) { order: -1 }
-  .jobs tr[aria-rowindex] > :nth-last-child(3) { grid-column: span 7; padding-inline: 0 }
-  .jobs tr[aria-rowindex] > :last-child { grid-column: span 6 }
+  .jobs tr[aria-rowindex] > :nth-last-child(3) { width: calc(100% * 7 / 24); padding-inline: 0 }
+  .jobs tr[aria-rowindex] > :last-child { width: calc(100% * 6 / 24) }
+
+  /* A value has a third of the row, or as much more as its name needs. */
+  .jobs tr[aria-rowindex] > td.setting { width: max-content; min-width: calc(100% / 3); white-space: normal; overflow-wrap: anywhere }
+  .jobs .setting input { field-sizing: content }
   .jobs th:not(:first-child, :nth-last-child(-n + 3)) { display: none }
   .cell-label { display: block; margin-top: 0.25rem; overflow: hidden; text-overflow: ellipsis; font-size: 0.75rem; color: var(--muted-foreground) }
   .typed .cell-label { padding-inline: 0.5rem }

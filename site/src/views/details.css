@@ -14,5 +14,5 @@ dl { display: grid; grid-template-columns: fit-content(40%) 1fr; align-items: ba
 dt { margin: 0; font-weight: 600; color: white; overflow-wrap: anywhere }
 dt small { font-weight: 400; color: var(--muted-foreground) }
 dd { display: flex; flex-wrap: wrap; gap: 0.25rem; min-width: 0; margin: 0 }
-.partner { padding: 0.05rem 0.5rem; border-radius: 1rem; color: #ffd492; background: rgb(255 180 58 / 0.14); overflow-wrap: anywhere }
+.partner { max-width: 100%; white-space: normal; padding: 0.05rem 0.5rem; border-radius: 1rem; color: #ffd492; background: rgb(255 180 58 / 0.14); overflow-wrap: anywhere }
 .partner:hover { background: rgb(255 180 58 / 0.3) }
