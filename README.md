@@ -16,13 +16,15 @@ no server: the plan is saved in the browser.
 
 A first visit shows an example from an astronomy package. Change it, or use **New** or **Import**.
 
-- **Jobs.** Click or type in a cell. Its suggestions begin with the value that would add the most
-  pairs once the job is valid, and warn of forbidden values and dead ends. Enter or Tab takes the
-  best match for what you typed and goes to the next cell, and Escape drops it. The whole name is
-  the best match, then names that begin with the text, and then those that only contain it. Pin a job
-  that has to run whatever it covers. In a wide table the settings scroll, and each row's pairs,
-  minutes and buttons stay in view. On a phone each row wraps, and any name that fits its width is
-  shown whole, in proposals too. In a job that takes a browser with CSS's `field-sizing`.
+- **Jobs.** Click or type in a cell. Its suggestions begin with the value that adds the most pairs,
+  and warn of forbidden values and dead ends. In an unfinished job, they go by the pairs made with the
+  filled cells, and then by those still in reach, so the first may not lead to the best finished job.
+  Enter or Tab takes the best match for what you typed and goes to the next cell, and Escape drops it.
+  The whole name is the best match, then names that begin with the text, and then those that only
+  contain it. Pin a job that has to run whatever it covers.
+- **In a wide table** the settings scroll, and each row's pairs, minutes and buttons stay in view. On a
+  phone each job or proposal wraps, and shows whole any name that fits the row's width. For a job's
+  names, the browser has to have CSS's `field-sizing`.
 - **The map** has a mark for each pair: a star if it's covered, and a ring if it isn't. Point at a
   job to see what it alone covers. Pick a mark to give its pair a job, or to forbid it.
 - **Proposed jobs** can be added one at a time, all at once, or as far as the budget goes.
@@ -31,6 +33,8 @@ A first visit shows an example from an astronomy package. Change it, or use **Ne
 - **Export** writes a GitHub Actions matrix, CSV, or the whole plan as a file. **Import** reads the
   last two, and rows pasted from a spreadsheet. Its preview of rows names each setting and value that
   they would add, whether to this plan or to a new one. It can also update your jobs' times (below).
+  The CSV has an apostrophe before a name that a spreadsheet would take for a formula, such as `==1.26`
+  or `-O2`. Import takes it off, and a script has to do so too.
 - **Undo** takes back the last 200 changes, until the page is reloaded or another tab changes the plan.
   Ctrl+Z is Undo and Ctrl+Shift+Z is Redo, in a field too. But if that field has typing that isn't
   yet kept, Ctrl+Z takes back all of that and nothing else, and Ctrl+Shift+Z does nothing. The
@@ -210,7 +214,7 @@ checked again.
 - **Proposals and removals are good, but not always the best.** Both are greedy. The slowest jobs
   are offered for removal first.
 - **A spreadsheet may shorten a version,** 3.10 to 3.1 or 2.0 to 2, since the CSV is written for
-  scripts and has names as they are. A name shortens if it's digits, a point and digits, ending in 0.
+  scripts and has versions as they are. A name shortens if it's digits, a point and digits, ending in 0.
   It loses its final zeros, and the point too if nothing follows that. An imported cell that names
   none of its setting's values, but is the shortening of one that the plan had before the import, is
   read as that value, and the preview says so. If it's the shortening of two, the import is refused.
@@ -234,9 +238,10 @@ checked again.
 - **Limits.** A plan has up to 120 values, an import of rows up to 1,000, and up to 200 jobs are
   proposed at a time. An edit took about a tenth of a second with 48 values. With 120 it took up to
   a second in twelve settings, or three in sixty, and the page took three to five to load. With
-  1,000 jobs, half of them measured, an edit took up to an eighth of a second with 28 values, and a
-  third with 120. If the forbidden pairs make a puzzle too hard to search, the pairs in doubt count
-  as untried. A merge in a plan of 120 values and 1,000 jobs took about three seconds in a test,
+  1,000 jobs, half of them measured, an edit took up to an eighth of a second with 28 values. With
+  1,000 jobs and 120 values an edit can take seconds, such as five to pin a job or fill in the blanks.
+  If the forbidden pairs make a puzzle too hard to search, the pairs in doubt count as
+  untried. A merge in a plan of 120 values and 1,000 jobs took about three seconds in a test,
   half of that for the question.
 - **Pairs that no proposal covers** are counted on the Jobs tab, even if nothing is proposed. The
   page says why they're left: the limit of 200 jobs was reached, or the search gave up, so that some
