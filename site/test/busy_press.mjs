@@ -43,7 +43,7 @@ const send = (method, params) => new Promise(resolve => {
 const evaluate = async expression =>
   (await send("Runtime.evaluate", { expression, returnByValue: true }))?.result.value
 const textOf = selector => evaluate(`document.querySelector("${selector}")?.textContent`)
-const jobCount = () => textOf("[role=tab] .count")
+const jobCount = async () => Number(await textOf("[role=tab] .count"))
 
 async function click(selector, timestamp) {
   const box = await evaluate(`document.querySelector("${selector}").getBoundingClientRect().toJSON()`)
@@ -58,24 +58,27 @@ try {
   sessionId = (await send("Target.attachToTarget", { targetId, flatten: true })).sessionId
   await send("Page.navigate", { url: `http://127.0.0.1:${server.address().port}/` })
   for (let tries = 0; tries < 600 && !(await jobCount()); tries++) await sleep(100)
-  assert.equal(await jobCount(), "10")
+  assert.equal(await jobCount(), 10)
 
-  // Adding the first proposal puts another in its row.
-  const add = "[aria-label='Add proposal 1']"
-  const beforeTheEdit = Date.now() / 1000
-  await sleep(200)
-  await click(add)
-  await sleep(1000)
-  assert.equal(await jobCount(), "11")
+  // Each of these clicks puts another job's button in its own place.
+  for (const [label, change] of [["Add proposal 1", 1], ["Delete job 3", -1]]) {
+    const button = `[aria-label='${label}']`, before = await jobCount()
+    await sleep(1000)
+    const beforeTheEdit = Date.now() / 1000
+    await sleep(200)
+    await click(button)
+    await sleep(1000)
+    assert.equal(await jobCount(), before + change)
 
-  await click(add, beforeTheEdit)
-  assert.equal(await jobCount(), "11")
-  assert.match(await textOf(".toast[data-kind=warning]"), /Look again/)
+    await click(button, beforeTheEdit)
+    assert.equal(await jobCount(), before + change)
+    assert.match(await textOf(".toast[data-kind=warning]"), /Look again/)
 
-  // A press that comes after that has been drawn works.
-  await sleep(1000)
-  await click(add)
-  assert.equal(await jobCount(), "12")
+    // A press that comes after that has been drawn works.
+    await sleep(1000)
+    await click(button)
+    assert.equal(await jobCount(), before + 2 * change)
+  }
 } finally {
   sessionId = undefined
   send("Browser.close")
