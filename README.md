@@ -205,10 +205,12 @@ checked again.
 - **What's typed in a field is kept before a click takes effect.** If that click is on a button that
   adds proposals or removes spare jobs, the figures are brought up to date at the press. If that changes
   which jobs the button stands for, or another tab does, none is added or removed, and a notice asks you
-  to look again. So it does if you pressed during a slow edit, before the button's new jobs were drawn.
-  New minutes or a new order don't make them other jobs. If the edit only moves the button, it has to
-  be clicked again. "Add a job that does" shows a pair and not a job, so it adds one with that pair
-  whatever was typed.
+  to look again. New minutes or a new order don't make them other jobs. If the edit only moves the
+  button, it has to be clicked again. "Add a job that does" shows a pair and not a job, so it adds one
+  with that pair whatever was typed.
+- **A press during a slow edit** is only heard once the page has been drawn again. If it lands on a
+  button that adds proposals, removes spare jobs or deletes a job, it does nothing, and you're asked to
+  look again.
 - **A pair can be impossible without being forbidden,** as when its two values leave a third setting
   with nothing. It's shown as a dash, and isn't counted.
 - **Proposals and removals are good, but not always the best.** Both are greedy. The slowest jobs

@@ -134,7 +134,11 @@ view Spare() {
     } else {
       <p>"{job_list(@numbers)} are spare. Removing them together {@effect}"</p>
     }
-    <JobsButton class="small" jobs={() => Set.of(state.spare.map(job => job.id))} on.act={remove()}>
+    <JobsButton
+      class="small priced"
+      jobs={() => Set.of(state.spare.map(job => job.id))}
+      on.act={remove()}
+    >
       if @numbers.size == 1 { "Remove it" } else { "Remove all {@numbers.size}" }
     </JobsButton>
   </div>

@@ -8,6 +8,7 @@ import ../rules/coverage { Job, sole_pairs }
 import ../rules/space { Minutes, Setting, Status }
 import ../state
 import ./cell_field { CellField, focus_cell }
+import ./jobs_button { JobsButton }
 import ./minutes_input { MinutesInput }
 import ./overflow { overflow }
 import ./time_source { TimeSource }
@@ -194,12 +195,13 @@ view JobButtons(job: Job, number: Int) {
   >
     <Icon name={icons.pin}/>
   </button>
-  <button
+  <JobsButton
     class="ghost icon small"
     aria-label="Delete job {number}"
     data-tip="Delete"
-    on.click={state.change(plan => plan.remove_job(job.id))}
+    jobs={() => Set.of([job.id])}
+    on.act={state.change(plan => plan.remove_job(job.id))}
   >
     <Icon name={icons.trash_2}/>
-  </button>
+  </JobsButton>
 }

@@ -3,10 +3,20 @@
 // nothing, and says so.
 import browser
 import widgets/toasts
+import ../state
 
-// A press that's made during a slow edit is only heard afterward, when the button may have jobs
-// that the person hasn't seen.
-data Press<T: Key> { jobs: Set<T>, were_drawn: Bool }
+// A press that's made during a slow edit is only heard afterward. By then its place may have
+// another button, or the button other jobs, which the person hasn't seen.
+var plan_drawn_at = 0.0
+
+task note_when_drawn {
+  restart on state.current
+
+  await next_draw()
+  @plan_drawn_at = window.performance.now()
+}
+
+data Press<T: Key> { jobs: Set<T>, saw_the_plan: Bool }
 
 // `jobs` says which jobs it stands for in the plan as it is now, even if the button has gone.
 pub view JobsButton<T: Copy + Key + Owned>(
@@ -15,21 +25,11 @@ pub view JobsButton<T: Copy + Key + Owned>(
   children: view(),
   ...button,
 ) {
-  var drawn_at = 0.0
   var press: Press<T>? = none
-
-  live current = jobs()
-  live has_changed = @press is some(it) and (it.jobs != @current or not it.were_drawn)
-
-  task note_when_drawn {
-    restart on @current
-
-    await next_draw()
-    @drawn_at = window.performance.now()
-  }
+  live has_changed = @press is some(it) and (it.jobs != jobs() or not it.saw_the_plan)
 
   fn note_press(time_stamp: F64) {
-    @press = Press { jobs: @current, were_drawn: @drawn_at <= time_stamp }
+    @press = Press { jobs: jobs(), saw_the_plan: @plan_drawn_at <= time_stamp }
   }
 
   // A button that moves or goes while it's held down gets no click.
@@ -48,7 +48,6 @@ pub view JobsButton<T: Copy + Key + Owned>(
   }
 
   <button
-    class="priced"
     on.mousedown={
       if event.button != 0 { return }
       note_press(event.time_stamp)
@@ -66,7 +65,7 @@ pub view JobsButton<T: Copy + Key + Owned>(
 
 fn ask_to_look_again() {
   toasts.show(
-    "Those jobs have just changed, so none was added or removed. Look again.",
+    "The jobs changed as you pressed, so none was added or removed. Look again.",
     kind: :warning,
     duration: 10s,
   )

@@ -5,7 +5,7 @@ with test_tabs
 
 const plan_a = "OS,Py,Minutes\nLinux,3.11,20\nLinux,3.11,30\nmacOS,3.12,10"
 const plan_b = "OS,Py,Minutes\nLinux,3.11,10\nmacOS,3.12,20\nWindows,3.13,30"
-const look_again = "Those jobs have just changed, so none was added or removed. Look again."
+const look_again = "The jobs changed as you pressed, so none was added or removed. Look again."
 
 fn first_proposal(tab: BrowserTab) -> Text {
   tab.texts(css(".proposed tr[aria-rowindex='2'] :is(td.setting, td.minutes)")).join(" ")

@@ -68,7 +68,7 @@ pub view Proposed() {
         }
       </hgroup>
       if not @all.is_empty() {
-        <JobsButton class="primary" jobs={() => rows_of(@all)} on.act={accept(@all)}>
+        <JobsButton class="primary priced" jobs={() => rows_of(@all)} on.act={accept(@all)}>
           if @all.size == 1 { "Add it" } else { "Add all {@all.size}" }
         </JobsButton>
       }
@@ -89,7 +89,11 @@ pub view Proposed() {
           }
         </p>
         if not @affordable.is_empty() {
-          <JobsButton class="small" jobs={() => rows_of(@affordable)} on.act={accept(@affordable)}>
+          <JobsButton
+            class="small priced"
+            jobs={() => rows_of(@affordable)}
+            on.act={accept(@affordable)}
+          >
             "Add what fits"
           </JobsButton>
         }
@@ -152,7 +156,7 @@ view ProposalCell(line: Line, field: Str) {
       <TimeSource title="proposal {line.number}" cells={proposal.cells}/>
     </div>
     "actions" => <JobsButton
-      class="small"
+      class="small priced"
       aria-label="Add proposal {line.number}"
       jobs={() => rows_of(proposal_numbered(line.number))}
       on.act={accept(proposal_numbered(line.number))}

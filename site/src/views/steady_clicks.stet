@@ -13,9 +13,9 @@ pub fn steady_clicks(root: HTMLElement) {
   )
 }
 
-// A JobsButton, which is `priced`, doesn't wait. It promises a change in the running time, which an
-// edit can alter, so the page has to show the new figures before it acts. A suggestion never takes
-// the focus.
+// A `priced` button doesn't wait. It promises a change in the running time, which an edit can
+// alter, so the page has to show the new figures before it acts. A suggestion never takes the
+// focus.
 fn waiting_button(event: Event) -> HTMLElement? {
   _ = try document.active_element?.as<HTMLInputElement>()
   target = try event.target?.as<Element>()
