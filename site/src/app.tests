@@ -1,5 +1,7 @@
 import test_tabs { BrowserTab, becomes_true, css, open_blank_tab, open_tab, wait }
-import ./helpers { covered, enter, job_rows, notices, open_real_plan, open_rows, show_tab }
+import ./helpers {
+  covered, enter, job_rows, notices, open_real_plan, open_rows, show_tab, wait_for_notices_to_go,
+}
 import ./words { duration }
 
 with test_tabs
@@ -68,7 +70,7 @@ test "each field of minutes takes just the whole ones up to 100,000, and otherwi
     expect is_asked_for_minutes(tab, field)
       and tab.value(field) == shown
       and tab.is_disabled("Undo")
-    wait(6s)
+    wait_for_notices_to_go(tab)
   }
 
   // A number can be written as the person's language has it.
@@ -440,11 +442,7 @@ test "the largest plan is counted and gets its proposals" {
   set_time_limit(180s)
   headings = List.filled_by(12, i => "Setting {i}").join(",")
   rows = List.filled_by(10, n => List.filled(12, "v{n}").join(",")).join("\n")
-  tab = open_tab("/")
-  tab.click("Import")
-  tab.click("Start a new plan from these rows")
-  tab.paste("Text to import", "{headings}\n{rows}")
-  tab.click("Replace my plan")
+  tab = open_rows("{headings}\n{rows}")
 
   // Twelve settings make 66 blocks of 100 pairs, and each of the ten jobs has one pair in each.
   expect covered(tab) == "660 of 6,600"

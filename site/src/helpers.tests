@@ -17,14 +17,14 @@ pub fn open_jobs(settings: [Str], rows: Str) -> BrowserTab {
   open_file(to_file(with_rows(plan_of(settings), rows).plan))
 }
 
-// Starts a new plan from these rows.
+// Opens the page, and starts a new plan from these rows.
 pub fn open_rows(rows: Str) -> BrowserTab {
   tab = open_tab("/")
   tab.click("Import")
   tab.click("Start a new plan from these rows")
   tab.paste("Text to import", rows)
   tab.click("Replace my plan")
-  wait(6s)  // Until the import's toast has gone.
+  wait_for_notices_to_go(tab)
   tab
 }
 
@@ -41,7 +41,7 @@ pub fn open_measured_plan() -> BrowserTab {
     Linux,3.12,,
     """
   tab = open_file(to_file(with_rows(plan, rows).plan))
-  wait(6s)  // Until the import's toast has gone.
+  wait_for_notices_to_go(tab)
   tab
 }
 
@@ -91,12 +91,28 @@ pub fn covered(tab: BrowserTab) -> Text { tab.texts(css(".coverage .headline")).
 
 pub fn running_time(tab: BrowserTab) -> Text { tab.texts(css(".time .headline strong")).join("") }
 
+// As in "64 of 94, 2 h 24 min".
+pub fn figures(tab: BrowserTab) -> Text { "{covered(tab)}, {running_time(tab)}" }
+
 pub fn contributions(tab: BrowserTab) -> List<Text> { tab.texts(css("td.alone")) }
 
 // What each toast says, without its button.
 pub fn notices(tab: BrowserTab) -> List<Text> {
   tab.texts(css(".toast")).map(text => Text(text.strip_suffix(" ×") else text))
 }
+
+// How long a notice stays. One that warns of a loss, or asks for another look, stays longer.
+const usual_notice = 5s
+pub const long_notice = 10s
+
+// Until it goes, a notice may cover a button, or be taken for the next step's.
+pub fn wait_for_notices_to_go(tab: BrowserTab, lasting: Duration = usual_notice) {
+  tab.hover(css("h1"))  // A notice stays for as long as the pointer rests on it.
+  wait(lasting + 1s)
+  expect notices(tab).is_empty()
+}
+
+pub fn click_elsewhere(tab: BrowserTab) { tab.click(css(".coverage")) }
 
 // Types in a field and presses Enter.
 pub fn enter(tab: BrowserTab, label: Str, text: Str) {

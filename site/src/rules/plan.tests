@@ -1,14 +1,6 @@
-import ./worlds { TimedWorld, World, row }
+import ./worlds { TimedWorld, World, plan_of, row }
 
-fn small_plan() -> Plan {
-  var plan = Plan()
-  for (name, values) in [("OS", ["Linux", "macOS"]), ("Format", ["FITS", "HDF5"])] {
-    id = plan.add_setting(name)
-    for value in values { plan.add_value(id, value) }
-  }
-
-  plan
-}
+const small_settings: List<Str> = ["OS Linux macOS", "Format FITS HDF5"]
 
 fn Plan.type_job(edit self, texts: [Str]) -> ignorable Int {
   id = @add_job([])
@@ -32,7 +24,7 @@ fn Plan.shown(self) -> List<Text> {
 }
 
 test "a cell is read whatever its case, but only as a value of its own setting" {
-  var plan = small_plan()
+  var plan = plan_of(small_settings)
   plan.type_job([" linux ", "fits"])
   plan.type_job(["FITS", "Linux"])
   plan.type_job(["macOS", "  "])
@@ -40,24 +32,24 @@ test "a cell is read whatever its case, but only as a value of its own setting" 
 }
 
 test "a name that's blank or taken is refused" {
-  var plan = small_plan()
+  var plan = plan_of(small_settings)
   expect plan.add_setting(" ") fails :blank
   expect plan.add_setting("os") fails :taken("OS")
   expect plan.add_value(1, "LINUX ") fails :taken("Linux")
   expect plan.rename_value(plan.id_of("FITS"), "hdf5") fails :taken("HDF5")
-  expect plan == small_plan()
+  expect plan == plan_of(small_settings)
   plan.rename_setting(1, "os")
   expect plan.space.settings[0].name == "os"
 }
 
 test "a plan takes 120 values, and no more" {
-  var plan = small_plan()
+  var plan = plan_of(small_settings)
   for n in 0..116 { plan.add_value(1, "OS {n}") }
   expect plan.add_value(1, "One more") fails :too_many_values
 }
 
 test "a new or renamed value mends the cells that had its name" {
-  var plan = small_plan()
+  var plan = plan_of(small_settings)
   plan.type_job(["windows", "FITS"])
   plan.type_job(["Linux", "ASDF"])
   plan.add_value(1, "Windows")
@@ -66,7 +58,7 @@ test "a new or renamed value mends the cells that had its name" {
 }
 
 test "removing a value leaves its name in the jobs, and drops its forbidden pairs" {
-  var plan = small_plan()
+  var plan = plan_of(small_settings)
   plan.type_job(["Linux", "HDF5"])
   plan.forbid(plan.pair_of("macOS", "HDF5"))
   plan.forbid(plan.pair_of("macOS", "FITS"))
@@ -76,7 +68,7 @@ test "removing a value leaves its name in the jobs, and drops its forbidden pair
 }
 
 test "a merge gives every job the value that stays, and jobs that become alike all stay" {
-  var plan = small_plan()
+  var plan = plan_of(small_settings)
   for texts in [["Linux", "FITS"], ["macOS", "FITS"], ["macOS", ""], ["macOS", "macOS"]] {
     plan.set_timed_minutes(plan.type_job(texts), 7)
   }
@@ -88,9 +80,9 @@ test "a merge gives every job the value that stays, and jobs that become alike a
 }
 
 test "a value isn't merged into itself, or into another setting's" {
-  var plan = small_plan()
+  var plan = plan_of(small_settings)
   plan.merge_value(plan.id_of("Linux"), plan.id_of(each("Linux", "FITS")))
-  expect plan == small_plan()
+  expect plan == plan_of(small_settings)
 }
 
 test "a merged value's forbidden pairs carry over, and one that both values had keeps each reason" {
@@ -100,7 +92,7 @@ test "a merged value's forbidden pairs carry over, and one that both values had 
     ("Slow", "", "Slow"),
     ("Slow", "Slow", "Slow"),
   )
-  var plan = small_plan()
+  var plan = plan_of(small_settings)
   plan.forbid(plan.pair_of("macOS", "FITS"), leaving)
   plan.forbid(plan.pair_of("macOS", "HDF5"), "No runners")
   plan.forbid(plan.pair_of("Linux", "FITS"), staying)
@@ -112,7 +104,7 @@ test "a merged value's forbidden pairs carry over, and one that both values had 
 }
 
 test "a merge spoils the jobs that it gives a forbidden pair, unless they're invalid already" {
-  var plan = small_plan()
+  var plan = plan_of(small_settings)
   plan.add_setting("Python")
   plan.add_value(7, "3.12")
   plan.forbid(plan.pair_of("macOS", "FITS"))
@@ -126,7 +118,7 @@ test "a merge spoils the jobs that it gives a forbidden pair, unless they're inv
 }
 
 test "jobs gain and lose a cell with each setting" {
-  var plan = small_plan()
+  var plan = plan_of(small_settings)
   plan.type_job(["Linux", "HDF5"])
   plan.forbid(plan.pair_of("macOS", "HDF5"))
   plan.add_setting("Python")
@@ -136,7 +128,7 @@ test "jobs gain and lose a cell with each setting" {
 }
 
 test "a pair is forbidden once, and never within one setting" {
-  var plan = small_plan()
+  var plan = plan_of(small_settings)
   plan.forbid(plan.pair_of("Linux", "macOS"))
   plan.forbid(plan.pair_of("Linux", "FITS"))
   plan.forbid(plan.pair_of("FITS", "Linux"), " No wheels ")
@@ -146,7 +138,7 @@ test "a pair is forbidden once, and never within one setting" {
 }
 
 test "blanks are filled with what's untried, and a job that can't be finished is left" {
-  var plan = small_plan()
+  var plan = plan_of(small_settings)
   plan.forbid(plan.pair_of("macOS", "HDF5"))
   for texts in [["Linux", "FITS"], ["", "FITS"], ["", ""], ["typo", ""]] { plan.type_job(texts) }
   plan.fill_blanks()
@@ -155,7 +147,7 @@ test "blanks are filled with what's untried, and a job that can't be finished is
 }
 
 test "a job that's filled loses its time, unless each of its blanks has just one value" {
-  var plan = small_plan()
+  var plan = plan_of(small_settings)
   plan.add_value(plan.add_setting("Deps"), "all")
 
   // With HDF5, only Linux is allowed, but the setting still has two values.
@@ -174,7 +166,7 @@ test "a job that's filled loses its time, unless each of its blanks has just one
 }
 
 test "the total has every job's time, valid or not" {
-  var plan = small_plan()
+  var plan = plan_of(small_settings)
   plan.set_base_minutes(10)
   plan.set_extra_minutes(plan.id_of("macOS"), 7)
   plan.type_job(["macOS", "FITS"])
@@ -190,7 +182,7 @@ test "the total has every job's time, valid or not" {
 test "a job loses its time just when a cell that wasn't blank comes to say something else" {
   texts = ["", "Linux", " LINUX", "macOS", "typo", "Typo", "other"]
   (was, now) = (texts[each(0..7)], texts[each(0..7)])
-  var plan = small_plan()
+  var plan = plan_of(small_settings)
   ids = [0, 1].map(_ => plan.type_job([was, "FITS"]))
   for id in ids { plan.set_timed_minutes(id, 9) }
   dropped = plan.type_cell(ids[1], 1, now)
@@ -201,7 +193,7 @@ test "a job loses its time just when a cell that wasn't blank comes to say somet
 }
 
 test "the jobs that are removed are those that were listed as spare" {
-  var plan = small_plan()
+  var plan = plan_of(small_settings)
   ids = [0, 1, 2].map(_ => plan.type_job(["Linux", "FITS"]))
   plan.set_pinned(ids[1], true)
   expect plan.spare_jobs(job_times(plan.space, plan.jobs)).map(job => job.id) == [ids[0], ids[2]]
@@ -210,7 +202,7 @@ test "the jobs that are removed are those that were listed as spare" {
 }
 
 test "a change to something that has gone does nothing" {
-  var plan = small_plan()
+  var plan = plan_of(small_settings)
   plan.remove_job(99)
   plan.type_cell(99, 1, "Linux")
   plan.remove_setting(99)
@@ -218,11 +210,11 @@ test "a change to something that has gone does nothing" {
   plan.merge_value(99, 2)
   plan.merge_value(2, 99)
   plan.forbid(Pair { low: 2, high: 99 })
-  expect plan == small_plan()
+  expect plan == plan_of(small_settings)
 }
 
 test "a row that was made for other settings is added blank" {
-  var plan = small_plan()
+  var plan = plan_of(small_settings)
   (linux, fits) = (Cell.chosen(plan.id_of("Linux")), Cell.chosen(plan.id_of("FITS")))
   plan.add_job([fits, linux])
   plan.add_job([linux])
@@ -235,7 +227,7 @@ test "a row that was made for other settings is added blank" {
 fn saved_text(rows: [List<Int>], banned: [(Int, Int)]) -> Text {
   bans = banned.map(((low, high)) => Ban { pair: Pair { low, high } })
   json.encode(UncheckedPlan {
-    space: Space { ..small_plan().space, bans },
+    space: Space { ..plan_of(small_settings).space, bans },
     jobs: List.filled_by(rows.size, i => Job { id: 7 + i, cells: rows[i].map(id => :chosen(id)) }),
     budget: 60,
     next_id: 99,
@@ -270,7 +262,7 @@ fn Plan.proposed(self) -> List<Proposal> {
 }
 
 test "what fits is held against the time that's left, and with no budget everything fits" {
-  var plan = small_plan()
+  var plan = plan_of(small_settings)
   plan.set_extra_minutes(plan.id_of("macOS"), 10)
   plan.set_timed_minutes(plan.type_job(["Linux", "typo"]), 30)
   expect plan.minutes_left() is none and plan.affordable(plan.proposed()).size == 4
@@ -284,7 +276,7 @@ test "what fits is held against the time that's left, and with no budget everyth
 }
 
 test "a proposal isn't added if it has been forbidden or has lost a value since it was made" {
-  var plan = small_plan()
+  var plan = plan_of(small_settings)
   proposals = plan.proposed()
   plan.forbid(plan.pair_of("macOS", "FITS"))
   plan.remove_value(plan.id_of("HDF5"))

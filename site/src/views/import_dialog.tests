@@ -2,7 +2,7 @@ import json
 import test_tabs { BrowserTab, css, open_tab, wait }
 import ../helpers {
   contributions, covered, enter, job_minutes, job_rows, open_file, open_jobs, open_measured_plan,
-  running_time, show_tab,
+  running_time, show_tab, wait_for_notices_to_go,
 }
 import ../rules/plan { from_saved }
 import ../rules/worlds { pair, plan_of }
@@ -88,7 +88,7 @@ test "the most rows can be imported into the largest plan, with every version sh
   versions = List.filled_by(10, n => "{n}.10").join(" ")
   settings = names.map(name => "{name} {versions}")
   tab = open_file(exchange.to_file(plan_of(settings.map(it => it[..]))))
-  wait(6s)  // That import's toast would cover the button of so tall a dialog.
+  wait_for_notices_to_go(tab)  // One would cover the button of so tall a dialog.
   rows = List.filled_by(1000, n => List.filled(12, "{n % 10}.1").join(","))
   paste_rows(tab, "{names.join(",")}\n{rows.join("\n")}")
   expect listed(tab, "Shortened versions").size == 120 and listed(tab, "New values").is_empty()
@@ -217,7 +217,7 @@ test "the most rows can update half of 1,000 jobs, and the other half learn from
   rows = List.filled_by(1000, n => "{n / 100},{n / 10 % 10},{n % 10}")
   settings = ["A", "B", "C"].map(name => "{name} 0 1 2 3 4 5 6 7 8 9")
   tab = open_jobs(settings.map(it => it[..]), "A,B,C\n{rows.join("\n")}")
-  wait(6s)
+  wait_for_notices_to_go(tab)
   times = List.filled_by(1000, n => "{rows[n / 2 * 2]},{10 + n % 2}")
   paste_times(tab, "A,B,C,Minutes\n{times.join("\n")}")
   expect listed(tab, "Changed times").size == 500

@@ -1,5 +1,8 @@
 import test_tabs { BrowserTab, becomes_true, css, wait }
-import ../helpers { covered, enter, job_minutes, job_rows, notices, open_rows, running_time }
+import ../helpers {
+  covered, enter, job_minutes, job_rows, long_notice, notices, open_rows, running_time,
+  wait_for_notices_to_go,
+}
 
 with test_tabs
 
@@ -63,7 +66,7 @@ fn effect_of(tab: BrowserTab, button: Str) -> List<Text> {
   tab.click(button)
   after = timed_rows(tab)
   tab.click("Undo")
-  wait(6s)
+  wait_for_notices_to_go(tab)
   difference(before, after)
 }
 
@@ -94,7 +97,7 @@ test "whatever is typed first, a button removes or adds the jobs that it stood f
     ("OS of job 4", "BSD"), ("Budget in minutes", "130"), ("Budget in minutes", ""),
   ] {
     enter(tab, field, typed)
-    wait(11s)
+    wait_for_notices_to_go(tab, lasting: long_notice)
     (edited, then) = (timed_rows(tab), effect_of(tab, button))
     tab.click("Undo")
 
@@ -115,7 +118,7 @@ test "whatever is typed first, a button removes or adds the jobs that it stood f
     }
 
     while tab.is_enabled("Undo") { tab.click("Undo") }
-    wait(11s)
+    wait_for_notices_to_go(tab, lasting: long_notice)
   }
 }
 

@@ -1,27 +1,14 @@
 import test_tabs { BrowserTab, becomes_true, css, open_tab, wait }
 import ../helpers {
-  contributions, covered, enter, job_minutes, job_rows, notices, proposal_rows, running_time,
+  contributions, covered, enter, figures, job_minutes, job_rows, notices, open_rows, proposal_rows,
   show_tab,
 }
 import ../words { job_list }
 
 with test_tabs
 
-fn import_new_plan(tab: BrowserTab, rows: Str) {
-  tab.click("Import")
-  tab.click("Start a new plan from these rows")
-  tab.paste("Text to import", rows)
-  tab.click("Replace my plan")
-  wait(6s)  // Until the import's toast has gone.
-}
-
 fn open_misspelled_plan() -> BrowserTab {
-  tab = open_tab("/")
-  import_new_plan(
-    tab,
-    "System,Python,Minutes\nLinux,3.11,20\nLinx,3.12,30\nWindows,3.11,50\nLinx,3.11,",
-  )
-  tab
+  open_rows("System,Python,Minutes\nLinux,3.11,20\nLinx,3.12,30\nWindows,3.11,50\nLinx,3.11,")
 }
 
 // `title` is the value's setting and name.
@@ -31,8 +18,6 @@ fn rename(tab: BrowserTab, title: Str, name: Str) {
 }
 
 fn question(tab: BrowserTab) -> Text { tab.texts(css("dialog :is(h2, p)")).join(" ") }
-
-fn figures(tab: BrowserTab) -> Text { "{covered(tab)}, {running_time(tab)}" }
 
 fn values_of(tab: BrowserTab, setting: Str) -> List<Text> {
   rows = "[aria-label='Values of {setting}'] li"
@@ -188,8 +173,7 @@ test "nothing is merged if another tab changes the plan while the question is op
   rename(first, "System Linx", "Linux")
 
   // In this plan, the ids of Linux and Linx are those of macOS and Windows.
-  second = open_tab("/")
-  import_new_plan(second, "System,Python\nmacOS,3.11\nWindows,3.11")
+  second = open_rows("System,Python\nmacOS,3.11\nWindows,3.11")
   expect becomes_true(5s, () => covered(first) == "2 of 2")
   theirs = second.stored(:local, "plan")
   first.click("Merge")
@@ -216,8 +200,7 @@ test "a name that's entered by leaving its field is asked about too" {
 
 test "the question and its notice fit a phone, however long the names are" {
   name = "ubuntu_24_04_x86_64_".repeat(4)
-  tab = open_tab("/")
-  import_new_plan(tab, "System,Python\n{name}a,3.11\n{name}b,3.11")
+  tab = open_rows("System,Python\n{name}a,3.11\n{name}b,3.11")
   tab.resize(360, 740)
   rename(tab, "System {name}b", "{name}a")
   expect question(tab).contains("? 1 job has") and not tab.overflows_horizontally(css("dialog"))
@@ -233,8 +216,7 @@ test "the largest plan keeps its 1,000 jobs and their times through a merge" {
   set_time_limit(240s)
   headings = List.filled_by(12, i => "S{i}").join(",")
   rows = List.filled_by(1000, n => "{List.filled(12, "v{n % 10}").join(",")},{n % 10}")
-  tab = open_tab("/")
-  import_new_plan(tab, "{headings},Minutes\n{rows.join("\n")}")
+  tab = open_rows("{headings},Minutes\n{rows.join("\n")}")
   expect figures(tab) == "660 of 6,600, 75 h"
   rename(tab, "S0 v9", "v0")
   expect question(tab).contains("? 100 jobs have “v9”")

@@ -1,6 +1,7 @@
 import test_tabs { BrowserTab, css, open_tab, wait }
 import ../helpers {
-  contributions, covered, enter, forbidden, job_rows, notices, running_time, show_tab,
+  contributions, covered, enter, forbidden, job_rows, long_notice, notices, running_time, show_tab,
+  wait_for_notices_to_go,
 }
 import ../example
 
@@ -85,7 +86,7 @@ test "whatever is deleted, there's a notice just if forbidden pairs go, and it c
 
     tab.click("Undo")
     expect forbidden_count(tab) == "7"
-    wait(11s)
+    wait_for_notices_to_go(tab, lasting: long_notice)
   }
 }
 

@@ -1,12 +1,10 @@
 import random
 import test_tabs { BrowserTab, css, open_tab }
-import ../helpers { covered, enter, job_minutes, open_jobs, running_time, show_tab }
+import ../helpers {
+  click_elsewhere, enter, figures, job_minutes, open_jobs, running_time, show_tab,
+}
 
 with test_tabs
-
-fn click_elsewhere(tab: BrowserTab) { tab.click(css(".coverage")) }
-
-fn figures(tab: BrowserTab) -> Text { "{covered(tab)}, {running_time(tab)}" }
 
 test "Ctrl+Z takes back a value that was picked, and leaves another job's time" {
   tab = open_tab("/")
