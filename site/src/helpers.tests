@@ -153,3 +153,10 @@ pub fn show_tab(tab: BrowserTab, title: Str) {
   place = ["Jobs", "Settings", "Forbidden pairs"].find(title) else panic("there's no such tab")
   tab.click(css("[role=tab]:nth-of-type({place + 1})"))
 }
+
+// Another tab saves a new budget, and this one doesn't hear of it, as when it's asleep.
+pub fn change_behind_its_back(tab: BrowserTab, budget: Int) {
+  saved = tab.stored(:local, "plan") else panic("the tab has saved its plan")
+  shown = "\"budget\":{tab.value("Budget in minutes")}"
+  tab.store(:local, "plan", saved.replace(shown, "\"budget\":{budget}"), is_heard: false)
+}

@@ -16,6 +16,32 @@ fn paste_rows(tab: BrowserTab, rows: Str) {
 
 fn listed(tab: BrowserTab, title: Str) -> List<Text> { tab.texts(css("[aria-label='{title}'] li")) }
 
+fn preview(tab: BrowserTab) -> Text { tab.texts(css(".preview p")).join("") }
+
+test "pasted rows are previewed, and then added as one step" {
+  tab = open_tab("/")
+  tab.click("Import")
+  expect tab.is_disabled("Add to my plan")
+  tab.type("Text to import", "Format,Format\nFITS,FITS")
+  expect preview(tab) == "Two columns are headed “Format”." and tab.is_disabled("Add to my plan")
+  tab.type("Text to import", "Format,System,Minutes\nZarr,linux,6")
+  expect preview(tab) == "This adds 1 job, 0 settings and 1 value to your plan."
+  tab.click("Add to my plan")
+  expect job_rows(tab)[10..] == ["Linux _ _ _ Zarr"] and running_time(tab) == "2 h 30 min"
+  tab.click("Undo")
+  expect covered(tab) == "64 of 94" and running_time(tab) == "2 h 24 min"
+}
+
+test "rows can start a new plan" {
+  tab = open_tab("/")
+  tab.click("Import")
+  tab.paste("Text to import", "OS\tCPU\nLinux\tx86\nmacOS\tarm")
+  tab.click("Start a new plan from these rows")
+  expect preview(tab) == "This replaces your plan with one of 2 jobs, 2 settings and 4 values."
+  tab.click("Replace my plan")
+  expect job_rows(tab) == ["Linux x86", "macOS arm"] and covered(tab) == "2 of 4"
+}
+
 test "versions that a spreadsheet has shortened don't get round a forbidden pair" {
   // Python's values are 2 and 3, and NumPy's are 5, 6 and 7.
   var versions = plan_of(["Python 3.10 3.12", "NumPy 1.26 2.0 2.3"])

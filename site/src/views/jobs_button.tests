@@ -1,6 +1,6 @@
-import test_tabs { BrowserTab, becomes_true, css, wait }
+import test_tabs { BrowserTab, becomes_true, css, open_tab, wait }
 import ../helpers {
-  covered, enter, job_minutes, job_rows, long_notice, notices, open_rows, running_time,
+  covered, enter, job_minutes, job_rows, long_notice, notices, open_rows, running_time, show_tab,
   wait_for_notices_to_go,
 }
 
@@ -147,4 +147,41 @@ test "on a phone, a tap straight after typing is held to the same rule" {
   tab.type("Minutes of job 1", typed)
   tab.tap("Remove it")
   expect job_minutes(tab) == left and notices(tab).has(look_again) == (typed == "45")
+}
+
+test "a click straight after typing isn't missed, and comes after the edit" {
+  set_time_limit(120s)
+  tab = open_tab("/")
+  tab.resize(1280, 1600)
+
+  // Each of these typos gets a note, which moves the proposals down.
+  tab.type("NumPy of job 3", "7")
+  tab.click("Where the time of proposal 4 comes from")
+  expect tab.has_text(css(".time-source"), "formula time") and tab.count(css(".mistake")) == 2
+  tab.press("escape")
+  tab.type("Python of job 9", "0.5")
+  tab.click("No.")
+  expect tab.count(css(".proposed th[aria-sort]")) == 1 and tab.count(css(".mistake")) == 3
+
+  for (field, typed) in [("Minutes of job 1", "9"), ("Format of job 1", "ASDF")] {
+    tab.type(field, typed)
+    tab.click("Delete job 1")
+    tab.click("Undo")
+    expect tab.value(field) == typed
+  }
+
+  tab.type("Format of job 2", "ASDF")
+  show_tab(tab, "Settings")
+  show_tab(tab, "Jobs")
+  expect tab.value("Format of job 2") == "ASDF"
+}
+
+test "a button that promises a time shows what an edit makes of it, before it acts" {
+  tab = open_tab("/")
+  tab.resize(1280, 1600)
+  tab.type("Minutes of job 9", "15")
+  tab.hover("Remove it")
+  tab.pointer_down()
+  expect tab.has_text(css(".saving"), "from 2 h 34 min to 2 h 10 min")
+  tab.pointer_up()
 }

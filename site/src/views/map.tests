@@ -1,5 +1,5 @@
-import test_tabs { css, open_tab }
-import ../helpers { enter, forbidden, is_allowed, job_rows, pairs_of }
+import test_tabs { becomes_true, css, open_tab }
+import ../helpers { enter, forbidden, is_allowed, job_rows, open_real_plan, pairs_of }
 
 with test_tabs
 
@@ -61,4 +61,18 @@ test "the arrow keys move from mark to mark, and stop at the edges" {
     == "Processor x86-64 with Python 3.11: 2 jobs"
   tab.press("up")
   expect tab.texts(css(".label.lit")) == ["3.11", "x86-64"]
+}
+
+test "the map says which ways it scrolls, for as long as it does" {
+  set_time_limit(120s)
+  tab = open_real_plan()
+  for (width, height, hint) in [
+    (1280, 800, "Scroll down and sideways for more pairs."),
+    (1280, 1200, "Scroll sideways for more pairs."),
+    (1600, 800, "Scroll down for more pairs."),
+    (1600, 1200, ""),
+  ] {
+    tab.resize(width, height)
+    expect becomes_true(2s, () => tab.texts(css(".sky .scroll-hint")).join("") == hint)
+  }
 }
