@@ -94,6 +94,8 @@ pub fn running_time(tab: BrowserTab) -> Text { tab.texts(css(".time .headline st
 // As in "64 of 94, 2 h 24 min".
 pub fn figures(tab: BrowserTab) -> Text { "{covered(tab)}, {running_time(tab)}" }
 
+pub fn forbidden_count(tab: BrowserTab) -> Text { tab.texts(css("[role=tab] .count"))[2] }
+
 pub fn contributions(tab: BrowserTab) -> List<Text> { tab.texts(css("td.alone")) }
 
 // What each toast says, without its button.

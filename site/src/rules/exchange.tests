@@ -34,6 +34,9 @@ test "rows that can't be used are refused with the reason" {
     ("OS,,Python\na,b,c", "needs a heading"),
     ("Minutes\n3", "No heading"),
     ("OS,Python\na,b\na,b,c", "Job 2 has more cells"),
+    ("OS,Minutes\na,soon\na,1,1", "“soon” isn't"),  // Of two faults, the earlier is named.
+    ("OS,,os\na", "needs a heading"),
+    ("OS,os,\na", "Two columns"),
     ("OS,Minutes\na,-1", "“-1” isn't a whole number"),
     ("OS,Minutes\na,100001", "minutes from 0 to 100,000"),
     ("OS,Python\n\"a,b", "can't be read"),
@@ -362,6 +365,8 @@ test "an update is refused for the wrong headings, and for all that other rows a
     ("OS,,Schema,Minutes\nLinux,,2.0,1", "needs a heading"),
     ("OS,Schema,Minutes\n", "row of headings"),
     ("OS,Schema,Minutes\nLinux,2.0,1,1", "Row 1 has more cells"),
+    ("OS,Schema,Minutes\nLinux,2.0,soon\nLinux,2.0,1,1", "“soon” isn't"),
+    ("Minutes\n3", "No heading"),
     ("OS,Schema,Minutes\nVMS,2.0,12.5", "“12.5” isn't a whole number"),
     ("OS,Schema,Minutes\nLinux,2.0,100001", "minutes from 0 to 100,000"),
     ("OS,Schema,Minutes\nLinux,2,", "“2” could be Schema"),

@@ -1,7 +1,7 @@
 import test_tabs { BrowserTab, css, open_tab }
 import ../helpers {
-  contributions, covered, enter, job_minutes, job_rows, notices, open_measured_plan, running_time,
-  show_tab,
+  contributions, covered, enter, figures, job_minutes, job_rows, notices, open_measured_plan,
+  running_time, show_tab,
 }
 
 with test_tabs
@@ -176,4 +176,16 @@ test "a name that begins with what's typed is taken before one that only contain
     tab.press(key)
     expect tab.value(cell) == kept
   }
+}
+
+test "a new job and the value that's typed in it are one step of Undo each" {
+  tab = open_tab("/")
+  tab.click("Add a job")
+  enter(tab, "System of job 11", "win")
+  tab.press("ctrl+z")
+  expect job_rows(tab)[10..] == ["_ _ _ _ _"]
+  tab.press("ctrl+z")
+  expect job_rows(tab).size == 10
+  for _ in 0..2 { tab.press("ctrl+shift+z") }
+  expect job_rows(tab)[10..] == ["Windows _ _ _ _"] and figures(tab) == "64 of 94, 2 h 38 min"
 }

@@ -1,8 +1,8 @@
 import json
 import test_tabs { BrowserTab, css, open_tab, wait }
 import ../helpers {
-  contributions, covered, enter, job_minutes, job_rows, open_file, open_jobs, open_measured_plan,
-  running_time, show_tab, wait_for_notices_to_go,
+  contributions, covered, enter, figures, forbidden_count, job_minutes, job_rows, open_file,
+  open_jobs, open_measured_plan, open_rows, running_time, show_tab, wait_for_notices_to_go,
 }
 import ../rules/plan { from_saved }
 import ../rules/worlds { pair, plan_of }
@@ -40,6 +40,25 @@ test "rows can start a new plan" {
   expect preview(tab) == "This replaces your plan with one of 2 jobs, 2 settings and 4 values."
   tab.click("Replace my plan")
   expect job_rows(tab) == ["Linux x86", "macOS arm"] and covered(tab) == "2 of 4"
+}
+
+test "a new plan from the exported rows has no forbidden pair, extra minutes, pin or budget" {
+  first = open_tab("/")
+  for step in ["Pin job 9", "Export", "CSV", "Download"] { first.click(step) }
+  tab = open_rows(first.downloads()[0].text())
+  expect job_rows(tab).size == 10 and figures(tab) == "67 of 102, 50 min"
+  expect tab.value("Budget in minutes") == "" and forbidden_count(tab) == "0"
+  expect contributions(tab)[8..] == ["Spare", "3 pairs"]
+  expect tab.attribute("Pin job 9", "aria-pressed") == "false"
+}
+
+test "one new heading in added rows leaves the old jobs unfinished" {
+  tab = open_tab("/")
+  paste_rows(tab, "OS,Processor,Python,NumPy,Format\nLinux,x86-64,3.12,2.2,ASDF")
+  expect listed(tab, "New settings") == ["OS"]
+  tab.click("Add to my plan")
+  expect contributions(tab) == List<Text>.filled(9, "Unfinished") + ["Invalid", "Unfinished"]
+  expect figures(tab) == "0 of 110, 2 h 32 min"
 }
 
 test "versions that a spreadsheet has shortened don't get round a forbidden pair" {
@@ -227,6 +246,18 @@ test "an update with the wrong headings or minutes, or from a plan file, is refu
     tab.click("Cancel")
     expect job_minutes(tab) == "20 61 ~20 ~59 ~40"
   }
+}
+
+test "an update skips a row that's a cell short, and doesn't list it" {
+  tab = open_tab("/")
+  paste_times(
+    tab,
+    "System,Processor,Python,NumPy,Format,Minutes\nLinux,s390x,3.11,2.2,240\nLinux,x86-64,3.12,2.2,FITS,9",
+  )
+  expect listed(tab, "Changed times") == ["Job 1 from no entered time to 9 min"]
+  expect listed(tab, "Rows that match no job").is_empty()
+  expect preview(tab)
+    == "This changes 1 job's time. The running time goes from 2 h 24 min to 2 h 34 min."
 }
 
 test "an update can change a job's time and leave the running time as it was" {

@@ -1,7 +1,7 @@
 import test_tabs { BrowserTab, css, open_tab }
 import ../helpers {
-  contributions, covered, enter, job_minutes, job_rows, notices, open_jobs, open_rows, pairs_tried,
-  running_time, show_tab,
+  contributions, covered, enter, figures, forbidden_count, job_minutes, job_rows, notices,
+  open_jobs, open_rows, pairs_tried, running_time, show_tab,
 }
 
 with test_tabs
@@ -26,6 +26,16 @@ test "a name that's new can be made a value, for every job that has it" {
   tab.click("Add Zarr to Format")
   expect notes(tab, "mistake").size == 1 and tab.value("Format of job 9") == "Zarr"
   expect covered(tab) == "{pairs_tried(job_rows(tab)).size} of 106"
+}
+
+test "a deleted value that's made again has neither its forbidden pairs nor its extra minutes" {
+  tab = open_tab("/")
+  show_tab(tab, "Settings")
+  tab.click("Delete Processor s390x")
+  show_tab(tab, "Jobs")
+  tab.click("Add s390x to Processor")
+  expect forbidden_count(tab) == "3" and tab.attribute("Minutes of job 4", "placeholder") == "~8"
+  expect figures(tab) == "64 of 99, 2 h 2 min"
 }
 
 test "blanks are filled with allowed values, and a dead end is pointed out" {

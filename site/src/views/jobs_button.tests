@@ -1,7 +1,7 @@
 import test_tabs { BrowserTab, becomes_true, css, open_tab, wait }
 import ../helpers {
-  covered, enter, job_minutes, job_rows, long_notice, notices, open_rows, running_time, show_tab,
-  wait_for_notices_to_go,
+  covered, enter, figures, job_minutes, job_rows, long_notice, notices, open_rows, running_time,
+  show_tab, wait_for_notices_to_go,
 }
 
 with test_tabs
@@ -184,4 +184,29 @@ test "a button that promises a time shows what an edit makes of it, before it ac
   tab.pointer_down()
   expect tab.has_text(css(".saving"), "from 2 h 34 min to 2 h 10 min")
   tab.pointer_up()
+}
+
+test "a press that's released elsewhere does nothing, and isn't held against the next" {
+  tab = open_tab("/")
+  tab.resize(1280, 1600)
+  tab.hover("Remove it")
+  tab.pointer_down()
+  tab.hover(css(".coverage"))
+  tab.pointer_up()
+  wait(100ms)
+  expect job_rows(tab).size == 10 and notices(tab).is_empty()
+  enter(tab, "Format of job 9", "ASDF")
+  expect covered(tab) == "67 of 94" and notices(tab).is_empty()
+  for step in ["Undo", "Remove it"] { tab.click(step) }
+  expect job_rows(tab).size == 9 and figures(tab) == "64 of 94, 2 h 10 min"
+}
+
+test "Delete promises no time, so what's being typed waits for its click" {
+  tab = open_tab("/")
+  tab.type("Minutes of job 2", "25")
+  tab.hover("Delete job 9")
+  tab.pointer_down()
+  expect tab.is_focused("Minutes of job 2") and running_time(tab) == "2 h 24 min"
+  tab.pointer_up()
+  expect job_rows(tab).size == 9 and running_time(tab) == "4 h 43 min"
 }

@@ -1,7 +1,7 @@
 import test_tabs { BrowserTab, css, open_tab }
 import ../helpers {
-  covered, enter, is_allowed, job_minutes, job_rows, open_file, open_jobs, open_real_plan,
-  pairs_tried, proposal_rows, running_time,
+  covered, enter, figures, is_allowed, job_minutes, job_rows, open_file, open_jobs, open_real_plan,
+  open_rows, pairs_tried, proposal_rows, running_time,
 }
 import ../rules/exchange { to_file }
 import ../rules/worlds { grid_plan, puzzle_plan }
@@ -40,6 +40,16 @@ test "one proposal can be added by itself" {
   tab.click("Add proposal 2")
   expect job_rows(tab) == jobs + [second]
   expect not proposal_rows(tab).has(second)
+}
+
+test "in a sorted table, a proposal keeps its number, and its button adds it" {
+  tab = open_rows("OS,Py,Minutes\nLinux,3.11,10\nmacOS,3.12,20\nWindows,3.13,30")
+  for _ in 0..2 { tab.click(css(".proposed th button", text: "Minutes")) }
+  top = ".proposed tr[aria-rowindex='2']"
+  expect tab.texts(css("{top} td:is(.job-number, .setting, .minutes)")).join(" ")
+    == "5 macOS 3.13 ~25"
+  tab.click(css("{top} td:last-child button"))
+  expect job_rows(tab)[3..] == ["macOS 3.13"] and figures(tab) == "4 of 9, 1 h 25 min"
 }
 
 test "when they don't all fit, the page says by how much, and adds those that do" {

@@ -1,7 +1,7 @@
 import test_tabs { BrowserTab, css, open_tab, wait }
 import ../helpers {
-  contributions, covered, enter, forbidden, job_rows, long_notice, notices, running_time, show_tab,
-  wait_for_notices_to_go,
+  contributions, covered, enter, forbidden, forbidden_count, job_rows, long_notice, notices,
+  running_time, show_tab, wait_for_notices_to_go,
 }
 import ../example
 
@@ -55,8 +55,6 @@ test "deleting a value spoils its jobs, and deleting a setting takes its column"
   expect job_rows(tab)[4] == "macOS arm64 3.12 ASDF" and contributions(tab)[4] == "Invalid"
   expect contributions(tab)[9] != "Invalid"
 }
-
-fn forbidden_count(tab: BrowserTab) -> Text { tab.texts(css("[role=tab] .count"))[2] }
 
 test "deleting a value says how many forbidden pairs went, and Undo brings them back" {
   tab = open_settings()
