@@ -1,6 +1,6 @@
 form { display: flex; flex-flow: row wrap; align-items: end; gap: 0.6rem; max-width: none }
 form label { flex: 1 1 10rem; min-width: 0 }
-form :is(select, input) { width: 100%; min-width: 0 }
+form select, form :global(input) { width: 100%; min-width: 0 }
 form button { align-self: end }
 form small { flex-basis: 100% }
 

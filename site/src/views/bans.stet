@@ -2,9 +2,9 @@
 import icons { Icon }
 import ../rules/space { Ban, Pair, ValueId }
 import ../state
+import ./form_input { FormInput }
 import ./names { PairName, pair_label }
 import ./text_input { TextInput }
-import ./undo_keys { takes_back_typing }
 
 pub view Bans() {
   live impossible = state.space.all_pairs()
@@ -89,12 +89,7 @@ view BanForm() {
     <ValueSelect label="Can't run with" chosen={edit @second}/>
     <label>
       "Reason"
-      <input
-        placeholder="Optional"
-        autocomplete="off"
-        value={edit @reason}
-        on.keydown={if not @reason.is_empty() and takes_back_typing(event) { @reason = "" }}
-      />
+      <FormInput placeholder="Optional" text={edit @reason}/>
     </label>
     <button class="primary">"Forbid"</button>
     if @refusal is some(problem) {

@@ -6,35 +6,34 @@ import ../rules/coverage { Job }
 import ../rules/space { Setting }
 import ../rules/suggestions { Fit, matching, suggest, wanted_from }
 import ../state
-import ./undo_keys { takes_back_typing }
+import ./typing { typing }
 
 pub fn focus_cell(job_id: Int, column: Int) { Window.focus("cell-{job_id}-{column}") }
 
 pub view CellField(job: Job, number: Int, column: Int, setting: Setting) {
-  // What has been typed and not yet kept. The plan doesn't change at each key.
-  var typed: Text? = none
   var is_focused = false
   var field: HTMLInputElement? = none
 
+  live entry = typing(on.keep: set_cell(value))
   live cell = job.cells.get(column) else :blank
   live is_wrong = @cell is :unknown(_)
     or (@cell is :chosen(id) and state.space.clashes(job.cells).any(ban => ban.pair.has(id)))
   live options = if @is_focused and column < job.cells.size {
     wanted = wanted_from(state.space, state.surveyed, job)
-    matching(suggest(state.space, wanted, job, column), @typed else "")
+    matching(suggest(state.space, wanted, job, column), @entry.text else "")
   } else {
     []
   }
 
   // Once something is typed, Enter or Tab takes the best match.
-  live is_searching = @typed is some(text) and not text.is_blank()
+  live is_searching = @entry.text is some(text) and not text.is_blank()
   live list = combobox.choices(
     @options,
     mode: if @is_searching { :auto_highlight } else { :suggest },
-    on.pick: keep(value.value.name),
+    on.pick: pick(value.value.name),
   )
 
-  fn keep(text: Str) {
+  fn set_cell(text: Str) {
     (job_id, setting_id) = (job.id, setting.id)
     if state.change(plan => plan.type_cell(job_id, setting_id, text)) is some(some(dropped)) {
       toasts.show(
@@ -43,27 +42,30 @@ pub view CellField(job: Job, number: Int, column: Int, setting: Setting) {
         duration: 10s,
       )
     }
-
-    @typed = none
   }
 
-  fn keep_typed() {
-    if copy @typed is some(text) { keep(text) }
+  fn pick(name: Str) {
+    set_cell(name)
+    @entry.drop()
   }
 
   fn press(event: KeyEvent) {
+    // The list goes first, so that Enter picks the best match and doesn't keep the bare text.
     _ = @list.press(event)
-    if event.key == "Escape" or (@typed is not none and takes_back_typing(event)) { @typed = none }
+    @entry.press(event)
+
+    // Escape closes the list, and so gives up the search that was typed for it.
+    if event.key == "Escape" { @entry.drop() }
 
     // The list's own `:in_text` mode would pick on Tab too, but it keeps the focus in the cell.
     if event.key == "Tab" and @is_searching and @list.active is some(index) { @list.pick(index) }
     if event.key == "Enter" {
-      keep_typed()
       @list.close()
       if column + 1 < job.cells.size { focus_cell(job.id, column + 1) }
     }
   }
 
+  // It has no `on.change`, which could keep the bare text before a click picks its match.
   <input
     id="cell-{job.id}-{column}"
     class="quiet"
@@ -77,7 +79,7 @@ pub view CellField(job: Job, number: Int, column: Int, setting: Setting) {
     autocomplete="off"
     spellcheck="false"
     placeholder="Choose"
-    value={@typed else state.space.text_of(@cell)}
+    value={@entry.text else state.space.text_of(@cell)}
     on.mount={@field = element}
     on.focus={
       @is_focused = true
@@ -86,12 +88,12 @@ pub view CellField(job: Job, number: Int, column: Int, setting: Setting) {
     }
     on.click={@list.open()}
     on.input={
-      @typed = value
+      @entry.set(value)
       @list.start_over()
     }
     on.keydown={press(event)}
     on.blur={
-      keep_typed()
+      @entry.leave()
       @list.close()
       @is_focused = false
     }

@@ -2,10 +2,7 @@
 import editing { Draft }
 import widgets/toasts
 import ../rules/space { Minutes }
-import ./undo_keys { takes_back_typing }
-
-// What a field is showing. An entry that was refused stays, so that it can be corrected.
-type Showing = plan | typing | refused
+import ./typing { typing }
 
 // A blank entry sets none, unless the minutes are required.
 pub view MinutesInput(
@@ -15,51 +12,39 @@ pub view MinutesInput(
   on.set: Minutes?,
   ...input,
 ) {
-  // A field that's tied to the number itself would answer bad text with just "This isn't valid."
+  // The draft reads a number as the person's language writes it. A field that's tied to the number
+  // itself would do that too, but would answer bad text with just "This isn't valid."
   var draft = Draft.of(minutes)
-  var showing = Showing.plan
 
-  fn show_the_plan() {
-    @draft.set(minutes)
-    @showing = :plan
-  }
+  // The field goes back to what the plan has even after an entry, which a tab that's behind won't
+  // take.
+  live entry = typing(on.keep: submit(value), on.end: @draft.set(minutes))
 
+  // A draft doesn't follow the plan by itself, so new minutes replace whatever is being typed.
   task follow_the_plan {
     restart on minutes
 
-    show_the_plan()
+    @entry.drop()
   }
 
-  fn submit() {
-    if @showing != :typing { return }
+  fn submit(typed: Str) {
     entered = @draft.value()
-    if entered is none and (is_required or not @draft.text().is_blank()) {
+    if entered is none and (is_required or not typed.is_blank()) {
       toasts.show("{label}: enter whole minutes from 0 to 100,000.", kind: :error)
-      @showing = :refused
-      return
+      @entry.refuse()
+    } else {
+      on.set(entered)
     }
-
-    // The field shows only what the plan has, and a tab that's behind won't take the entry.
-    show_the_plan()
-    on.set(entered)
   }
 
-  // A browser reports no change if the text ends up as it began, so Enter and leaving submit it
-  // too.
   <input
     aria-label={label}
     inputmode="numeric"
     value={edit @draft}
-    on.input={@showing = :typing}
-    on.keydown={
-      if @showing != :plan and takes_back_typing(event) { show_the_plan() }
-      if event.key == "Enter" { submit() }
-    }
-    on.change={submit()}
-    on.blur={
-      submit()
-      show_the_plan()
-    }
+    on.input={@entry.set(@draft.text())}
+    on.keydown={@entry.press(event)}
+    on.change={@entry.keep()}
+    on.blur={@entry.leave()}
     ...
   />
 }

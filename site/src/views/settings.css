@@ -26,5 +26,5 @@ button { flex: none }
 .values :global(li) { min-height: 0; padding: 0; gap: 0; border: 0; box-shadow: none }
 
 form { display: grid; grid-template-columns: minmax(0, 1fr) auto; gap: 0.35rem; margin-top: auto; padding-top: 0.3rem }
-form input { width: 100%; min-width: 0 }
+form :global(input) { width: 100%; min-width: 0 }
 form small { grid-column: 1 / -1 }

@@ -5,10 +5,10 @@ import widgets/toasts
 import ../rules/plan { NameProblem, Plan }
 import ../rules/space { Minutes, Setting, Value }
 import ../state
+import ./form_input { FormInput }
 import ./merging { rename_or_merge }
 import ./minutes_input { MinutesInput }
 import ./text_input { TextInput }
-import ./undo_keys { takes_back_typing }
 
 pub view Settings() {
   fn set_base(minutes: Minutes) { state.change(plan => plan.set_base_minutes(minutes)) }
@@ -164,16 +164,13 @@ view NameForm(id: HtmlName, label: Str, placeholder: Str, setting_id: Int?) {
   }
 
   <form on.submit={submit()}>
-    <input
+    <FormInput
       id={id}
       aria-label={label}
       placeholder={placeholder}
-      autocomplete="off"
-      value={edit @typed}
+      text={edit @typed}
       on.input={@refusal = ""}
-      on.keydown={
-        if not @typed.is_empty() and takes_back_typing(event) { (@typed, @refusal) = ("", "") }
-      }
+      on.take_back={@refusal = ""}
     />
     <button class="icon" aria-label="Add: {label}"><Icon name={icons.plus}/></button>
     if not @refusal.is_empty() { <small class="danger" role="alert">{@refusal}</small> }

@@ -26,11 +26,11 @@ pub fn undo_or_redo(event: KeyEvent) {
 }
 
 // For the keys of a field, while it has typing that isn't yet kept. Neither command goes on to the
-// page.
-pub fn takes_back_typing(event: KeyEvent) -> Bool {
-  command = command_for(event) else return false
+// page, so Redo does nothing there.
+pub fn handle_undo_in_field(event: KeyEvent, take_back: fn()) {
+  command = command_for(event) else return
   event.stop_propagation()
-  command == :undo
+  if command == :undo { take_back() }
 }
 
 // A browser has one list of undo steps for all the fields, so by a menu, by Ctrl+Y or from a dialog
