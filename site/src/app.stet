@@ -5,8 +5,8 @@ import widgets/tooltips
 import ./rules/plan { Plan }
 import ./state
 import ./views/merging { merge }
+import ./views/presses { steady_clicks }
 import ./views/sky { Sky }
-import ./views/steady_clicks { steady_clicks }
 import ./views/summary { Summary }
 import ./views/top_bar { TopBar }
 import ./views/undo_keys { stop_browsers_undo, undo_or_redo }

@@ -8,8 +8,8 @@ import ../rules/space { Setting }
 import ../rules/wanted { Wanted }
 import ../state
 import ../words { duration, job_list, jobs_that }
-import ./jobs_button { JobsButton }
 import ./names { PairName }
+import ./presses { JobsButton }
 
 pub view JobNotes() {
   <Clashes/>
@@ -134,11 +134,7 @@ view Spare() {
     } else {
       <p>"{job_list(@numbers)} are spare. Removing them together {@effect}"</p>
     }
-    <JobsButton
-      class="small priced"
-      jobs={() => Set.of(state.spare.map(job => job.id))}
-      on.act={remove()}
-    >
+    <JobsButton class="small" jobs={() => Set.of(state.spare.map(job => job.id))} on.act={remove()}>
       if @numbers.size == 1 { "Remove it" } else { "Remove all {@numbers.size}" }
     </JobsButton>
   </div>

@@ -8,9 +8,9 @@ import ../rules/coverage { Job, sole_pairs }
 import ../rules/space { Minutes, Setting, Status }
 import ../state
 import ./cell_field { CellField, focus_cell }
-import ./jobs_button { JobsButton }
 import ./minutes_input { MinutesInput }
 import ./overflow { overflow }
+import ./presses { JobsButton }
 import ./time_source { TimeSource }
 
 // A job as the table has it. The settings' columns differ from plan to plan, so they aren't fields.
@@ -195,11 +195,15 @@ view JobButtons(job: Job, number: Int) {
   >
     <Icon name={icons.pin}/>
   </button>
+
+  // Delete shows no figure, so it can wait for its click. Keeping what's typed any sooner could
+  // move its row in a sorted table.
   <JobsButton
     class="ghost icon small"
     aria-label="Delete job {number}"
     data-tip="Delete"
     jobs={() => Set.of([job.id])}
+    promises_time={false}
     on.act={state.change(plan => plan.remove_job(job.id))}
   >
     <Icon name={icons.trash_2}/>

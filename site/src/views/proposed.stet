@@ -10,8 +10,8 @@ import ../rules/space { Row }
 import ../state
 import ../words { duration }
 import ./job_table { CellLabel, SidewaysHint, column_named, last_columns, setting_columns }
-import ./jobs_button { JobsButton }
 import ./overflow { overflow }
+import ./presses { JobsButton }
 import ./time_source { TimeSource }
 
 data Line { number: Int, gain: Int, minutes: Int }
@@ -68,7 +68,7 @@ pub view Proposed() {
         }
       </hgroup>
       if not @all.is_empty() {
-        <JobsButton class="primary priced" jobs={() => rows_of(@all)} on.act={accept(@all)}>
+        <JobsButton class="primary" jobs={() => rows_of(@all)} on.act={accept(@all)}>
           if @all.size == 1 { "Add it" } else { "Add all {@all.size}" }
         </JobsButton>
       }
@@ -89,11 +89,7 @@ pub view Proposed() {
           }
         </p>
         if not @affordable.is_empty() {
-          <JobsButton
-            class="small priced"
-            jobs={() => rows_of(@affordable)}
-            on.act={accept(@affordable)}
-          >
+          <JobsButton class="small" jobs={() => rows_of(@affordable)} on.act={accept(@affordable)}>
             "Add what fits"
           </JobsButton>
         }
@@ -156,7 +152,7 @@ view ProposalCell(line: Line, field: Str) {
       <TimeSource title="proposal {line.number}" cells={proposal.cells}/>
     </div>
     "actions" => <JobsButton
-      class="small priced"
+      class="small"
       aria-label="Add proposal {line.number}"
       jobs={() => rows_of(proposal_numbered(line.number))}
       on.act={accept(proposal_numbered(line.number))}
