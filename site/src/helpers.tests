@@ -1,6 +1,7 @@
 // What the page tests share.
 import test_tabs { BrowserTab, css, open_tab, wait }
-import ./rules/exchange { to_file, with_rows }
+import ./rules/exchange { with_rows }
+import ./rules/plan_files { to_file }
 import ./rules/worlds { plan_of }
 
 // Opens the page, and imports this plan file.

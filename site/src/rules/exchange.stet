@@ -1,74 +1,18 @@
-// Moves jobs between a plan and other tools: a spreadsheet's rows, a CI matrix, and a file.
+// Reads a spreadsheet's rows into a plan.
 import csv
-import json
 import unicode
-import ./plan {
-  NameProblem, Plan, TimeChange, Timing, cell_for, is_same_name, keeps_cells, max_values, mended,
-}
+import ./import_problem { ImportProblem }
+import ./plan { Plan, TimeChange, Timing, cell_for, is_same_name, keeps_cells }
+import ./plan_files { is_plan_file }
 import ./space { Minutes, Setting }
+import ./versions { Reading, full_name }
 
 part exchange_times
 
-const minutes_heading = "Minutes"
+pub const minutes_heading = "Minutes"
 
 // More than this is surely the wrong file, and would stall the page.
 const max_imported_jobs = 1000
-
-// The valid jobs, as a GitHub Actions matrix. All is quoted, or YAML would read 3.10 as 3.1.
-pub fn to_matrix(plan: Plan) -> Text {
-  space = plan.space
-  var lines: List<Text> = ["strategy:", "  matrix:", "    include:"]
-  for job in plan.jobs {
-    if job.cells.is_empty() or not space.is_valid(job.cells) { continue }
-    entries = List.filled_by(
-      job.cells.size,
-      i => "{json.quote(space.settings[i].name)}: {json.quote(space.text_of(job.cells[i]))}",
-    )
-    lines.push("      - \{ {entries.join(", ")} }")
-  }
-
-  lines.join("\n") + "\n"
-}
-
-// Every job, as it was typed. The last column has the times that were entered, and no estimates.
-pub fn to_csv(plan: Plan) -> Text {
-  var writer = csv.Writer.for_people(',', line_ending: :lf)
-  writer.write_row(plan.space.settings.map(setting => setting.name) + [minutes_heading])
-  for job in plan.jobs {
-    minutes = job.timed_minutes.map(timed => "{timed}") else ""
-    writer.write_row(job.cells.map(cell => plan.space.text_of(cell)) + [minutes])
-  }
-
-  writer.take_text()
-}
-
-// The whole plan, with its forbidden pairs and its budget.
-pub fn to_file(plan: Plan) -> Text { json.pretty(json.encode(plan)) }
-
-// What to tell the person.
-pub data ImportProblem { message: Text }
-
-pub fn is_plan_file(text: Str) -> Bool { unicode.trim(text).starts_with("\{") }
-
-pub fn from_file(text: Str) -> Plan fails ImportProblem {
-  claim if succeeds { result.has_only_true_typos() }
-
-  plan = json.decode_strict<Plan>(unicode.trim(text)) catch _ {
-    fail ImportProblem {
-      message: "That isn't a plan that this page saved, or it has been damaged.",
-    }
-  }
-
-  if plan.space.value_count() > max_values {
-    fail ImportProblem { message: NameProblem.too_many_values.message() }
-  }
-
-  plan.check_names() catch problem {
-    fail ImportProblem { message: "A name in that file can't be used. {problem.message()}" }
-  }
-
-  mended(plan)
-}
 
 // `plan` has all that `earlier` had, in the same places, and forbids just the same pairs.
 spec fn only_adds_to(plan: Plan, earlier: Plan) -> Bool {
@@ -85,10 +29,6 @@ spec fn only_adds_to(plan: Plan, earlier: Plan) -> Bool {
         and every place, value in setting.values { grown.values[place] == value }
     }
 }
-
-// A cell that was `written` as the shortening of one of a setting's values, and is read as that
-// one.
-pub data Reading { written: Text, setting: Text, value: Text }
 
 pub data NewValue { setting: Text, name: Text }
 
@@ -180,33 +120,6 @@ fn restored(
   }
 
   names
-}
-
-// The name of the value that this text is the shortening of, unless it's a value's name as it is.
-fn full_name(setting: Setting, written: Str) -> Text? {
-  names = setting.values.map(value => value.name)
-  longer = names.filter(name => shortening(unicode.trim(name)) == written)
-  if longer.is_empty() or names.any(name => is_same_name(name, written)) { return none }
-  if longer.size > 1 {
-    choices = longer.map(name => "“{name}”").join(" or ")
-    fail ImportProblem {
-      message: "“{written}” could be {setting.name} {choices}. Write out the one that you mean.",
-    }
-  }
-
-  longer[0]
-}
-
-// What a spreadsheet makes of a name that it takes for a number with needless zeros at its end.
-fn shortening(name: Str) -> Text? {
-  (whole, some(fraction)) = name.cut('.') else return none
-  if not (is_digits(whole) and is_digits(fraction) and fraction.ends_with("0")) { return none }
-  last = fraction.bytes.find_last_where(digit => digit != '0') else return whole
-  "{whole}.{fraction.first_bytes(last + 1)}"
-}
-
-fn is_digits(text: Str) -> Bool {
-  not text.is_empty() and text.bytes.all(byte => byte.is_digit())
 }
 
 // The row has a cell for each of these settings, or fewer, and may then have its minutes.

@@ -1,6 +1,7 @@
 // Small spaces for the rules' tests. A value's id has two digits, its setting's and then its own,
 // so 23 is the third value of the second setting.
 import ./coverage { Job }
+import ./exchange { with_rows }
 import ./plan { Plan }
 import ./space { Ban, Cell, Minutes, Pair, Row, Setting, Space, Value }
 
@@ -234,4 +235,18 @@ pub fn puzzle_plan() -> Plan {
   }
 
   plan
+}
+
+// Three jobs in two settings. The last is unfinished.
+pub const sample = "OS,Python,Minutes\nLinux,3.10,12\nmacOS,3.9,\nLinux,,\n"
+
+pub fn sample_plan() -> Plan { with_rows(Plan(), sample).plan }
+
+// Text for generated cells and names.
+pub table Name | text: Str {
+  empty        | ""
+  linux        | "Linux"
+  shouted      | "LINUX"
+  version      | "3.10"
+  quoted       | "-O2, \"fast\""
 }

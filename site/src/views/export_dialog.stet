@@ -3,7 +3,8 @@ import browser
 import extra/code_view
 import widgets/dialog
 import widgets/tabs
-import ../rules/exchange
+import ../rules/exports
+import ../rules/plan_files
 import ../state
 import ../words { jobs_that }
 
@@ -16,9 +17,9 @@ table Format | title: Str       | file_name: Str | language: Str | hint: Str {
 pub view ExportDialog(on.close) {
   var format = Format.matrix
   live text = match @format {
-    :matrix => exchange.to_matrix(state.current)
-    :rows => exchange.to_csv(state.current)
-    :file => exchange.to_file(state.current)
+    :matrix => exports.to_matrix(state.current)
+    :rows => exports.to_csv(state.current)
+    :file => plan_files.to_file(state.current)
   }
 
   live left_out = state.numbers_where(job => not state.space.is_valid(job.cells))

@@ -3,8 +3,10 @@
 import uploads
 import widgets/dialog
 import widgets/toasts
-import ../rules/exchange { Imported, Reading, Retimed }
+import ../rules/exchange { Imported, Retimed }
 import ../rules/plan { Plan, TimeChange }
+import ../rules/plan_files { from_file, is_plan_file }
+import ../rules/versions { Reading }
 import ../state
 import ../words { duration }
 
@@ -22,8 +24,8 @@ fn preview_of(text: Str, base: Plan, purpose: Purpose) -> Preview {
   if text.is_blank() { return :nothing }
   (if purpose == :update_times {
     Preview.retimed(exchange.with_times(base, text))
-  } else if exchange.is_plan_file(text) {
-    Preview.ready(Imported { plan: exchange.from_file(text) })
+  } else if is_plan_file(text) {
+    Preview.ready(Imported { plan: from_file(text) })
   } else {
     Preview.ready(exchange.with_rows(base, text))
   }) catch problem {
@@ -49,7 +51,7 @@ pub view ImportDialog(on.close) {
   var choice = Purpose.add_jobs
 
   // A plan file replaces the plan, but never for someone who asked only to update its times.
-  live purpose: Purpose = if @choice == :add_jobs and exchange.is_plan_file(@text) {
+  live purpose: Purpose = if @choice == :add_jobs and is_plan_file(@text) {
     :start_afresh
   } else {
     @choice
@@ -100,7 +102,7 @@ pub view ImportDialog(on.close) {
         <uploads.FileButton accept=".csv,.tsv,.txt,.json" multiple={false} on.files={read(value)}>
           "Choose a file"
         </uploads.FileButton>
-        if @purpose == :update_times or not exchange.is_plan_file(@text) {
+        if @purpose == :update_times or not is_plan_file(@text) {
           <div class="row" role="radiogroup" aria-label="What to do with the rows">
             for option in Purpose.all {
               <label>

@@ -5,6 +5,7 @@ import ../helpers {
   open_jobs, open_measured_plan, open_rows, running_time, show_tab, wait_for_notices_to_go,
 }
 import ../rules/plan { from_saved }
+import ../rules/plan_files { to_file }
 import ../rules/worlds { pair, plan_of }
 
 with test_tabs
@@ -67,7 +68,7 @@ test "versions that a spreadsheet has shortened don't get round a forbidden pair
   versions.forbid(pair(2, 7))
   versions.add_job([:chosen(2), :chosen(5)])
   versions.add_job([:chosen(3), :chosen(6)])
-  tab = open_file(exchange.to_file(versions))
+  tab = open_file(to_file(versions))
   expect covered(tab) == "2 of 5"
 
   paste_rows(tab, "Python,NumPy\n3.1,2\n3.1,2.3")
@@ -80,11 +81,7 @@ test "versions that a spreadsheet has shortened don't get round a forbidden pair
 }
 
 test "rows with a version that's short for two values are refused" {
-  tab = open_file(exchange.to_file(plan_of([
-    "Matplotlib 3.1 3.10",
-    "Build 10 20",
-    "Schema 2.0 2.00",
-  ])))
+  tab = open_file(to_file(plan_of(["Matplotlib 3.1 3.10", "Build 10 20", "Schema 2.0 2.00"])))
   paste_rows(tab, "Matplotlib,Build,Schema\n3.10,10,2")
   expect tab.has_text(css(".preview"), "Schema “2.0” or “2.00”")
     and tab.is_disabled("Add to my plan")
@@ -111,7 +108,7 @@ fn saved_names(tab: BrowserTab) -> (Set<Text>, Set<Text>) {
 
 test "whatever rows are imported, the plan gains just the settings and values that were named" {
   set_time_limit(240s)
-  tab = open_file(exchange.to_file(plan_of(["OS Linux", "Python 3.10"])))
+  tab = open_file(to_file(plan_of(["OS Linux", "Python 3.10"])))
   starts_afresh = each(false, true)
   had = if starts_afresh { (Set<Text>(), Set<Text>()) } else { saved_names(tab) }
   for headings in ["OS,Python", "python,Format", "Format,CPU,Minutes"] {
@@ -132,7 +129,7 @@ test "the most rows can be imported into the largest plan, with every version sh
   names = List.filled_by(12, i => "s{i}")
   versions = List.filled_by(10, n => "{n}.10").join(" ")
   settings = names.map(name => "{name} {versions}")
-  tab = open_file(exchange.to_file(plan_of(settings.map(it => it[..]))))
+  tab = open_file(to_file(plan_of(settings.map(it => it[..]))))
   wait_for_notices_to_go(tab)  // One would cover the button of so tall a dialog.
   rows = List.filled_by(1000, n => List.filled(12, "{n % 10}.1").join(","))
   paste_rows(tab, "{names.join(",")}\n{rows.join("\n")}")
@@ -238,7 +235,7 @@ test "an update with the wrong headings or minutes, or from a plan file, is refu
     ("System,Python,Minutes\nLinux,3.10,24", "“Format” is missing."),
     ("System,Python,Format,Runner,Minutes\nLinux,3.10,FITS,a,24", "“Runner” is unknown."),
     ("System,Python,Format,Minutes\nLinux,3.10,FITS,24\nLinux,3.12,FITS,12.5", "“12.5” isn't"),
-    (exchange.to_file(plan_of(["A a1"])), "That's a plan file"),
+    (to_file(plan_of(["A a1"])), "That's a plan file"),
   ] {
     paste_times(tab, rows)
     expect tab.texts(css(".preview p.danger"))[0].starts_with(reason)

@@ -3,7 +3,7 @@ import ../helpers {
   covered, enter, figures, is_allowed, job_minutes, job_rows, open_file, open_jobs, open_real_plan,
   open_rows, pairs_tried, proposal_rows, running_time,
 }
-import ../rules/exchange { to_file }
+import ../rules/plan_files { to_file }
 import ../rules/worlds { grid_plan, puzzle_plan }
 
 with test_tabs
