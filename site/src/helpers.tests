@@ -1,6 +1,6 @@
 // What the page tests share.
 import test_tabs { BrowserTab, css, open_tab, wait }
-import ./rules/exchange { with_rows }
+import ./rules/job_import { with_rows }
 import ./rules/plan_files { to_file }
 import ./rules/worlds { plan_of }
 

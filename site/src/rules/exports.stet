@@ -1,8 +1,8 @@
 // Writes a plan's jobs for other tools: a CI matrix, and rows for a spreadsheet or a script.
 import csv
 import json
-import ./exchange { minutes_heading }
 import ./plan { Plan }
+import ./sheet { minutes_heading }
 
 // The valid jobs, as a GitHub Actions matrix. All is quoted, or YAML would read 3.10 as 3.1.
 pub fn to_matrix(plan: Plan) -> Text {

@@ -1,4 +1,4 @@
-import ./exchange { with_rows }
+import ./job_import { with_rows }
 import ./worlds { sample_plan }
 
 test "names that a spreadsheet would split or run survive the trip" {

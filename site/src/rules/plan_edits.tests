@@ -1,8 +1,8 @@
 // Generated runs of edits to a plan, which has to stay sound and read back from its file.
 import json
 import ./coverage { Job }
-import ./exchange { with_rows }
 import ./exports { to_csv }
+import ./job_import { with_rows }
 import ./plan { Plan, cell_for, from_saved }
 import ./plan_files { from_file, to_file }
 import ./space { Ban, Pair, Setting, Space, Value }

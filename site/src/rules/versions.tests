@@ -1,5 +1,5 @@
-import ./exchange { with_rows }
 import ./exports { to_csv }
+import ./job_import { with_rows }
 import ./worlds { plan_of }
 
 test "only digits, a point and digits that end in 0 are shortened" {

@@ -1,7 +1,7 @@
 // Small spaces for the rules' tests. A value's id has two digits, its setting's and then its own,
 // so 23 is the third value of the second setting.
 import ./coverage { Job }
-import ./exchange { with_rows }
+import ./job_import { with_rows }
 import ./plan { Plan }
 import ./space { Ban, Cell, Minutes, Pair, Row, Setting, Space, Value }
 

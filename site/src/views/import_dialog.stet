@@ -3,9 +3,10 @@
 import uploads
 import widgets/dialog
 import widgets/toasts
-import ../rules/exchange { Imported, Retimed }
+import ../rules/job_import { Imported, with_rows }
 import ../rules/plan { Plan, TimeChange }
 import ../rules/plan_files { from_file, is_plan_file }
+import ../rules/time_import { Retimed, with_times }
 import ../rules/versions { Reading }
 import ../state
 import ../words { duration }
@@ -23,11 +24,11 @@ type Preview = nothing | refused(Text) | ready(Imported) | retimed(Retimed)
 fn preview_of(text: Str, base: Plan, purpose: Purpose) -> Preview {
   if text.is_blank() { return :nothing }
   (if purpose == :update_times {
-    Preview.retimed(exchange.with_times(base, text))
+    Preview.retimed(with_times(base, text))
   } else if is_plan_file(text) {
     Preview.ready(Imported { plan: from_file(text) })
   } else {
-    Preview.ready(exchange.with_rows(base, text))
+    Preview.ready(with_rows(base, text))
   }) catch problem {
     :refused(problem.message)
   }

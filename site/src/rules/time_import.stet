@@ -1,5 +1,10 @@
 // Reads rows that give a run's times, for the jobs that a plan already has.
-part of exchange
+import ./import_problem { ImportProblem }
+import ./plan { Plan, TimeChange, Timing, cell_for, is_same_name }
+import ./plan_files { is_plan_file }
+import ./sheet { Sheet, minutes_heading, read_minutes }
+import ./space { Setting }
+import ./versions { Reading }
 
 // A row that matches no job, as it was written. Rows are numbered from 1, after the headings.
 pub data Unmatched { number: Int, cells: List<Text> }
@@ -26,19 +31,13 @@ pub fn with_times(earlier: Plan, text: Str) -> Retimed fails ImportProblem {
     fail ImportProblem { message: "That's a plan file, and times are updated from rows." }
   }
 
-  rows = read_rows(text)
-  check_row_count(rows)
   settings = earlier.space.settings
-  places = places_of(settings, rows[0])
-  setting_ids = rows[0].first_items(settings.size).filter_map(heading => id_of(settings, heading))
+  sheet = Sheet.read(text, settings, :times)
+  places = required_places(sheet, settings)
 
   var timings = List<Timing>(), unmatched = List<Unmatched>(), readings = Set<Reading>()
-  for index, written in rows[1..] {
-    if written.size > rows[0].size {
-      fail ImportProblem { message: "Row {index + 1} has more cells than there are headings." }
-    }
-
-    names = restored(earlier, setting_ids, written, edit readings)
+  for index, written in sheet.rows {
+    names = sheet.restored_row(index, edit readings)
     minutes = read_minutes(names.get(settings.size) else continue) else continue
     cells =
       List.filled_by(settings.size, column => cell_for(settings[column], names[places[column]]))
@@ -56,31 +55,21 @@ pub fn with_times(earlier: Plan, text: Str) -> Retimed fails ImportProblem {
   Retimed { plan, changes, unmatched, readings, minutes_before, minutes_after }
 }
 
-fn id_of(settings: [Setting], heading: Str) -> Int? {
-  settings.first_where(setting => is_same_name(setting.name, heading))?.id
-}
-
 // Where each setting is among the headings, which have to be just the settings and then the
 // minutes.
-fn places_of(settings: [Setting], row: [Text]) -> List<Int> {
-  headings = setting_headings(row)
-
-  // Headings that would be refused in any import are refused in the same words.
-  var scratch = Plan()
-  _ = setting_ids_for(edit scratch, headings)
-
+fn required_places(sheet: Sheet, settings: [Setting]) -> List<Int> {
   var places = List<Int>(), problems = List<Text>()
-  for setting in settings {
-    if headings.find_where(heading => is_same_name(heading, setting.name)) is some(place) {
+  for column, setting in settings {
+    if sheet.places[column] is some(place) {
       places.push(place)
     } else {
       problems.push("“{setting.name}” is missing.")
     }
   }
 
-  var lacks_minutes = headings.size == row.size
-  for heading in headings {
-    if id_of(settings, heading) is not none { continue }
+  var lacks_minutes = not sheet.has_minutes
+  for place, heading in sheet.headings {
+    if places.has(place) { continue }
     if lacks_minutes and is_same_name(heading, minutes_heading) {
       problems.push("“{minutes_heading}” isn't last.")
       lacks_minutes = false

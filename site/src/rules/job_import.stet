@@ -1,18 +1,9 @@
-// Reads a spreadsheet's rows into a plan.
-import csv
-import unicode
+// Adds a spreadsheet's rows to a plan as jobs.
 import ./import_problem { ImportProblem }
-import ./plan { Plan, TimeChange, Timing, cell_for, is_same_name, keeps_cells }
-import ./plan_files { is_plan_file }
-import ./space { Minutes, Setting }
-import ./versions { Reading, full_name }
-
-part exchange_times
-
-pub const minutes_heading = "Minutes"
-
-// More than this is surely the wrong file, and would stall the page.
-const max_imported_jobs = 1000
+import ./plan { Plan, keeps_cells }
+import ./sheet { Sheet, read_minutes, read_rows }
+import ./space { Setting }
+import ./versions { Reading }
 
 // `plan` has all that `earlier` had, in the same places, and forbids just the same pairs.
 spec fn only_adds_to(plan: Plan, earlier: Plan) -> Bool {
@@ -60,20 +51,15 @@ pub fn with_rows(earlier: Plan, text: Str) -> Imported fails ImportProblem {
     }
   }
 
-  rows = read_rows(text)
-  check_row_count(rows)
+  sheet = Sheet.read(text, earlier.space.settings, :jobs)
   var plan = copy earlier, readings = Set<Reading>()
-  setting_ids = setting_ids_for(edit plan, setting_headings(rows[0]))
+  setting_ids = learn_settings(edit plan, sheet)
 
-  for index, cells in rows[1..] {
+  for index in 0..sheet.rows.size {
     // Each row so far has added one job, and taken nothing away.
     invariant only_adds_to(plan, earlier) and plan.jobs.size == earlier.jobs.size + index
 
-    if cells.size > rows[0].size {
-      fail ImportProblem { message: "Job {index + 1} has more cells than there are headings." }
-    }
-
-    add_row(edit plan, setting_ids, restored(earlier, setting_ids, cells, edit readings))
+    add_row(edit plan, setting_ids, sheet.restored_row(index, edit readings))
   }
 
   new_settings = plan.space.settings[earlier.space.settings.size..].map(setting => setting.name)
@@ -105,23 +91,6 @@ fn values_added(plan: Plan, earlier: Plan) -> List<NewValue> {
   added
 }
 
-// The row with each of the plan's values that a spreadsheet has shortened written out again.
-fn restored(
-  plan: Plan,
-  setting_ids: [Int],
-  cells: [Text],
-  edit readings: Set<Reading>,
-) -> List<Text> {
-  var names = cells.list()
-  for i, written in cells.first_items(setting_ids.size) {
-    setting = plan.space.settings.first_where(it => it.id == setting_ids[i]) else continue
-    names[i] = full_name(setting, written) else continue
-    readings.add(Reading { written, setting: setting.name, value: names[i] })
-  }
-
-  names
-}
-
 // The row has a cell for each of these settings, or fewer, and may then have its minutes.
 fn add_row(edit plan: Plan, setting_ids: [Int], cells: [Text]) {
   claim only_adds_to(plan, old plan) and plan.jobs.size == old plan.jobs.size + 1
@@ -138,54 +107,17 @@ fn add_row(edit plan: Plan, setting_ids: [Int], cells: [Text]) {
   if cells.get(setting_ids.size) is some(typed) { plan.set_timed_minutes(id, read_minutes(typed)) }
 }
 
-// Rows may differ in length, and the empty ones are left out.
-fn read_rows(text: Str) -> List<List<Text>> {
-  rows = csv.rows(text, csv.guess_separator(text)) catch problem {
-    fail ImportProblem { message: "That can't be read as rows: {problem}." }
-  }
-
-  rows
-    .map(cells => cells.map(cell => Text(unicode.trim(csv.unescape_formula(cell)))))
-    .filter(cells => cells.any(cell => not cell.is_empty()))
-}
-
-fn check_row_count(rows: [List<Text>]) {
-  if rows.size < 2 {
-    fail ImportProblem {
-      message: "There has to be a row of headings, and then a row for each job.",
-    }
-  }
-
-  if rows.size - 1 > max_imported_jobs {
-    fail ImportProblem { message: "Up to {max_imported_jobs} jobs can be imported at once." }
-  }
-}
-
-// All of the first row, apart from a last heading that's for the minutes.
-fn setting_headings(row: [Text]) -> [Text] {
-  has_minutes = row.last() is some(last) and is_same_name(last, minutes_heading)
-  row.first_items(if has_minutes { row.size - 1 } else { row.size })
-}
-
-fn setting_ids_for(edit plan: Plan, headings: [Text]) -> List<Int> {
+// The id of each heading's setting, which is added if the plan doesn't have it yet.
+fn learn_settings(edit plan: Plan, sheet: Sheet) -> List<Int> {
   claim only_adds_to(plan, old plan) and plan.jobs.size == old plan.jobs.size
 
-  if headings.is_empty() {
-    fail ImportProblem { message: "No heading names a setting." }
-  }
-
   var ids = List<Int>()
-  for heading in headings {
+  for place, heading in sheet.headings {
     invariant only_adds_to(plan, old plan) and plan.jobs.size == old plan.jobs.size
 
-    known = plan.space.settings.first_where(setting => is_same_name(setting.name, heading))?.id
-    id = known else (plan.add_setting(heading) catch _ {
-      fail ImportProblem { message: "Every column needs a heading." }
+    id = sheet.setting_at(place)?.id else (plan.add_setting(heading) catch _ {
+      panic("a sheet's new headings are neither blank nor repeated")
     })
-
-    if ids.has(id) {
-      fail ImportProblem { message: "Two columns are headed “{heading}”." }
-    }
 
     ids.push(id)
   }
@@ -202,10 +134,4 @@ fn learn_value(edit plan: Plan, setting_id: Int, name: Str) {
       message: "{problem.message()} Is there a column that isn't a setting, such as the job's name?",
     }
   }
-}
-
-fn read_minutes(typed: Str) -> Minutes? {
-  if typed.is_empty() { return none }
-  if typed.to_int() is some(number) and Minutes.of(number) is some(minutes) { return minutes }
-  fail ImportProblem { message: "“{typed}” isn't a whole number of minutes from 0 to 100,000." }
 }
