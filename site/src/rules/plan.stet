@@ -1,9 +1,12 @@
 // All that a person edits and saves: the settings, the forbidden pairs, the jobs and the budget.
+// This file has the edits of jobs, and its parts have the rest.
+//
 // A change that names something which has gone, as it may have in another tab, does nothing.
 import json { Json }
 import unicode
 import ./coverage { Job, pairs_in, tally }
 import ./estimates { estimate_for, job_times, measured_jobs, time_of }
+import ./naming { cell_for, is_same_name }
 import ./proposals { Proposal, fitting, propose }
 import ./search
 import ./space { Ban, Cell, Minutes, Pair, Row, Setting, Space, Value, ValueId }
@@ -13,7 +16,9 @@ import ./wanted { Wanted }
 
 part plan_merging
 part plan_proposals
+part plan_saved
 part plan_settings
+part plan_spare
 part plan_times
 
 pub type Plan {
@@ -32,7 +37,7 @@ pub type Plan {
     every j in 0..i { @space.settings[j].id != setting.id }
   }
   claim every job in @jobs { job.id < @next_id and job.cells.size == @space.settings.size }
-  // allow(slow-guard): A plan has some hundreds of jobs at most, and is the person's own.
+  // allow(slow-guard): A plan is the person's own, and even an import's 1,000 jobs check quickly.
   claim every i, job in @jobs {
     every j in 0..i { @jobs[j].id != job.id }
   }
@@ -74,105 +79,6 @@ spec fn has_guess(space: Space, row: [Cell], earlier: [Cell]) -> Bool {
 pub Plan is Json
 
 pub fn Plan.new() -> Plan { Plan {} }
-
-// A plan's fields, without its claims.
-data UncheckedPlan {
-  space: Space = Space {},
-  jobs: List<Job> = [],
-  budget: Minutes? = none,
-  next_id: Int = 1,
-}
-
-UncheckedPlan is Json
-
-// Reads the plan that a browser saved, which may have come from a file that was edited by hand.
-pub fn from_saved(text: Str) -> Plan? {
-  claim if result is some(plan) { plan.has_only_true_typos() }
-
-  mended(try decode_saved(text))
-}
-
-// An earlier version of the page could save a cell with a value from elsewhere, or a ban that's
-// repeated or rules out no valid job. Such a cell is read as if its text had been typed, and such a
-// ban is dropped, so that nobody loses their plan over it.
-fn decode_saved(text: Str) -> Plan? {
-  if json.try_decode<Plan>(text) is some(plan) { return plan }
-  var saved = try json.try_decode<UncheckedPlan>(text)
-  var seen = Set<Pair>()
-  saved.space.bans =
-    saved.space.bans.filter(ban => saved.space.has_pair(ban.pair) and seen.add(ban.pair))
-  for edit job in saved.jobs {
-    for i, setting in saved.space.settings {
-      cell = try job.cells.get(i)
-      if not setting.can_hold(cell) { job.cells[i] = cell_for(setting, saved.space.text_of(cell)) }
-    }
-  }
-
-  json.try_decode<Plan>(json.encode(saved))
-}
-
-// No cell that's called mistyped names one of its setting's values.
-pub spec fn Plan.has_only_true_typos(self) -> Bool {
-  every job in @jobs {
-    every column, setting in @space.settings { not is_false_typo(setting, job.cells[column]) }
-  }
-}
-
-spec fn is_false_typo(setting: Setting, cell: Cell) -> Bool {
-  cell is :unknown(typed) and cell_for(setting, typed) is :chosen(_)
-}
-
-// Up to here, more ids are left than anyone could use.
-const highest_next_id = 1 << 62
-
-// Puts right what a hand edit can leave wrong in a plan without breaking its claims.
-pub fn mended(take plan: Plan) -> Plan {
-  claim result.has_only_true_typos()
-
-  if plan.next_id > highest_next_id { plan = renumbered(plan) }
-  for column in 0..plan.space.settings.size {
-    invariant every job in plan.jobs {
-      every done in 0..column {
-        not is_false_typo(plan.space.settings[done], job.cells[done])
-      }
-    }
-
-    plan.reread_unknown_cells(column)
-  }
-
-  plan
-}
-
-// The same plan with its ids counted from 1. They keep their order, which a Pair relies on.
-fn renumbered(take plan: Plan) -> Plan {
-  ids = plan.space.settings.flat_map(it => it.values.map(value => value.id) + [it.id])
-    + plan.jobs.map(job => job.id)
-  var new_ids = Map<Int, Int>()
-  for i, id in ids.sorted() { new_ids[id] = i + 1 }
-
-  var next = UncheckedPlan {
-    space: plan.space,
-    jobs: plan.jobs,
-    budget: plan.budget,
-    next_id: ids.size + 1,
-  }
-
-  for edit setting in next.space.settings {
-    setting.id = new_ids[setting.id]
-    for edit value in setting.values { value.id = new_ids[value.id] }
-  }
-
-  for edit ban in next.space.bans {
-    ban.pair = Pair { low: new_ids[ban.pair.low], high: new_ids[ban.pair.high] }
-  }
-
-  for edit job in next.jobs {
-    job.id = new_ids[job.id]
-    job.cells = job.cells.map(cell => if cell is :chosen(id) { :chosen(new_ids[id]) } else { cell })
-  }
-
-  json.try_decode<Plan>(json.encode(next)) else panic("new ids break none of a plan's claims")
-}
 
 // Every job counts, valid or not, so that a typo can't make the plan seem to fit its budget.
 pub fn Plan.total_minutes(self) -> Int {
@@ -316,94 +222,10 @@ fn leaves_a_choice(space: Space, row: [Cell]) -> Bool {
   any column, setting in space.settings { row[column] == :blank and setting.values.size > 1 }
 }
 
-// The jobs that `remove_spare_jobs` would remove. `times` is their `job_times`, which the page has
-// already, and which takes a while in a long plan.
-pub fn Plan.spare_jobs(self, times: [Int]) -> List<Job> {
-  require times.size == @jobs.size
-  claim every job in result {
-    @jobs.has(job) and not job.is_pinned and @space.is_valid(job.cells)
-  }
-
-  // Whatever pair one of them covers, some job that isn't among them covers too.
-  claim every job in result {
-    every pair: Pair {
-      if job.covers(@space, pair) {
-        any other in @jobs { not result.has(other) and other.covers(@space, pair) }
-      }
-    }
-  }
-
-  // No more could go: each job that's left, unless it's pinned or not valid, has a pair of its own.
-  claim every job in @jobs {
-    if @space.settings.size >= 2
-        and not job.is_pinned
-        and @space.is_valid(job.cells)
-        and not result.has(job) {
-      any pair: Pair {
-        pair.is_in(job.cells) and every other in @jobs {
-          other == job or result.has(other) or not other.covers(@space, pair)
-        }
-      }
-    }
-  }
-
-  kept = trimmed(@space, @jobs, times)
-  @jobs.filter(job => not kept.has(job))
-}
-
-// The running time that's left without some of the jobs. It isn't just less by their times, since
-// other jobs' estimates may have come from them.
-pub fn Plan.minutes_without(self, leaving: [Job]) -> Int {
-  spec kept = @jobs.filter(job => not leaving.has(job))
-  claim result == kept.sum(job => time_of(@space, measured_jobs(@space, kept), job))
-
-  job_times(@space, @jobs.filter(job => not leaving.has(job))).sum()
-}
-
-pub fn Plan.remove_spare_jobs(edit self) {
-  spec listed = (old self).spare_jobs(job_times(old @space, old @jobs))
-  claim @space == old @space
-  claim every pair: Pair {
-    (any job in @jobs { job.covers(@space, pair) })
-      == (any job in old @jobs { job.covers(@space, pair) })
-  }
-
-  // Just the jobs that were listed go.
-  claim every job in old @jobs { @jobs.has(job) != listed.has(job) }
-  claim @jobs == (old @jobs).filter(job => @jobs.has(job))
-
-  // The running time becomes what the note about them said that it would.
-  claim @total_minutes() == (old self).minutes_without(listed)
-
-  spare = @spare_jobs(job_times(@space, @jobs))
-  @jobs.retain(job => not spare.has(job))
-}
-
 // The same jobs in the same order, with the same times and pins.
 pub spec fn differ_only_in_cells(jobs: [Job], earlier: [Job]) -> Bool {
   jobs.size == earlier.size
     and every i, job in earlier { jobs[i] == Job { ..job, cells: jobs[i].cells } }
-}
-
-// Case and the space round a name don't matter.
-pub fn is_same_name(a: Str, b: Str) -> Bool { unicode.name_key(a) == unicode.name_key(b) }
-
-pub fn cell_for(setting: Setting, typed: Str) -> Cell {
-  spec text = unicode.trim(typed)
-  claim match result {
-    :blank => text.is_empty()
-    :chosen(id) => not text.is_empty()
-      and any value in setting.values { value.id == id and is_same_name(value.name, text) }
-    :unknown(kept) => kept == text
-      and not text.is_empty()
-      and every value in setting.values { not is_same_name(value.name, text) }
-  }
-
-  name = unicode.trim(typed)
-  if name.is_empty() { return :blank }
-  value =
-    setting.values.first_where(value => is_same_name(value.name, name)) else return :unknown(name)
-  :chosen(value.id)
 }
 
 fn Plan.position_of(self, job_id: Int) -> Int? { @jobs.find_where(job => job.id == job_id) }

@@ -3,7 +3,8 @@ import json
 import ./coverage { Job }
 import ./exports { to_csv }
 import ./job_import { with_rows }
-import ./plan { Plan, cell_for, from_saved }
+import ./naming { cell_for }
+import ./plan { Plan, from_saved }
 import ./plan_files { from_file, to_file }
 import ./space { Ban, Pair, Setting, Space, Value }
 import ./worlds { Name, sample_plan }

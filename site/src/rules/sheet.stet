@@ -3,7 +3,7 @@
 import csv
 import unicode
 import ./import_problem { ImportProblem }
-import ./plan { is_same_name }
+import ./naming { is_same_name }
 import ./space { Minutes, Setting }
 import ./versions { Reading, full_name }
 

@@ -2,7 +2,7 @@
 import text_search
 import unicode
 import ./coverage { Job, sole_pairs }
-import ./plan { is_same_name }
+import ./naming { is_same_name }
 import ./search
 import ./space { Cell, Pair, Row, Space, Value, ValueId }
 import ./survey { Survey }

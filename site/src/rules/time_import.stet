@@ -1,6 +1,7 @@
 // Reads rows that give a run's times, for the jobs that a plan already has.
 import ./import_problem { ImportProblem }
-import ./plan { Plan, TimeChange, Timing, cell_for, is_same_name }
+import ./naming { cell_for, is_same_name }
+import ./plan { Plan, TimeChange, Timing }
 import ./plan_files { is_plan_file }
 import ./sheet { Sheet, minutes_heading, read_minutes }
 import ./space { Setting }

@@ -2,7 +2,7 @@
 // value that was meant.
 import unicode
 import ./import_problem { ImportProblem }
-import ./plan { is_same_name }
+import ./naming { is_same_name }
 import ./space { Setting }
 
 // A cell that was `written` as the shortening of one of a setting's values, and is read as that

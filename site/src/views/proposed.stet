@@ -53,8 +53,10 @@ fn left_over_notice(offer: Offer) -> Text {
 
 pub view Proposed() {
   live all = state.proposals
-  live minutes_left = state.current.budget.map(budget => budget - state.total_minutes)
   live affordable = state.current.affordable(@all)
+
+  // `Plan.minutes_left` would work out every job's time again, which is slow in a long plan.
+  live minutes_left = state.current.budget.map(budget => budget - state.total_minutes)
 
   if state.surveyed.untried.is_empty() { return }
   <section class="panel stack proposed" aria-label="Proposed jobs">
