@@ -49,7 +49,7 @@ input.quiet { width: 100%; min-width: 0; padding-inline: 0.45rem; background: no
 input.quiet:not(:hover, :focus, [aria-invalid="true"]) { border-color: transparent; box-shadow: none }
 input.quiet[aria-invalid="true"] { color: var(--destructive); background: var(--destructive-soft) }
 
-/* The tables of jobs. */
+/* The tables of jobs and of proposals. row_table.stet sets the variables for their columns' widths. */
 .jobs { --row-background: var(--card); margin-inline: 0; padding-inline: 0 }
 .jobs table { width: 100%; margin-inline: 0 }
 .jobs :is(td, th) { padding-inline: 0.6rem }
@@ -66,7 +66,7 @@ input.quiet[aria-invalid="true"] { color: var(--destructive); background: var(--
 .jobs .pin[aria-pressed="true"] svg { color: var(--primary-text); fill: currentColor }
 .jobs tr.has-pair { --row-background: var(--selected) }
 /* With a width for every column, the spare room is shared among them. */
-.jobs th:nth-last-child(2) { width: 100px }
+.jobs th:nth-last-child(2) { width: var(--minutes-width) }
 .under-table { align-items: center }
 .cell-label { display: none }
 .scroll-hint { display: flex; align-items: center; gap: 0.35rem }
@@ -74,12 +74,12 @@ input.quiet[aria-invalid="true"] { color: var(--destructive); background: var(--
 
 /* A row's pairs, minutes and buttons stay in view, and its settings scroll under them. */
 @media screen and (width > 40rem) {
-  .jobs .setting input { scroll-margin-inline: 64px 280px }
+  .jobs .setting input { scroll-margin-inline: var(--number-width) calc(var(--pairs-width) + var(--minutes-width) + var(--actions-width)) }
   .jobs tr[aria-rowindex] > td:nth-last-child(-n + 3) { position: sticky; z-index: 1; background-color: var(--row-background) }
   .jobs tr[aria-rowindex] > th:nth-last-child(-n + 3) { position: sticky; z-index: 3 }
   .jobs tr[aria-rowindex] > :nth-last-child(1) { inset-inline-end: 0 }
-  .jobs tr[aria-rowindex] > :nth-last-child(2) { inset-inline-end: 68px }
-  .jobs tr[aria-rowindex] > :nth-last-child(3) { inset-inline-end: 168px }
+  .jobs tr[aria-rowindex] > :nth-last-child(2) { inset-inline-end: var(--actions-width) }
+  .jobs tr[aria-rowindex] > :nth-last-child(3) { inset-inline-end: calc(var(--minutes-width) + var(--actions-width)) }
   .scroll-hint + .jobs tr[aria-rowindex] > :nth-last-child(3) { border-inline-start: 1px solid var(--border) }
 }
 
@@ -99,7 +99,6 @@ input.quiet[aria-invalid="true"] { color: var(--destructive); background: var(--
   .jobs tr[aria-rowindex] > * {
     position: static;
     flex: none;
-    width: calc(100% * 8 / 24);
     min-width: 0;
     max-width: 100%;
     height: auto;
@@ -108,10 +107,13 @@ input.quiet[aria-invalid="true"] { color: var(--destructive); background: var(--
     box-shadow: none;
   }
 
-  .jobs tr[aria-rowindex] > :first-child { width: calc(100% * 3 / 24); order: -1; text-align: start }
+  /* The number, the minutes and the buttons each have a share of the first line, and the pairs have the rest. */
+  .jobs { --number-share: calc(100% / 8); --minutes-share: calc(100% / 3); --actions-share: calc(100% / 4) }
+  .jobs tr[aria-rowindex] > :first-child { width: var(--number-share); order: -1; text-align: start }
   .jobs tr[aria-rowindex] > :nth-last-child(-n + 3) { order: -1 }
-  .jobs tr[aria-rowindex] > :nth-last-child(3) { width: calc(100% * 7 / 24); padding-inline: 0 }
-  .jobs tr[aria-rowindex] > :last-child { width: calc(100% * 6 / 24) }
+  .jobs tr[aria-rowindex] > :nth-last-child(3) { width: calc(100% - var(--number-share) - var(--minutes-share) - var(--actions-share)); padding-inline: 0 }
+  .jobs tr[aria-rowindex] > :nth-last-child(2) { width: var(--minutes-share) }
+  .jobs tr[aria-rowindex] > :last-child { width: var(--actions-share) }
 
   /* A value has a third of the row, or as much more as its name needs. */
   .jobs tr[aria-rowindex] > td.setting { width: max-content; min-width: calc(100% / 3); white-space: normal; overflow-wrap: anywhere }

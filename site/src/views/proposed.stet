@@ -1,20 +1,18 @@
 // The extra jobs that would try the untried pairs.
-import browser
 import fields
 import icons { Icon }
 import extra/data_table
 import widgets/toasts
-import ../attention
 import ../rules/proposals { Offer, Proposal, covered_by, max_rows }
 import ../rules/space { Row }
 import ../state
 import ../words { duration }
-import ./job_table { CellLabel, SidewaysHint, column_named, last_columns, setting_columns }
-import ./overflow { overflow }
 import ./presses { JobsButton }
+import ./row_table { RowTable, columns_for }
 import ./time_source { TimeSource }
 
-data Line { number: Int, gain: Int, minutes: Int }
+// A proposal as the table has it. `pairs` counts those that it would add.
+data Line { number: Int, pairs: Int, minutes: Int }
 Line is fields.Fields
 
 fn accept(proposals: List<Proposal>) {
@@ -104,38 +102,20 @@ pub view Proposed() {
 view ProposalTable(proposals: List<Proposal>) {
   live lines = List.filled_by(proposals.size, i => Line {
     number: i + 1,
-    gain: proposals[i].gain,
+    pairs: proposals[i].gain,
     minutes: proposals[i].minutes,
   })
 
-  live columns = [data_table.column("number", "No.", width: 64, cell_class: "job-number")].list()
-    + setting_columns(state.space.settings)
-    + last_columns("gain", "Would add", "gain")
-
+  live columns = columns_for(state.space.settings, "No.", "Would add", pairs_class: "gain")
   live table = data_table.table(@lines, line => "{line.number}", @columns, is_paged: false)
-  live size = overflow()
 
-  if @size.is_wider { <SidewaysHint/> }
-  <data_table.Table
+  <RowTable
     table={@table}
     label="Proposals"
-    class="jobs pin-first"
-    cards={false}
-    on.mount={@size.watch(element)}
-  >
-    view row(index, row) {
-      <data_table.TableRow
-        table={@table}
-        index={index}
-        row={row}
-        cell={ProposalCell}
-        on.pointerenter={attention.point_at(:proposal(row.record.number))}
-        on.pointerleave={attention.point_at(none)}
-        on.focusin={attention.focus_on(:proposal(row.record.number))}
-        on.focusout={attention.focus_on(none)}
-      />
-    }
-  </data_table.Table>
+    subject={line => :proposal(line.number)}
+    setting_cell={ProposalValue}
+    other_cell={ProposalCell}
+  />
 }
 
 // It's empty if there's no longer one with that number.
@@ -143,12 +123,18 @@ fn proposal_numbered(number: Int) -> List<Proposal> {
   if state.proposals.get(number - 1) is some(proposal) { [proposal] } else { [] }
 }
 
+view ProposalValue(line: Line, column: Int) {
+  proposal = state.proposals.get(line.number - 1) else return
+
+  {state.space.text_of(proposal.cells.get(column) else :blank)}
+}
+
 view ProposalCell(line: Line, field: Str) {
   proposal = state.proposals.get(line.number - 1) else return
 
   match field {
     "number" => "{line.number}"
-    "gain" => "{proposal.gain.with_noun("pair", "pairs")}"
+    "pairs" => "{proposal.gain.with_noun("pair", "pairs")}"
     "minutes" => <div class="row-time">
       <span>"~{proposal.minutes}"</span>
       <TimeSource title="proposal {line.number}" cells={proposal.cells}/>
@@ -161,9 +147,6 @@ view ProposalCell(line: Line, field: Str) {
     >
       "Add"
     </JobsButton>
-    else => if column_named(state.space.settings, field) is some(column) {
-      <CellLabel setting={state.space.settings[column]}/>
-      {state.space.text_of(proposal.cells.get(column) else :blank)}
-    }
+    else => {}
   }
 }
