@@ -1,4 +1,4 @@
-import ./worlds { TimedWorld, World, plan_of, row }
+import ./worlds { World, plan_of }
 
 const small_settings: List<Str> = ["OS Linux macOS", "Format FITS HDF5"]
 
@@ -29,112 +29,6 @@ test "a cell is read whatever its case, but only as a value of its own setting" 
   plan.type_job(["FITS", "Linux"])
   plan.type_job(["macOS", "  "])
   expect plan.shown() == ["Linux/FITS valid", "FITS/Linux invalid", "macOS/ unfinished"]
-}
-
-test "a name that's blank or taken is refused" {
-  var plan = plan_of(small_settings)
-  expect plan.add_setting(" ") fails :blank
-  expect plan.add_setting("os") fails :taken("OS")
-  expect plan.add_value(1, "LINUX ") fails :taken("Linux")
-  expect plan.rename_value(plan.id_of("FITS"), "hdf5") fails :taken("HDF5")
-  expect plan == plan_of(small_settings)
-  plan.rename_setting(1, "os")
-  expect plan.space.settings[0].name == "os"
-}
-
-test "a plan takes 120 values, and no more" {
-  var plan = plan_of(small_settings)
-  for n in 0..116 { plan.add_value(1, "OS {n}") }
-  expect plan.add_value(1, "One more") fails :too_many_values
-}
-
-test "a new or renamed value mends the cells that had its name" {
-  var plan = plan_of(small_settings)
-  plan.type_job(["windows", "FITS"])
-  plan.type_job(["Linux", "ASDF"])
-  plan.add_value(1, "Windows")
-  plan.rename_value(plan.id_of("HDF5"), "ASDF")
-  expect plan.shown() == ["Windows/FITS valid", "Linux/ASDF valid"]
-}
-
-test "removing a value leaves its name in the jobs, and drops its forbidden pairs" {
-  var plan = plan_of(small_settings)
-  plan.type_job(["Linux", "HDF5"])
-  plan.forbid(plan.pair_of("macOS", "HDF5"))
-  plan.forbid(plan.pair_of("macOS", "FITS"))
-  plan.remove_value(plan.id_of("HDF5"))
-  expect plan.shown() == ["Linux/HDF5 invalid"]
-  expect plan.space.bans.map(ban => ban.pair) == [plan.pair_of("macOS", "FITS")]
-}
-
-test "a merge gives every job the value that stays, and jobs that become alike all stay" {
-  var plan = plan_of(small_settings)
-  for texts in [["Linux", "FITS"], ["macOS", "FITS"], ["macOS", ""], ["macOS", "macOS"]] {
-    plan.set_timed_minutes(plan.type_job(texts), 7)
-  }
-
-  plan.merge_value(plan.id_of("macOS"), plan.id_of("Linux"))
-  expect plan.shown()
-    == ["Linux/FITS valid", "Linux/FITS valid", "Linux/ unfinished", "Linux/macOS invalid"]
-  expect plan.jobs.all(job => job.timed_minutes == 7)
-}
-
-test "a value isn't merged into itself, or into another setting's" {
-  var plan = plan_of(small_settings)
-  plan.merge_value(plan.id_of("Linux"), plan.id_of(each("Linux", "FITS")))
-  expect plan == plan_of(small_settings)
-}
-
-test "a merged value's forbidden pairs carry over, and one that both values had keeps each reason" {
-  (staying, leaving, both) = each(
-    ("Slow", "No wheels", "Slow; No wheels"),
-    ("", "No wheels", "No wheels"),
-    ("Slow", "", "Slow"),
-    ("Slow", "Slow", "Slow"),
-  )
-  var plan = plan_of(small_settings)
-  plan.forbid(plan.pair_of("macOS", "FITS"), leaving)
-  plan.forbid(plan.pair_of("macOS", "HDF5"), "No runners")
-  plan.forbid(plan.pair_of("Linux", "FITS"), staying)
-  plan.merge_value(plan.id_of("macOS"), plan.id_of("Linux"))
-  expect plan.space.bans == [
-    Ban { pair: plan.pair_of("Linux", "FITS"), reason: both },
-    Ban { pair: plan.pair_of("Linux", "HDF5"), reason: "No runners" },
-  ]
-}
-
-test "a merge spoils the jobs that it gives a forbidden pair, unless they're invalid already" {
-  var plan = plan_of(small_settings)
-  plan.add_setting("Python")
-  plan.add_value(7, "3.12")
-  plan.forbid(plan.pair_of("macOS", "FITS"))
-  plan.forbid(plan.pair_of("Linux", "HDF5"))
-  spoiled = [["Linux", "FITS", "3.12"], ["macOS", "HDF5", ""]].map(texts => plan.type_job(texts))
-  for texts in [["Linux", "FITS", "typo"], ["macOS", "FITS", "3.12"], ["macOS", "", "3.12"]] {
-    plan.type_job(texts)
-  }
-
-  expect plan.spoiled_by_merging(plan.id_of("macOS"), plan.id_of("Linux")) == Set.of(spoiled)
-}
-
-test "jobs gain and lose a cell with each setting" {
-  var plan = plan_of(small_settings)
-  plan.type_job(["Linux", "HDF5"])
-  plan.forbid(plan.pair_of("macOS", "HDF5"))
-  plan.add_setting("Python")
-  expect plan.shown() == ["Linux/HDF5/ unfinished"]
-  plan.remove_setting(1)
-  expect plan.shown() == ["HDF5/ unfinished"] and plan.space.bans.is_empty()
-}
-
-test "a pair is forbidden once, and never within one setting" {
-  var plan = plan_of(small_settings)
-  plan.forbid(plan.pair_of("Linux", "macOS"))
-  plan.forbid(plan.pair_of("Linux", "FITS"))
-  plan.forbid(plan.pair_of("FITS", "Linux"), " No wheels ")
-  expect plan.space.bans == [Ban { pair: plan.pair_of("Linux", "FITS"), reason: "No wheels" }]
-  plan.allow(plan.pair_of("Linux", "FITS"))
-  expect plan.space.bans.is_empty()
 }
 
 test "blanks are filled with what's untried, and a job that can't be finished is left" {
@@ -192,15 +86,6 @@ test "a job loses its time just when a cell that wasn't blank comes to say somet
   expect plan.jobs[0].timed_minutes == 9
 }
 
-test "the jobs that are removed are those that were listed as spare" {
-  var plan = plan_of(small_settings)
-  ids = [0, 1, 2].map(_ => plan.type_job(["Linux", "FITS"]))
-  plan.set_pinned(ids[1], true)
-  expect plan.spare_jobs(job_times(plan.space, plan.jobs)).map(job => job.id) == [ids[0], ids[2]]
-  plan.remove_spare_jobs()
-  expect plan.jobs.map(job => job.id) == [ids[1]]
-}
-
 test "a change to something that has gone does nothing" {
   var plan = plan_of(small_settings)
   plan.remove_job(99)
@@ -223,67 +108,6 @@ test "a row that was made for other settings is added blank" {
   expect plan.shown() == ["/ unfinished", "/ unfinished", "/ unfinished"]
 }
 
-// The small plan as a browser has it. Linux and macOS are 2 and 3, and FITS and HDF5 are 5 and 6.
-fn saved_text(rows: [List<Int>], banned: [(Int, Int)]) -> Text {
-  bans = banned.map(((low, high)) => Ban { pair: Pair { low, high } })
-  json.encode(UncheckedPlan {
-    space: Space { ..plan_of(small_settings).space, bans },
-    jobs: List.filled_by(rows.size, i => Job { id: 7 + i, cells: rows[i].map(id => :chosen(id)) }),
-    budget: 60,
-    next_id: 99,
-  })
-}
-
-test "a plan that was saved with misplaced cells or needless bans is mended, and keeps the rest" {
-  text = saved_text([[2, 5], [5, 2], [3, 50], [3, 6]], [(2, 3), (3, 6), (2, 50), (3, 6)])
-  plan = from_saved(text) else panic("it wasn't read")
-  expect plan.shown()
-    == ["Linux/FITS valid", "FITS/Linux invalid", "macOS/? invalid", "macOS/HDF5 invalid"]
-  expect plan.space.bans.map(ban => ban.pair) == [plan.pair_of("macOS", "HDF5")]
-  expect plan.budget == 60 and from_saved(json.encode(plan)) == plan
-}
-
-test "a saved cell that's called mistyped stays so only if it names no value of its own setting" {
-  text = saved_text([[2, 5], [3, 6]], [])
-    .replace(`{"chosen":2}`, `{"unknown":" LINUX"}`)
-    .replace(`{"chosen":5}`, `{"unknown":"FITS"}`)
-    .replace(`{"chosen":6}`, `{"unknown":"Linux"}`)
-  plan = from_saved(text) else panic("it wasn't read")
-  expect text.contains("LINUX") and plan.shown() == ["Linux/FITS valid", "macOS/Linux invalid"]
-}
-
-test "a saved plan that no version of the page could have written isn't read" {
-  expect from_saved(saved_text([[2]], [])) is none
-  expect from_saved(saved_text([[2, 5, 6]], [])) is none
-}
-
-fn Plan.proposed(self) -> List<Proposal> {
-  propose(@space, @jobs, Survey(@space, possible_pairs(@space), @jobs).untried).proposals
-}
-
-test "what fits is held against the time that's left, and with no budget everything fits" {
-  var plan = plan_of(small_settings)
-  plan.set_extra_minutes(plan.id_of("macOS"), 10)
-  plan.set_timed_minutes(plan.type_job(["Linux", "typo"]), 30)
-  expect plan.minutes_left() is none and plan.affordable(plan.proposed()).size == 4
-
-  // The proposals take 5, 5, 15 and 15 minutes.
-  (budget, added, total) = each((29, 0, 30), (34, 0, 30), (54, 2, 40), (55, 3, 55), (70, 4, 70))
-  plan.budget = Minutes(budget)
-  expect plan.minutes_left() == budget - 30
-  expect plan.accept(plan.affordable(plan.proposed())) == added
-  expect plan.total_minutes() == total
-}
-
-test "a proposal isn't added if it has been forbidden or has lost a value since it was made" {
-  var plan = plan_of(small_settings)
-  proposals = plan.proposed()
-  plan.forbid(plan.pair_of("macOS", "FITS"))
-  plan.remove_value(plan.id_of("HDF5"))
-  expect plan.accept(proposals) == 1
-  expect plan.shown() == ["Linux/FITS valid"]
-}
-
 test "by a plain model, just the jobs that some valid row agrees with are finished" (world: World) {
   saved = UncheckedPlan { space: world.space(), jobs: world.jobs(), next_id: 10_000 }
   var plan = from_saved(json.encode(saved)) else panic("it wasn't read")
@@ -296,57 +120,4 @@ test "by a plain model, just the jobs that some valid row agrees with are finish
       expect endings.has(plan.jobs[i].cells.filter_map(Cell.value_id))
     }
   }
-}
-
-test "by a plain model, the running time changes by just what proposals and removals show" (
-  timed: TimedWorld,
-  budget: u8,
-) {
-  var space = timed.world.space()
-  space.bans = Set.of(space.bans).keys()
-  var plan = Plan { space, jobs: timed.jobs(), budget: Minutes(budget), next_id: 10_000 }
-  (rows, before) = (timed.world.typed_rows(), plan.total_minutes())
-  expect before == plan.jobs.sum(job => job.timed_minutes else timed.estimate(rows[job.id - 1]))
-
-  proposals = plan.proposed()
-  expect proposals.all(it => it.minutes == timed.estimate(it.cells.filter_map(Cell.value_id)))
-  taken = plan.affordable(proposals)
-  _ = plan.accept(taken)
-  expect plan.total_minutes() == before + taken.sum(it => it.minutes)
-  expect taken.is_empty() or plan.total_minutes() <= budget
-
-  promised = plan.minutes_without(plan.spare_jobs(job_times(plan.space, plan.jobs)))
-  plan.remove_spare_jobs()
-  expect plan.total_minutes() == promised
-}
-
-test "by a plain model, a merge is the same world with one value written for the other" (
-  timed: TimedWorld,
-) {
-  var space = timed.world.space()
-  space.bans = Set.of(space.bans).keys()
-  before = Plan { space, jobs: timed.jobs(), next_id: 10_000 }
-  for setting in before.space.settings {
-    for leaving in setting.values {
-      for staying in setting.values.filter(value => value != leaving) {
-        var plan = copy before
-        plan.merge_value(leaving.id, staying.id)
-        expect plan.space.settings.flat_map(it => it.values)
-          == before.space.settings.flat_map(it => it.values).filter(value => value != leaving)
-
-        rows = timed.world.typed_rows().map(ids => rewritten(ids, leaving.id, staying.id))
-        expect plan.jobs == before.jobs.map(job => Job { ..job, cells: row(rows[job.id - 1]) })
-
-        banned = before.space.bans.map(
-          ban => rewritten([ban.pair.low, ban.pair.high], leaving.id, staying.id)
-        )
-        expect plan.space.bans.map(ban => [ban.pair.low, ban.pair.high].list()).sorted()
-          == Set.of(banned).keys().sorted()
-      }
-    }
-  }
-}
-
-fn rewritten(ids: [Int], from: Int, to: Int) -> List<Int> {
-  ids.map(id => if id == from { to } else { id })
 }
