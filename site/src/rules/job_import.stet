@@ -53,7 +53,7 @@ pub fn with_rows(earlier: Plan, text: Str) -> Imported fails ImportProblem {
 
   sheet = Sheet.read(text, earlier.space.settings, :jobs)
   var plan = copy earlier, readings = Set<Reading>()
-  setting_ids = learn_settings(edit plan, sheet)
+  setting_ids = setting_ids_for(edit plan, sheet)
 
   for index in 0..sheet.rows.size {
     // Each row so far has added one job, and taken nothing away.
@@ -108,7 +108,7 @@ fn add_row(edit plan: Plan, setting_ids: [Int], cells: [Text]) {
 }
 
 // The id of each heading's setting, which is added if the plan doesn't have it yet.
-fn learn_settings(edit plan: Plan, sheet: Sheet) -> List<Int> {
+fn setting_ids_for(edit plan: Plan, sheet: Sheet) -> List<Int> {
   claim only_adds_to(plan, old plan) and plan.jobs.size == old plan.jobs.size
 
   var ids = List<Int>()
